@@ -1,0 +1,79 @@
+// Chooses the topics and passages for one build, and makes a step of each topic.
+import ./fasteners { Fastener }
+import ./library { Picture, Topic }
+import ./notation { Mistake, Target, Token }
+import ./options { Build }
+import ./parts { Part }
+
+// A piece of a step's text, just as it's printed.
+pub type Span =
+  | paragraph  // This begins each passage.
+  | words(Text)
+  | fit(Part)
+  | part(Part)
+  | fasten(Fastener, count: u32)
+  | reference(Target, number: Int?)
+  | mistake(Mistake)
+
+// All that a step fits, uses and fastens is read from its text, so the two can't disagree.
+pub data Step {
+  key topic: Text,
+  title: Text,
+  after: List<Text>,
+  picture: Picture,
+  spans: List<Span>,
+}
+
+pub fn Step.has_figure(self) -> Bool { @picture != :omitted }
+
+pub fn Step.fits(self, part: Part) -> Bool {
+  @spans.any(span => span is :fit(fitted) and fitted == part)
+}
+
+pub fn Step.fastens(self, fastener: Fastener) -> Int {
+  @spans.sum(span => if span is :fasten(used, count) and used == fastener { Int(count) } else { 0 })
+}
+
+// A topic with the tokens of each passage, so that it's parsed once for any number of builds.
+pub type ParsedTopic { topic: Topic, tokens: List<List<Token>> }
+  where tokens.size == topic.passages.size
+
+pub fn ParsedTopic.new(topic: Topic) -> ParsedTopic {
+  ParsedTopic { topic, tokens: topic.passages.map(passage => notation.parse(passage.text)) }
+}
+
+// The step that this topic is in a build, if any. Its references have no numbers yet.
+pub fn ParsedTopic.step_for(self, build: Build) -> Step? {
+  if not build.matches(@topic.tags) { return none }
+
+  var spans = List<Span>()
+  for at, passage in @topic.passages {
+    if not build.matches(passage.tags) or passage.text.is_blank() { continue }
+    spans.push(:paragraph)
+    for token in @tokens[at] { spans.push(span_for(token, build)) }
+  }
+
+  if spans.is_empty() { return none }
+  Step {
+    topic: @topic.name,
+    title: @topic.title,
+    after: @topic.after,
+    picture: @topic.picture,
+    spans,
+  }
+}
+
+fn span_for(token: Token, build: Build) -> Span {
+  match token {
+    :words(text) => :words(text)
+    :fit(part) => :fit(part)
+    :part(part) => :part(part)
+    :fasten(fastener, count, none) => :fasten(fastener, u32(count))
+    // A count for each of a part that isn't there would print as "0 bolts". As a use of that part,
+    // it gets reported.
+    :fasten(_, _, some(part)) if not part.is_in(build) => :part(part)
+    :fasten(fastener, count, some(part)) => :fasten(fastener, u32(count) * part.quantity(build))
+    :reference(target) => :reference(target, none)
+    :mistake(mistake) => :mistake(mistake)
+  }
+}
