@@ -1,0 +1,33 @@
+import ./parts { Part }
+import ./steps { Span }
+
+fn step(topic: Str, spans: List<Span>, after: List<Text> = []) -> Step {
+  Step { topic, title: topic, after, picture: :upright, spans }
+}
+
+fn order_of(steps: List<Step>) -> Text { in_order(steps).map(it => it.topic).join(" ") }
+
+test "a step is held back until its parts are fitted, and the others keep their order" {
+  expect order_of([
+    step("drawer", [:fit(:drawer), :part(:runner)]),
+    step("top", [:fit(:worktop)]),
+    step("runner", [:fit(:runner), :part(:runner)]),
+    step("oil", []),
+  ]) == "top runner drawer oil"
+}
+
+test "a step follows the topics that it names, if they're in the build" {
+  expect order_of([step("a", [], after: ["b", "gone", "a"]), step("b", [])]) == "b a"
+}
+
+test "steps that wait for each other are all kept" {
+  expect order_of([step("a", [], after: ["b"]), step("b", [], after: ["a"]), step("c", [])])
+    == "c a b"
+  expect order_of([]) == ""
+}
+
+test "a chain of parts is put right, however it's shuffled" (places: [u8; 6]) {
+  chain = List.filled_by(6, at => step("{at}", [:part(Part.all[at]), :fit(Part.all[at + 1])]))
+  shuffled = List.filled_by(6, at => at).sorted_by(at => places[at]).map(at => chain[at])
+  expect order_of(shuffled) == "0 1 2 3 4 5"
+}
