@@ -5,6 +5,7 @@ import ./notation { Target }
 import ./options { Build }
 import ./ordering
 import ./parts { Part }
+import ./promises
 import ./steps { ParsedTopic, Span, Step }
 
 // A step's number is its position, counted from 1.
@@ -27,6 +28,8 @@ fn Draft.numbered(self, span: Span) -> Span {
 
 // This is none if the step or figure isn't in this build.
 pub fn Draft.number_of(self, target: Target) -> Int? {
+  claim if result is some(number) { promises.is_numbered(@steps, target, number) }
+
   match target {
     :step(topic) => (try @position_of(topic)) + 1
     :figure(name) if name == library.overview => 1
@@ -50,4 +53,15 @@ pub fn Draft.fitted_in(self, part: Part) -> Int? {
 }
 
 // How many of a fastener the steps use, all told.
-pub fn Draft.fastens(self, fastener: Fastener) -> Int { @steps.sum(step => step.fastens(fastener)) }
+pub fn Draft.fastens(self, fastener: Fastener) -> Int {
+  claim result == promises.printed_total(@steps, fastener)
+
+  var total = 0
+  for at, step in @steps {
+    invariant total == promises.printed_total(@steps[..at], fastener)
+
+    total += step.fastens(fastener)
+  }
+
+  total
+}

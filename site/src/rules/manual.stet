@@ -1,0 +1,21 @@
+// A finished manual, which is all that the page will print.
+import ./draft { Draft }
+import ./promises
+import ./proofreading
+
+// `finish` is the only way to get one of these.
+pub type Manual { pub readonly pages: Draft }
+  claim every step in @pages.steps { promises.references_are_present(@pages.steps, step) }
+  claim promises.empties_the_bag(@pages.steps, @pages.build)
+  claim every at in 0..@pages.steps.size { promises.fits_before_use(@pages.steps, at) }
+  // Nobody is told to fit a part that they don't have or have fitted, or is left with one over.
+  claim every at in 0..@pages.steps.size {
+    promises.fits_loose_parts(@pages.steps, at, @pages.build)
+  }
+  claim promises.leaves_no_part_over(@pages.steps, @pages.build)
+
+pub fn finish(draft: Draft) -> Manual? {
+  claim if result is some(manual) { manual.pages == draft }
+
+  if proofreading.problems(draft).is_empty() { Manual { pages: draft } } else { none }
+}

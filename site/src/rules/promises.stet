@@ -1,0 +1,70 @@
+// What a finished manual promises its reader. These are stated apart from the proofreader that
+// enforces them, so that one slip can't change both.
+import ./fasteners { Fastener }
+import ./notation { Target }
+import ./options { Build }
+import ./parts { Part }
+import ./steps { Span, Step }
+
+// Each reference in the step has a number, which is that of the step or figure that it names.
+pub spec fn references_are_present(steps: [Step], step: Step) -> Bool {
+  every span in step.spans {
+    match span {
+      :reference(target, some(number)) => is_numbered(steps, target, number)
+      :reference(_, none) | :mistake(_) => false
+      else => true
+    }
+  }
+}
+
+pub spec fn is_numbered(steps: [Step], target: Target, number: Int) -> Bool {
+  match target {
+    :step(topic) => 1 <= number <= steps.size and steps[number - 1].topic == topic
+    :figure(name) if name == "overview" => number == 1
+    :figure(topic) => any at in 0..steps.size {
+      steps[at].topic == topic
+        and steps[at].picture != :omitted
+        and number == 2 + steps[..at].count(step => step.picture != :omitted)
+    }
+  }
+}
+
+// The counts that are printed in the steps add up to just what's packed, for every fastener.
+pub spec fn empties_the_bag(steps: [Step], build: Build) -> Bool {
+  every fastener: Fastener { printed_total(steps, fastener) == fastener.packed(build) }
+}
+
+pub spec fn printed_total(steps: [Step], fastener: Fastener) -> Int {
+  steps.flat_map(step => step.spans).sum(span => match span {
+    :fasten(printed, count) if printed == fastener => Int(count)
+    else => 0
+  })
+}
+
+// The step at this position only mentions a part that it fits itself, or that an earlier step has.
+pub spec fn fits_before_use(steps: [Step], at: Int) -> Bool {
+  require 0 <= at < steps.size
+
+  every part: Part {
+    if steps[at].spans.has(:part(part)) {
+      any earlier in 0..=at { steps[earlier].spans.has(:fit(part)) }
+    }
+  }
+}
+
+// The step at this position only fits parts that the build has, and that aren't fitted yet.
+pub spec fn fits_loose_parts(steps: [Step], at: Int, build: Build) -> Bool {
+  require 0 <= at < steps.size
+
+  every part: Part {
+    if steps[at].spans.has(:fit(part)) {
+      part.is_in(build) and every earlier in 0..at { not steps[earlier].spans.has(:fit(part)) }
+    }
+  }
+}
+
+pub spec fn leaves_no_part_over(steps: [Step], build: Build) -> Bool {
+  every part: Part {
+    if part.is_in(build) { steps.any(step => step.spans.has(:fit(part))) }
+  }
+}

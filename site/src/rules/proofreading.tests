@@ -1,0 +1,61 @@
+import ./helpers { draft_of, topic }
+import ./library { Topic }
+import ./manual
+import ./options { Build }
+
+// One topic that fits all of the showroom bench and empties its bag.
+fn everything() -> Topic {
+  build = Build.showroom()
+  fits = Part.all.filter(it => it.is_in(build)).map(it => "[fit {it.key}]")
+  bag = Fastener.all.filter(it => it.packed(build) > 0).map(it => "[{it.packed(build)} {it.key}]")
+  topic("all", (fits + bag).join(" "), picture: :omitted)
+}
+
+fn everything_but(text: Str) -> Topic {
+  topic("all", everything().passages[0].text.replace(text, ""))
+}
+
+fn faults(topics: [Topic]) -> List<Fault> {
+  found = problems(draft_of(topics))
+  expect found.is_empty() == (manual.finish(draft_of(topics)) is not none)
+  found.map(problem => problem.fault)
+}
+
+test "a sound draft has no problems" {
+  expect faults([topic("a", "[step all] [figure a] [figure overview] [lamp]"), everything()]) == []
+}
+
+test "a reference to a step or figure that isn't there is caught, once" {
+  oil = topic("oil", "Oil it.", tags: [:timber])
+  expect problems(draft_of([everything(), oil, topic("a", "[step oil] [step oil]")]))
+    == [Problem { topic: "a", fault: :vanished(:step("oil")) }]
+  expect faults([everything(), topic("a", "[figure all]")]) == [:vanished(:figure("all"))]
+  expect faults([everything(), topic("a", "[step overview]")]) == [:vanished(:step("overview"))]
+  expect faults([everything(), topic("a", "See step 1.")]) == [:mistake(:typed_number("step 1"))]
+}
+
+test "a fastener too many, too few or not in the bag is caught" {
+  expect faults([everything(), topic("a", "[1 m6-nut]")]) == [:miscounted(:m6_nut, 5, 4)]
+  expect faults([everything_but("[4 m6-nut]")]) == [:miscounted(:m6_nut, 0, 4)]
+  expect faults([everything(), topic("a", "[2 lock-pin]")]) == [:miscounted(:lock_pin, 2, 0)]
+}
+
+test "a part that's missing, left over or fitted twice is caught" {
+  expect faults([everything(), topic("a", each("[pedal]", "[fit pedal]"))])
+    == [:not_in_build(:pedal)]
+  expect faults([everything(), topic("a", "[fit lamp]")]) == [:fitted_again(:lamp)]
+  expect faults([everything_but("[fit lamp]"), topic("a", "[lamp]")])
+    == [:used_too_soon(:lamp), :never_fitted(:lamp)]
+}
+
+test "steps that wait for each other are caught" {
+  rest = Topic { ..everything_but("[fit lamp]"), after: ["lamp"] }
+  lamp = topic("lamp", "[fit lamp] [upright]")
+  expect faults([lamp, rest]) == [:used_too_soon(:upright)]
+  expect faults([rest, lamp]) == [:out_of_turn("lamp")]
+}
+
+test "a step needs a title, and an empty manual isn't finished" {
+  expect faults([Topic { ..everything(), title: " " }]) == [:untitled]
+  expect faults([]).size == 16 + 9  // Its kinds of part, and its kinds of fastener.
+}
