@@ -1,0 +1,27 @@
+import ./draft { Draft }
+import ./helpers { draft_of }
+import ./options { Build }
+import ./proofreading
+import ./steps { ParsedTopic }
+
+test "every build gets a finished manual" {
+  set_time_limit(120s)
+  parsed = topics().map(topic => ParsedTopic(topic))
+  for build in options.all_builds() {
+    expect proofreading.problems(Draft.compose(parsed, build)) == []
+  }
+}
+
+test "however the topics are shuffled, the manual is finished and ends with the check" (
+  places: [u8; 21],
+  choices: List<Choice>,
+) {
+  set_time_limit(120s)
+  var build = Build.showroom()
+  for choice in choices { build = build.choosing(choice) }
+  all = topics()
+  shuffled = List.filled_by(all.size, at => at).sorted_by(at => places[at]).map(at => all[at])
+  draft = draft_of(shuffled, build: build)
+  expect proofreading.problems(draft) == []
+  expect draft.steps.last()?.topic == "final-check"
+}
