@@ -1,0 +1,112 @@
+// Lays out one figure: the exploded drawing, or the bench as it stands at some step.
+import ../rules/draft { Draft }
+import ../rules/options { Build }
+import ../rules/parts { Part }
+import ./balloons
+import ./camera { Camera, Point, back_to_front }
+import ./faces { Face }
+import ./pieces
+import ./solids { Solid, Vector }
+
+// What a figure shows. The `fitted` parts are in place. The `loose` ones are drawn away from their
+// places and have callouts. `explosion` runs from 0 to 1, and is none in a step's figure.
+pub data Subject {
+  build: Build,
+  fitted: List<Part> = [],
+  loose: List<Part>,
+  explosion: F64? = none,
+  is_upside_down: Bool = false,
+}
+
+pub fn Subject.exploded(build: Build, explosion: F64) -> Subject {
+  Subject { build, loose: Part.all.filter(part => part.is_in(build)), explosion }
+}
+
+pub fn Subject.at_step(draft: Draft, at: Size) -> Subject {
+  require at < draft.steps.size
+
+  // A figure shows the parts that have been fitted by the end of its step, and no others.
+  claim every part: Part {
+    (result.fitted.has(part) or result.loose.has(part))
+      == draft.steps[..at + 1].any(it => it.fits(part))
+  }
+
+  step = draft.steps[at]
+  Subject {
+    build: draft.build,
+    fitted: Part.all.filter(
+      part => not step.fits(part) and draft.steps[..at].any(it => it.fits(part))
+    ),
+    loose: Part.all.filter(part => step.fits(part)),
+    is_upside_down: step.picture == :upside_down,
+  }
+}
+
+pub data Shape { part: Part, material: solids.Material, faces: List<Face> }
+pub data Line { from: Point, to: Point }
+pub data Balloon { key part: Part, center: Point, target: Point }
+
+// The shapes are in the order to paint them. Each guide leads from a loose piece to its place.
+pub data Scene { size: Point, shapes: List<Shape>, guides: List<Line>, balloons: List<Balloon> }
+
+// One solid of a part, where the figure has it. `home` is where its guide leads, if it has one.
+type Placed { part: Part, solid: Solid, home: Vector? }
+
+pub fn Scene.of(subject: Subject) -> Scene {
+  size = if subject.explosion is none {
+    Point { x: 400.0, y: 290.0 }
+  } else {
+    Point { x: 640.0, y: 600.0 }
+  }
+
+  placed = (subject.fitted + subject.loose).flat_map(part => subject.place(part))
+  all = placed.map(it => it.solid)
+  camera = Camera.framing(all, size, 18.0)
+  shapes = back_to_front(all).map(at => Shape {
+    part: placed[at].part,
+    material: all[at].material,
+    faces: faces.of(all[at], camera),
+  })
+
+  guides = placed.filter_map(it => it.home.map(home => Line {
+    from: camera.project(it.solid.center()),
+    to: camera.project(home),
+  }))
+
+  Scene { size, shapes, guides, balloons: call_out(subject.loose, placed, camera, size) }
+}
+
+fn Subject.place(self, part: Part) -> List<Placed> {
+  var placed = List<Placed>()
+  is_loose = @loose.has(part)
+  for piece in pieces.of(part, @build) {
+    away = if @explosion is some(amount) { piece.exploded.times(amount) } else { piece.approach }
+    for at, solid in piece.solids {
+      placed.push(Placed {
+        part,
+        solid: @posed(if is_loose { solid.moved(away) } else { solid }),
+        home: if is_loose and at == 0 { @posed(solid).center() } else { none },
+      })
+    }
+  }
+
+  placed
+}
+
+fn Subject.posed(self, solid: Solid) -> Solid {
+  if @is_upside_down { solid.upside_down() } else { solid }
+}
+
+// A part that's wholly hidden gets no balloon, which would seem to point at some other part.
+fn call_out(parts: [Part], placed: [Placed], camera: Camera, size: Point) -> List<Balloon> {
+  all = placed.map(it => it.solid)
+  var found = List<Balloon>()
+  for part in parts {
+    own = placed.filter(it => it.part == part).map(it => it.solid)
+    target = camera.project(balloons.anchor(own, all) else continue)
+    center = balloons.place(target, found.map(it => it.center), all, camera, size)
+    found.push(Balloon { part, center, target })
+  }
+
+  found
+}

@@ -1,0 +1,32 @@
+import ../rules/helpers { draft_of }
+import ../rules/options
+import ../rules/sample
+
+fn expect_clear_callouts(subject: Subject) {
+  found = Scene.of(subject).balloons
+  expect (subject.build.code(), found.map(it => it.part)) == (subject.build.code(), subject.loose)
+  for at, one in found {
+    expect one.center.distance(one.target) > balloons.radius
+    expect found[..at].all(other => one.center.distance(other.center) > 2.0 * balloons.radius)
+  }
+}
+
+test "in every figure of every build, each loose part is in sight and has a balloon to itself" {
+  set_time_limit(5m)
+  for build in options.all_builds() {
+    expect_clear_callouts(Subject.exploded(build, 1.0))
+    draft = draft_of(sample.topics(), build: build)
+    for at in 0..draft.steps.size { expect_clear_callouts(Subject.at_step(draft, at)) }
+  }
+}
+
+test "a step's figure has the earlier parts in place, and its own parts loose" {
+  subject = Subject.at_step(draft_of(sample.topics()), 2)
+  expect subject.fitted == [:worktop, :steel_frame] and subject.loose == [:rail]
+  expect subject.is_upside_down
+  expect Scene.of(subject).guides.size == 2
+}
+
+test "a figure of nothing is empty" {
+  expect Scene.of(Subject { build: Build.showroom(), loose: [] }).shapes == []
+}
