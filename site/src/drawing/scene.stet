@@ -79,13 +79,16 @@ pub fn Scene.of(subject: Subject) -> Scene {
 fn Subject.place(self, part: Part) -> List<Placed> {
   var placed = List<Placed>()
   is_loose = @loose.has(part)
+
+  // In the exploded drawing everything has moved, so a guide would lead to thin air.
+  has_guides = is_loose and @explosion is none
   for piece in pieces.of(part, @build) {
     away = if @explosion is some(amount) { piece.exploded.times(amount) } else { piece.approach }
     for at, solid in piece.solids {
       placed.push(Placed {
         part,
         solid: @posed(if is_loose { solid.moved(away) } else { solid }),
-        home: if is_loose and at == 0 { @posed(solid).center() } else { none },
+        home: if has_guides and at == 0 { @posed(solid).center() } else { none },
       })
     }
   }

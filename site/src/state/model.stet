@@ -1,0 +1,17 @@
+// The build that's chosen, and its manual. The build is kept in the address, so it can be linked
+// to.
+import router
+import ../rules/callouts { Callouts }
+import ../rules/draft { Draft }
+import ../rules/options { Build, Choice }
+import ../rules/sample
+import ../rules/steps { ParsedTopic }
+
+pub live build = Build.from_code(router.query("model") else "") else Build.showroom()
+pub live parsed_topics = sample.topics().map(topic => ParsedTopic(topic))
+pub live draft = Draft.compose(@parsed_topics, @build)
+pub live callouts = Callouts(@draft)
+
+pub fn choose(choice: Choice) { show(@build.choosing(choice)) }
+
+pub fn show(chosen: Build) { router.replace("?model={chosen.code()}") }

@@ -1,0 +1,33 @@
+import ../drawing/balloons
+import ../drawing/scene { Scene, Subject }
+import ../rules/callouts { Callouts }
+
+pub view Drawing(subject: Subject, callouts: Callouts, label: Str) {
+  live laid_out = Scene.of(subject)
+
+  <svg viewBox="0 0 {@laid_out.size.x} {@laid_out.size.y}" role="img" aria-label={label}>
+    for at, shape in @laid_out.shapes key at {
+      <g
+        class="solid {shape.material.name}"
+        class.fitted={subject.fitted.has(shape.part)}
+        data-part={shape.part.name}
+      >
+        for side, face in shape.faces key side {
+          <path class="face-{face.shade.name}" d={face.path}/>
+        }
+      </g>
+    }
+    for at, guide in @laid_out.guides key at {
+      <line class="guide" x1={guide.from.x} y1={guide.from.y} x2={guide.to.x} y2={guide.to.y}/>
+    }
+    for balloon in @laid_out.balloons {
+      (center, target) = (balloon.center, balloon.target)
+      <g class="balloon" data-part={balloon.part.name}>
+        <line x1={center.x} y1={center.y} x2={target.x} y2={target.y}/>
+        <circle class="tip" cx={target.x} cy={target.y} r="2"/>
+        <circle class="ring" cx={center.x} cy={center.y} r={balloons.radius}/>
+        <text x={center.x} y={center.y}>{callouts.number(balloon.part)}</text>
+      </g>
+    }
+  </svg>
+}

@@ -1,0 +1,27 @@
+import ../rules/options { Group }
+import ../state/model
+
+pub view OptionPanel() {
+  <aside aria-label="Options">
+    <p class="plate"><small>"Model"</small><strong id="model">{model.build.code()}</strong></p>
+    for group in Group.all {
+      <fieldset>
+        <legend>{group.label}</legend>
+        <div class="choices">
+          for choice in group.choices() {
+            <label>
+              <input
+                type="radio"
+                name={group.name}
+                aria-label={choice.label}
+                checked={model.build.has(choice)}
+                on.change={model.choose(choice)}
+              />
+              {choice.short}
+            </label>
+          }
+        </div>
+      </fieldset>
+    }
+  </aside>
+}
