@@ -5,5 +5,22 @@
 :root {
   --radius: 7px;
   --ink: #1c2733;
+  --accent-ink: #c2410c;
   --font-code: ui-monospace, "SF Mono", Menlo, Consolas, "DejaVu Sans Mono", monospace;
 }
+
+/* A part's number is in a ring, and a fastener's letter is on a tile, wherever they appear. */
+.callout, .letter {
+  display: inline-block;
+  box-sizing: border-box;
+  width: 1.65em;
+  border: 1.3px solid var(--foreground);
+  font-size: 0.8em;
+  font-weight: 700;
+  line-height: calc(1.65em - 2px);
+  text-align: center;
+  vertical-align: 0.08em;
+}
+
+.callout { border-radius: 50%; }
+.letter { border-radius: 3px; background: var(--foreground); color: var(--background); }

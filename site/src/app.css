@@ -11,4 +11,5 @@ header {
 }
 
 h1 { margin: 0; font-size: 1.05rem; }
-main { max-width: 56rem; }
+main { display: grid; grid-template: 100% / 1fr 1fr; }
+.desk { padding: 1rem; overflow-y: auto; background: var(--muted); }

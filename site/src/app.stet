@@ -2,6 +2,7 @@ import ./drawing/scene { Subject }
 import ./state/model
 import ./views/figure { Drawing }
 import ./views/option_panel { OptionPanel }
+import ./views/sheet { Sheet }
 
 view Page() {
   <div class="app">
@@ -13,6 +14,7 @@ view Page() {
         callouts={model.callouts}
         label="Exploded drawing"
       />
+      <div class="desk"><Sheet draft={model.draft}/></div>
     </main>
   </div>
 }

@@ -4,11 +4,11 @@ with test_tabs
 
 test "choosing an option redraws the bench and renumbers its callouts" {
   tab = open_tab("/")
-  expect tab.texts(css(".balloon[data-part=stretcher]")) == ["4"]
-  expect tab.count(css(".solid[data-part=bearer]")) == 0
+  expect tab.texts(css("#figure-1 .balloon[data-part=stretcher]")) == ["4"]
+  expect tab.count(css("#figure-1 .solid[data-part=bearer]")) == 0
   tab.click("200 cm wide")
-  expect tab.texts(css(".balloon[data-part=stretcher]")) == ["5"]
-  expect tab.count(css(".solid[data-part=bearer]")) == 1
+  expect tab.texts(css("#figure-1 .balloon[data-part=stretcher]")) == ["5"]
+  expect tab.count(css("#figure-1 .solid[data-part=bearer]")) == 1
 }
 
 test "the address has the build, and a wrong one gives the showroom's" {

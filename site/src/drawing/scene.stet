@@ -22,6 +22,8 @@ pub fn Subject.exploded(build: Build, explosion: F64) -> Subject {
   Subject { build, loose: Part.all.filter(part => part.is_in(build)), explosion }
 }
 
+pub fn Subject.assembled(build: Build) -> Subject { Subject.exploded(build, 0.0) }
+
 pub fn Subject.at_step(draft: Draft, at: Size) -> Subject {
   require at < draft.steps.size
 
@@ -54,9 +56,9 @@ type Placed { part: Part, solid: Solid, home: Vector? }
 
 pub fn Scene.of(subject: Subject) -> Scene {
   size = if subject.explosion is none {
-    Point { x: 400.0, y: 290.0 }
+    Point { x: 330.0, y: 260.0 }
   } else {
-    Point { x: 640.0, y: 600.0 }
+    Point { x: 600.0, y: 620.0 }
   }
 
   placed = (subject.fitted + subject.loose).flat_map(part => subject.place(part))
@@ -73,7 +75,9 @@ pub fn Scene.of(subject: Subject) -> Scene {
     to: camera.project(home),
   }))
 
-  Scene { size, shapes, guides, balloons: call_out(subject.loose, placed, camera, size) }
+  // Until the bench is fully apart, some of its parts are hidden.
+  called_out = if (subject.explosion else 1.0) < 1.0 { List<Part>() } else { subject.loose }
+  Scene { size, shapes, guides, balloons: call_out(called_out, placed, camera, size) }
 }
 
 fn Subject.place(self, part: Part) -> List<Placed> {

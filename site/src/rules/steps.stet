@@ -26,6 +26,21 @@ pub data Step {
 
 pub fn Step.has_figure(self) -> Bool { @picture != :omitted }
 
+pub fn Step.paragraphs(self) -> List<List<Span>> {
+  claim result.flat_map(paragraph => paragraph) == @spans
+
+  var done = List<List<Span>>(), current = List<Span>()
+  for at, span in @spans {
+    invariant done.flat_map(paragraph => paragraph) + current == @spans[..at]
+
+    if span is :paragraph and at > 0 { done.push(replace(edit current, [])) }
+    current.push(span)
+  }
+
+  done.push(current)
+  done
+}
+
 pub fn Step.fits(self, part: Part) -> Bool {
   @spans.any(span => span is :fit(fitted) and fitted == part)
 }

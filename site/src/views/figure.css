@@ -7,13 +7,13 @@ svg { display: block; width: 100%; }
 .enamel { --tint: #ee7036; }
 
 .solid { stroke: var(--ink); stroke-width: 0.7; stroke-linejoin: round; }
-.solid.fitted { --tint: #f6f6f4; stroke: #858c93; stroke-width: 0.55; }
+.solid.fitted { --tint: #f6f6f4; stroke: #6f777f; stroke-width: 0.55; }
 .face-top { fill: color-mix(in srgb, var(--tint), white 28%); }
 .face-front { fill: var(--tint); }
 .face-side { fill: color-mix(in srgb, var(--tint), #1c2733 22%); }
 .face-holes { stroke-width: 1.7; stroke-linecap: round; opacity: 0.55; }
 
-.guide { stroke: #c2410c; stroke-width: 0.7; stroke-dasharray: 4 3; opacity: 0.7; pointer-events: none; }
+.guide { stroke: var(--accent-ink); stroke-width: 1.1; stroke-dasharray: 3 2; pointer-events: none; }
 
 .balloon line { stroke: var(--ink); stroke-width: 0.9; }
 .tip { fill: var(--ink); stroke: white; stroke-width: 0.8; }
@@ -26,3 +26,6 @@ text {
   text-anchor: middle;
   dominant-baseline: central;
 }
+
+figure { margin: 0; break-inside: avoid; }
+figcaption { color: var(--muted-foreground); font-size: 0.75rem; text-align: center; overflow-wrap: anywhere; }

@@ -2,6 +2,13 @@ import ../drawing/balloons
 import ../drawing/scene { Scene, Subject }
 import ../rules/callouts { Callouts }
 
+pub view Figure(number: Int, title: Str, subject: Subject, callouts: Callouts) {
+  <figure id="figure-{number}">
+    <Drawing subject={subject} callouts={callouts} label="Figure {number}"/>
+    <figcaption><b>"Figure {number}"</b>" {title}"</figcaption>
+  </figure>
+}
+
 pub view Drawing(subject: Subject, callouts: Callouts, label: Str) {
   live laid_out = Scene.of(subject)
 
@@ -9,7 +16,7 @@ pub view Drawing(subject: Subject, callouts: Callouts, label: Str) {
     for at, shape in @laid_out.shapes key at {
       <g
         class="solid {shape.material.name}"
-        class.fitted={subject.fitted.has(shape.part)}
+        class.fitted={subject.fitted.has(shape.part) and not subject.loose.is_empty()}
         data-part={shape.part.name}
       >
         for side, face in shape.faces key side {

@@ -1,0 +1,18 @@
+.step {
+  display: flex;
+  flex-wrap: wrap;
+  gap: 0.5rem 1.25rem;
+  padding: 1rem 0;
+  border-top: 1px solid var(--rule);
+  break-inside: avoid;
+}
+
+.step:first-of-type { padding-top: 0.25rem; border-top: 0; }
+.words { flex: 1 1 12rem; min-width: 0; overflow-wrap: anywhere; }
+.step :global(figure) { flex: 1.3 1 16rem; }
+
+h4 { display: flex; align-items: baseline; gap: 0.55rem; margin: 0; font-size: 1rem; }
+.step-number { flex: none; color: var(--accent-ink); font-size: 1.7rem; font-weight: 800; line-height: 1; }
+p { margin: 0.5rem 0 0; line-height: 1.65; }
+a { color: var(--accent-ink); font-weight: 600; }
+a, .unbroken { white-space: nowrap; }

@@ -1,0 +1,58 @@
+// One step of the manual, with its text and its figure.
+import ../drawing/scene { Subject }
+import ../rules/callouts { Callouts }
+import ../rules/draft { Draft }
+import ../rules/options { Build }
+import ../rules/steps { Span }
+import ./figure { Figure }
+
+pub view Instruction(draft: Draft, at: Size, callouts: Callouts) {
+  step = draft.steps.get(at) else return
+
+  <section class="step" id="step-{at + 1}">
+    <div class="words">
+      <h4><span class="step-number">"{at + 1}"</span>" {step.title}"</h4>
+      for position, paragraph in step.paragraphs() key position {
+        <p>
+          for index, span in paragraph key index {
+            <Phrase span={span} build={draft.build} callouts={callouts}/>
+          }
+        </p>
+      }
+    </div>
+    if draft.figure_number(at) is some(number) {
+      <Figure
+        number={number}
+        title={step.title}
+        subject={Subject.at_step(draft, at)}
+        callouts={callouts}
+      />
+    }
+  </section>
+}
+
+view Phrase(span: Span, build: Build, callouts: Callouts) {
+  match span {
+    :paragraph => {}
+    :words(text) | :mistake(:unreadable(text)) | :mistake(:typed_number(text)) => "{text}"
+    :fit(part) => {
+      <b>{part.noun(build)}</b>
+      <span class="unbroken">" "<span class="callout">{callouts.number(part)}</span></span>
+    }
+    :part(part) => {
+      "{part.noun(build)}"
+      <span class="unbroken">" "<span class="callout">{callouts.number(part)}</span></span>
+    }
+    :fasten(fastener, count) => {
+      <span class="unbroken">
+        <b>"{count}"</b>
+        " {fastener.noun(count)} "
+        <span class="letter">{callouts.letter(fastener)}</span>
+      </span>
+    }
+    :reference(:step(_), some(number)) => <a href="#step-{number}">"step {number}"</a>
+    :reference(:figure(_), some(number)) => <a href="#figure-{number}">"figure {number}"</a>
+    :reference(:step(_), none) => "step ??"
+    :reference(:figure(_), none) => "figure ??"
+  }
+}
