@@ -24,3 +24,5 @@
 
 .callout { border-radius: 50%; }
 .letter { border-radius: 3px; background: var(--foreground); color: var(--background); }
+
+.lead { margin: 0 0 0.8rem; color: var(--muted-foreground); font-size: 0.85rem; }

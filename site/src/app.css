@@ -1,15 +1,29 @@
-.app { display: grid; grid-template: auto minmax(0, 1fr) / 16.5rem minmax(0, 1fr); height: 100dvh; }
-
 header {
   display: flex;
   grid-column: 1 / -1;
   align-items: center;
-  gap: 0.5rem;
-  padding: 0.55rem 1rem;
+  gap: 0.25rem;
+  min-height: 3rem;
+  padding: 0 1rem;
   background: var(--ink);
   color: white;
 }
 
-h1 { margin: 0; font-size: 1.05rem; }
-main { display: grid; grid-template: 100% / 1fr 1fr; }
-.desk { padding: 1rem; overflow-y: auto; background: var(--muted); }
+h1 { display: flex; align-items: center; gap: 0.5rem; margin: 0 auto 0 0; font-size: 1.05rem; }
+h1 :global(svg) { color: #ff9257; }
+
+.workspace :global([role=tablist]) { min-height: 3rem; padding-inline: 1rem; }
+.panel { display: block; position: relative; margin: 0; padding: 1rem; }
+.desk { height: 100%; padding: 1rem; overflow-y: auto; background: var(--muted); }
+
+@media screen and (min-width: 64rem) {
+  .app { display: grid; grid-template: auto minmax(0, 1fr) / 16.5rem minmax(0, 1fr); height: 100dvh; }
+  .workspace { display: grid; grid-template: auto minmax(0, 1fr) / minmax(0, 1fr); height: 100%; }
+  .panel { overflow-y: auto; }
+}
+
+/* On a phone and on paper, the two halves follow one another. */
+@media print, (width < 64rem) {
+  .halves, .halves > :global(*) { display: block; height: auto; min-width: 0 !important; overflow: visible; }
+  .halves > :global([role=separator]) { display: none; }
+}

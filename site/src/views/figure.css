@@ -8,6 +8,7 @@ svg { display: block; width: 100%; }
 
 .solid { stroke: var(--ink); stroke-width: 0.7; stroke-linejoin: round; }
 .solid.fitted { --tint: #f6f6f4; stroke: #6f777f; stroke-width: 0.55; }
+.solid.lit { --tint: #ffd23f; }
 .face-top { fill: color-mix(in srgb, var(--tint), white 28%); }
 .face-front { fill: var(--tint); }
 .face-side { fill: color-mix(in srgb, var(--tint), #1c2733 22%); }
@@ -18,6 +19,7 @@ svg { display: block; width: 100%; }
 .balloon line { stroke: var(--ink); stroke-width: 0.9; }
 .tip { fill: var(--ink); stroke: white; stroke-width: 0.8; }
 .ring { fill: white; stroke: var(--ink); stroke-width: 1.3; }
+.lit .ring { fill: #ffd23f; }
 
 text {
   fill: var(--ink);

@@ -1,0 +1,71 @@
+// The large exploded drawing, with its key.
+import extra/zoomable { Zoomable }
+import ../drawing/scene { Subject }
+import ../rules/parts { Part }
+import ../state/model
+import ./figure { Drawing }
+
+const glide_ms = 700.0
+
+pub view DrawingBoard() {
+  var percent_apart = 100
+  var pointed: Part? = none
+  live subject = Subject.exploded(model.build, F64(@percent_apart) / 100.0)
+
+  action glide_to(goal: Int) {
+    restart if running
+
+    from = F64(@percent_apart)
+    start = await Window.next_frame()
+    while not Window.matches_media("(prefers-reduced-motion: reduce)") {
+      progress = (await Window.next_frame() - start) / glide_ms
+      if progress >= 1.0 { break }
+      eased = progress * progress * (3.0 - 2.0 * progress)
+      @percent_apart = (from + (F64(goal) - from) * eased).to_int_clamped(0, 100)
+    }
+
+    @percent_apart = goal
+  }
+
+  <div class="board light">
+    <Zoomable label="Exploded drawing">
+      <Drawing
+        subject={@subject}
+        callouts={model.callouts}
+        label="The bench and its parts"
+        lit={@pointed}
+        on.point={@pointed = value}
+      />
+    </Zoomable>
+  </div>
+  <div class="controls">
+    <button class="small" on.click={glide_to(if @percent_apart == 100 { 0 } else { 100 })}>
+      if @percent_apart == 100 { "Assemble" } else { "Explode" }
+    </button>
+    <input
+      type="range"
+      aria-label="How far apart"
+      min="0"
+      max="100"
+      value={edit @percent_apart}
+      on.input={glide_to.stop()}
+    />
+  </div>
+  <ul class="legend" aria-label="Parts, each linked to the step that fits it">
+    for part in model.callouts.parts {
+      <li
+        class.lit={@pointed == part}
+        on.pointerenter={@pointed = part}
+        on.pointerleave={@pointed = none}
+      >
+        <span class="callout">{model.callouts.number(part)}</span>
+        " {part.noun(model.build)} "
+        if model.draft.fitted_in(part) is some(step) {
+          <a href="#step-{step}">"step {step}"</a>
+        } else {
+          <small class="danger">"no step"</small>
+        }
+      </li>
+    }
+  </ul>
+}
