@@ -1,20 +1,42 @@
 // A configurator that redraws a workbench and its assembly manual together.
 import icons { Icon }
 import extra/panes { Pane, Panes }
+import widgets/shortcuts { Command }
 import widgets/tabs
+import widgets/tooltips
 import ./state/model
+import ./state/source
 import ./state/workspace { Tab }
 import ./views/bag_check { BagCheck }
 import ./views/drawing_board { DrawingBoard }
 import ./views/option_panel { OptionPanel }
 import ./views/sheet { Sheet }
+import ./views/toolbar { Toolbar }
+import ./views/topic_list { TopicList }
 
 const layout = [Pane { label: "Workspace", least: 360 }, Pane { label: "Manual", least: 380 }]
 
+type Shortcut = undo | redo
+
+const commands = [
+  Command { id: Shortcut.undo, label: "Undo", keys: "mod+z" },
+  Command { id: Shortcut.redo, label: "Redo", keys: "mod+shift+z" },
+]
+
 view Page() {
-  <div class="app">
+  var listener = shortcuts.Listener()
+
+  <div
+    class="app"
+    on.keydown={match @listener.press(event, commands) {
+      some(:undo) => source.step_back()
+      some(:redo) => source.step_forward()
+      none => {}
+    }}
+  >
     <header class="dark">
       <h1><Icon name={icons.drafting_compass}/>"One Manual Per Model"</h1>
+      <Toolbar/>
     </header>
     <OptionPanel/>
     <main>
@@ -28,6 +50,7 @@ view Page() {
         }
       </Panes>
     </main>
+    <tooltips.Tooltips/>
   </div>
 }
 
@@ -43,8 +66,14 @@ view Workspace() {
       view label(tab) { {tab.label} }
     </tabs.Tabs>
     <tabs.Panel id="workspace" class="panel">
+      if source.is_unreadable {
+        <p class="alert warning" role="alert">
+          "The passages saved in this browser couldn't be read, so these are the samples."
+        </p>
+      }
       match workspace.tab {
         :drawing => <DrawingBoard/>
+        :passages => <TopicList/>
         :bag => <BagCheck/>
       }
     </tabs.Panel>

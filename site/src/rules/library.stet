@@ -1,4 +1,5 @@
 // What the writers maintain: one library of topics, from which every build's manual is made.
+import json { Json }
 import ./options { Choice }
 
 pub table Picture | label: Str {
@@ -22,3 +23,66 @@ pub data Topic {
 
 // What a reference calls the exploded drawing, which is figure 1 of every manual.
 pub const overview = "overview"
+
+// The topics are in the order that the writers prefer. A file whose names clash isn't read.
+pub data Library { topics: List<Topic> }
+  where has_usable_names(topics), "must give each topic a name of its own"
+
+pub Library is Json
+
+fn has_usable_names(topics: [Topic]) -> Bool {
+  topics.all(topic => topic.name != overview and topic.name == slug(topic.name))
+    and Set.of(topics.map(topic => topic.name)).size == topics.size
+}
+
+// Turns "Oil the top!" into "oil-the-top".
+fn slug(title: Str) -> Text {
+  var plain = ""
+  for letter in title.lower_ascii().chars {
+    plain.push_char(if letter is 'a'..='z' | '0'..='9' { letter } else { ' ' })
+  }
+
+  if plain.is_blank() { "topic" } else { plain.words().list().join("-") }
+}
+
+pub fn Library.topic(self, name: Str) -> Topic? { @topics.first_where(topic => topic.name == name) }
+
+// A name for a new topic with this title.
+pub fn Library.free_name(self, title: Str) -> Text {
+  var name = slug(title), suffix = 1
+  while name == overview or @topic(name) is not none {
+    suffix += 1
+    name = "{slug(title)}-{suffix}"
+  }
+
+  name
+}
+
+pub type Change =
+  | add(Topic)
+  | revise(Topic)
+  | remove(name: Text)
+  | move(name: Text, before: Text?)
+  | replace_all(Library)
+
+// Another tab may have added or removed the topic meanwhile, and then the change does nothing.
+pub fn Library.after(self, change: Change) -> Library {
+  var topics = @topics
+  match change {
+    :add(topic) => if @topic(topic.name) is none { topics.push(topic) }
+    :revise(topic) => for edit it in topics {
+      if it.name == topic.name { it = topic }
+    }
+    :remove(name) => {
+      topics.retain(it => it.name != name)
+      for edit it in topics { it.after.retain(other => other != name) }
+    }
+    :move(name, before) => if topics.find_where(it => it.name == name) is some(from) {
+      moved = topics.remove(from)
+      topics.insert(topics.find_where(it => it.name == before) else topics.size, moved)
+    }
+    :replace_all(other) => return other
+  }
+
+  Library { topics }
+}

@@ -86,3 +86,11 @@ pub fn Build.code(self) -> Text {
 pub fn Build.from_code(code: Str) -> Build? {
   all_builds().first_where(build => build.code() == code)
 }
+
+// Says what a list of tags means, as in "Steel legs or Timber legs + Lower shelf".
+pub fn describe(tags: [Choice]) -> Text {
+  Group.all
+    .map(group => group.choices().filter(it => tags.has(it)).map(it => "{it.label}").join(" or "))
+    .filter(alternatives => not alternatives.is_empty())
+    .join(" + ")
+}

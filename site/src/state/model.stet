@@ -4,11 +4,11 @@ import router
 import ../rules/callouts { Callouts }
 import ../rules/draft { Draft }
 import ../rules/options { Build, Choice }
-import ../rules/sample
 import ../rules/steps { ParsedTopic }
+import ./source
 
 pub live build = Build.from_code(router.query("model") else "") else Build.showroom()
-pub live parsed_topics = sample.topics().map(topic => ParsedTopic(topic))
+pub live parsed_topics = source.current.topics.map(topic => ParsedTopic(topic))
 pub live draft = Draft.compose(@parsed_topics, @build)
 pub live callouts = Callouts(@draft)
 

@@ -2,6 +2,7 @@
 
 pub table Tab | label: Str {
   drawing     | "Drawing"
+  passages    | "Passages"
   bag         | "Bag"
 }
 

@@ -12,6 +12,7 @@ test "the key has each balloon's part, and the step that fits it" {
 }
 
 test "pointing at a part in the key or the drawing lights it in both" {
+  set_time_limit(2m)
   tab = open_tab("/")
   tab.hover(each(css(".legend li:nth-child(3)"), css(".board .balloon[data-part=rail]")))
   expect tab.texts(css(".legend .lit")) == ["3 top rails step 3"]

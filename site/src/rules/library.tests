@@ -1,0 +1,40 @@
+import ./helpers { topic }
+
+fn abc() -> Library {
+  Library {
+    topics: [topic("a", ""), Topic { ..topic("b", ""), after: ["a", "c"] }, topic("c", "")],
+  }
+}
+
+fn names(library: Library) -> Text { library.topics.map(it => it.name).join(" ") }
+
+test "a new topic's name comes from its title, and is never taken or reserved" {
+  expect abc().free_name(" Oil the top! ") == "oil-the-top"
+  expect abc().free_name("A") == "a-2"
+  expect abc().free_name("Overview") == "overview-2"
+  expect abc().free_name("組立") == "topic"
+}
+
+test "any titles can be added" (titles: List<Text>) {
+  var library = abc()
+  for title in titles {
+    library = library.after(:add(topic(library.free_name(title), "")))
+  }
+
+  expect library.topics.size == 3 + titles.size
+}
+
+test "topics are moved, and one that's removed is no longer waited for" {
+  expect names(abc().after(:move("c", "b"))) == "a c b"
+  expect names(abc().after(:move("a", none))) == "b c a"
+  expect names(abc().after(:remove("a"))) == "b c"
+  expect abc().after(:remove("a")).topics[0].after == ["c"]
+  expect abc().after(each(:revise(topic("z", "")), :move("z", "a"), :add(topic("a", "x")))) == abc()
+}
+
+test "a library reads back from JSON, unless its names can't be referred to" {
+  text = json.encode(abc())
+  expect json.try_decode<Library>(text) == abc()
+  renamed = text.replace(`"name":"c"`, "\"name\":\"{each("a", "overview", "two words", "")}\"")
+  expect json.try_decode<Library>(renamed) is none
+}

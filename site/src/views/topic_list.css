@@ -1,0 +1,7 @@
+.topics { gap: 3px; }
+.topics > :global(li) { padding-block: 0.1rem; }
+.topic { display: flex; flex: 1; align-items: center; gap: 0.5rem; min-width: 0; }
+.position { flex: none; width: 1.4rem; color: var(--primary-text); text-align: right; }
+.title { flex: 1 0 40%; font-weight: 600; text-align: left; overflow-wrap: anywhere; }
+.tags { color: var(--muted-foreground); font-size: 0.72rem; text-align: right; }
+.absent .position, .absent .title { color: var(--muted-foreground); font-weight: 400; }

@@ -1,0 +1,63 @@
+import test_tabs { BrowserTab, css, open_tab }
+
+with test_tabs
+
+fn open_topics() -> BrowserTab {
+  tab = open_tab("/?model=WB-MS0-0000")
+  tab.click("Passages")
+  tab
+}
+
+fn move_up(tab: BrowserTab, row: Int, places: Int) {
+  tab.focus(css(".topics > li:nth-child({row}) > button"))
+  tab.press("space")
+  for _ in 0..places { tab.press("up") }
+  tab.press("space")
+}
+
+test "each topic shows its step in this build, and its tags" {
+  tab = open_topics()
+  expect tab.texts(css(".position")).join(" ") == "1 2 3 – 4 5 – 6 – – 7 – – – – – – – – – 8"
+  expect tab.texts(css(".tags"))
+    .has("Swivel casters or Retractable casters + Sockets only or Sockets with lamp")
+}
+
+test "a topic that's moved to the top still waits its turn, and the move is saved" {
+  set_time_limit(2m)
+  tab = open_topics()
+  move_up(tab, 8, 7)
+  expect tab.texts(css(".topic .title"))[0] == "Screw in the feet"
+  tab.reload()
+  expect tab.texts(css(".step h4"))[..4]
+    == ["1 Unpack and count", "2 Mount the leg frames", "3 Screw in the feet", "4 Join the frames"]
+  expect tab.texts(css(".parts li"))[2] == "3 leveling foot ×4"
+}
+
+test "a move is undone and redone, by button or by key" {
+  set_time_limit(2m)
+  tab = open_topics()
+  expect tab.is_disabled("Undo")
+  move_up(tab, 8, 2)
+  tab.click("Undo")
+  expect tab.texts(css("#step-5 h4")) == ["5 Square and tighten"]
+  tab.click("Redo")
+  expect tab.texts(css("#step-5 h4")) == ["5 Screw in the feet"]
+  tab.press("ctrl+z")
+  expect tab.texts(css("#step-5 h4")) == ["5 Square and tighten"]
+}
+
+test "two tabs keep each other's changes, and neither can undo the other's" {
+  set_time_limit(2m)
+  (first, second) = (open_topics(), open_topics())
+  move_up(first, 8, 2)
+  move_up(second, 2, 1)
+  titles = first.texts(css(".topic .title"))
+  expect titles[0] == "Mount the leg frames" and titles[5] == "Screw in the feet"
+  expect first.is_disabled("Undo") and not second.is_disabled("Undo")
+}
+
+test "a saved library that can't be read is reported" {
+  tab = open_topics()
+  tab.store(:local, "library", "not JSON")
+  expect tab.has_text(css(".alert"), "couldn't be read")
+}
