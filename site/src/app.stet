@@ -12,6 +12,7 @@ import ./views/drawing_board { DrawingBoard }
 import ./views/option_panel { OptionPanel }
 import ./views/sheet { Sheet }
 import ./views/toolbar { Toolbar }
+import ./views/topic_editor { TopicEditor }
 import ./views/topic_list { TopicList }
 
 const layout = [Pane { label: "Workspace", least: 360 }, Pane { label: "Manual", least: 380 }]
@@ -73,7 +74,11 @@ view Workspace() {
       }
       match workspace.tab {
         :drawing => <DrawingBoard/>
-        :passages => <TopicList/>
+        :passages => if source.current.topic(workspace.editing else "") is some(topic) {
+          <TopicEditor key={topic.name} topic={topic}/>
+        } else {
+          <TopicList/>
+        }
         :bag => <BagCheck/>
       }
     </tabs.Panel>

@@ -21,6 +21,11 @@ pub data Topic {
   passages: List<Passage>,
 }
 
+// What to call a topic, even while its title is blank.
+pub fn Topic.heading(self) -> Text {
+  if @title.is_blank() { @name } else { @title }
+}
+
 // What a reference calls the exploded drawing, which is figure 1 of every manual.
 pub const overview = "overview"
 

@@ -16,3 +16,7 @@ h4 { display: flex; align-items: baseline; gap: 0.55rem; margin: 0; font-size: 1
 p { margin: 0.5rem 0 0; line-height: 1.65; }
 a { color: var(--accent-ink); font-weight: 600; }
 a, .unbroken { white-space: nowrap; }
+
+.step { position: relative; }
+.step > button { position: absolute; top: 0.5rem; right: 0; color: var(--muted-foreground); }
+@media print { .step > button { display: none; } }

@@ -1,9 +1,11 @@
 // One step of the manual, with its text and its figure.
+import icons { Icon }
 import ../drawing/scene { Subject }
 import ../rules/callouts { Callouts }
 import ../rules/draft { Draft }
 import ../rules/options { Build }
 import ../rules/steps { Span }
+import ../state/workspace
 import ./figure { Figure }
 
 pub view Instruction(draft: Draft, at: Size, callouts: Callouts) {
@@ -28,6 +30,14 @@ pub view Instruction(draft: Draft, at: Size, callouts: Callouts) {
         callouts={callouts}
       />
     }
+    <button
+      class="ghost icon small"
+      aria-label="Edit step {at + 1}"
+      data-tip="Edit this step"
+      on.click={workspace.open_topic(step.topic)}
+    >
+      <Icon name={icons.pencil}/>
+    </button>
   </section>
 }
 

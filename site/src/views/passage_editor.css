@@ -1,0 +1,17 @@
+.passage {
+  display: grid;
+  grid-template-columns: minmax(0, 1fr);
+  gap: 0.3rem;
+  padding: 0.2rem 0.6rem 0.6rem;
+  border: 1px dashed var(--input);
+  border-radius: var(--radius);
+}
+
+.included { border: 1px solid var(--border); background: var(--muted); }
+.heading { display: flex; align-items: center; gap: 0.6rem; }
+label { font-size: 0.8rem; font-weight: 700; }
+small { flex: 1; color: var(--muted-foreground); }
+.included small { color: var(--primary-text); }
+
+textarea { width: 100%; min-height: 3rem; font: 0.82rem/1.55 var(--font-code); }
+.passage:not(.included) textarea { color: var(--muted-foreground); }

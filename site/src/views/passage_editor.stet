@@ -1,0 +1,47 @@
+// One passage of a topic, with its tags.
+import icons { Icon }
+import ../rules/library { Passage, Topic }
+import ../state/model
+import ../state/source
+import ./pickers { TagPicker }
+
+pub view PassageEditor(topic: Topic, at: Size) {
+  fn revise(passage: Passage, field: Text? = none) {
+    var revised = copy topic
+    revised.passages[at] = passage
+    source.make(:revise(revised), field: field)
+  }
+
+  fn remove() {
+    var revised = copy topic
+    _ = revised.passages.remove(at)
+    source.make(:revise(revised))
+  }
+
+  passage = topic.passages.get(at) else return
+  is_included = model.build.matches(topic.tags) and model.build.matches(passage.tags)
+
+  <div class="passage" class.included={is_included}>
+    <div class="heading">
+      <label for="passage-{at + 1}">"Passage {at + 1}"</label>
+      <small>
+        if is_included { "In this build" } else { "Not in this build" }
+      </small>
+      <button class="ghost icon small" aria-label="Remove passage {at + 1}" on.click={remove()}>
+        <Icon name={icons.x}/>
+      </button>
+    </div>
+    <textarea
+      id="passage-{at + 1}"
+      value={passage.text}
+      on.input={revise(Passage { ..passage, text: value }, field: "{topic.name} {at}")}
+      on.blur={source.stop_typing()}
+    ></textarea>
+    <TagPicker
+      label="Tags of passage {at + 1}"
+      tags={passage.tags}
+      when_empty="Add a tag, to keep this passage to some builds"
+      on.change={revise(Passage { ..passage, tags: value })}
+    />
+  </div>
+}

@@ -1,0 +1,84 @@
+import test_tabs { css }
+import ./visits { edit_topic, open_plain, pick }
+
+with test_tabs
+
+test "a new topic becomes a step once it has words, and only in the builds that it's tagged for" {
+  set_time_limit(2m)
+  tab = open_plain()
+  tab.click("Passages")
+  expect tab.is_disabled("Add topic")
+  tab.type("New topic's title", "Oil the top")
+  tab.click("Add topic")
+  expect tab.is_visible("No step in this build")
+  tab.type("Passage 1", "Oil the [worktop] before [step legs].")
+  expect tab.texts(css("#step-9 p")) == ["Oil the worktop 1 before step 2."]
+  pick(tab, "Only for", "Timber legs")
+  expect tab.count(css(".step")) == 8
+  tab.click("Timber legs")
+  tab.reload()
+  expect tab.texts(css("#step-9 h4")) == ["9 Oil the top"]
+}
+
+test "a passage is added, tagged and removed" {
+  set_time_limit(2m)
+  tab = open_plain()
+  edit_topic(tab, "square")
+  tab.click("Add a passage")
+  expect tab.is_focused("Passage 2")
+  tab.type("Passage 2", "Mind the wood.")
+  pick(tab, "Tags of passage 2", "Timber legs")
+  expect tab.texts(css(".passage small")) == ["In this build", "Not in this build"]
+  tab.click("Timber legs")
+  tab.click("Remove passage 1")
+  expect tab.value("Passage 1") == "Mind the wood."
+  expect tab.texts(css("#step-5 p")) == ["Mind the wood."]
+}
+
+test "a step moves after a part that it mentions, or a topic that it's told to follow" {
+  set_time_limit(2m)
+  tab = open_plain()
+  edit_topic(tab, "square")
+  if each(true, false) {
+    tab.type("Passage 1", "Mind the [foot].")
+  } else {
+    pick(tab, "Comes after", "Screw in the feet")
+  }
+
+  expect tab.texts(css(".step h4"))[4..6] == ["5 Screw in the feet", "6 Square and tighten"]
+  expect tab.is_visible("Step 6 in this build")
+}
+
+test "giving a step a figure renumbers the later figures, and the references to them" {
+  set_time_limit(2m)
+  tab = open_plain()
+  tab.click("Swivel casters")
+  expect tab.texts(css("#step-7 a")) == ["figure 5"]
+  tab.click("Edit step 5")
+  tab.type("Figure", "The bench, upside down")
+  expect tab.texts(css("#step-7 a")) == ["figure 6"]
+  expect tab.texts(css("#figure-6 figcaption")) == ["Figure 6 Fit the casters"]
+}
+
+test "Undo takes back all that was typed in one field, and then a deletion" {
+  set_time_limit(2m)
+  tab = open_plain()
+  edit_topic(tab, "feet")
+  tab.click("Delete topic")
+  edit_topic(tab, "legs")
+  for title in ["L", "Le", "Legs"] { tab.type("Title", title) }
+  tab.click("Undo")
+  expect tab.value("Title") == "Mount the leg frames" and tab.count(css(".step")) == 7
+  tab.click("Undo")
+  expect tab.count(css(".step")) == 8 and tab.is_disabled("Undo")
+}
+
+test "an edit that can't be saved still shows, and the writer is told" {
+  set_time_limit(2m)
+  tab = open_plain()
+  edit_topic(tab, "legs")
+  tab.set_storage_full(true)
+  tab.type("Title", "Legs")
+  expect tab.texts(css("#step-2 h4")) == ["2 Legs"]
+  expect tab.has_text(css("body"), "save")
+}
