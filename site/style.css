@@ -6,6 +6,8 @@
   --radius: 7px;
   --ink: #1c2733;
   --accent-ink: #c2410c;
+  --good: light-dark(#15803d, #4ade80);
+  --bad: light-dark(#c81e1e, #f87171);
   --font-code: ui-monospace, "SF Mono", Menlo, Consolas, "DejaVu Sans Mono", monospace;
 }
 
@@ -26,3 +28,8 @@
 .letter { border-radius: 3px; background: var(--foreground); color: var(--background); }
 
 .lead { margin: 0 0 0.8rem; color: var(--muted-foreground); font-size: 0.85rem; }
+
+@page {
+  margin: 15mm;
+  @bottom-right { content: counter(page) " / " counter(pages); font: 9pt sans-serif; }
+}

@@ -14,7 +14,6 @@ h1 :global(svg) { color: #ff9257; }
 
 .workspace :global([role=tablist]) { min-height: 3rem; padding-inline: 1rem; }
 .panel { display: block; position: relative; margin: 0; padding: 1rem; }
-.desk { height: 100%; padding: 1rem; overflow-y: auto; background: var(--muted); }
 
 @media screen and (min-width: 64rem) {
   .app { display: grid; grid-template: auto minmax(0, 1fr) / 16.5rem minmax(0, 1fr); height: 100dvh; }
@@ -26,4 +25,8 @@ h1 :global(svg) { color: #ff9257; }
 @media print, (width < 64rem) {
   .halves, .halves > :global(*) { display: block; height: auto; min-width: 0 !important; overflow: visible; }
   .halves > :global([role=separator]) { display: none; }
+}
+
+@media print {
+  header, .workspace, .app > :global(aside) { display: none; }
 }

@@ -8,9 +8,9 @@ import ./state/model
 import ./state/source
 import ./state/workspace { Tab }
 import ./views/bag_check { BagCheck }
+import ./views/desk { Desk }
 import ./views/drawing_board { DrawingBoard }
 import ./views/option_panel { OptionPanel }
-import ./views/sheet { Sheet }
 import ./views/toolbar { Toolbar }
 import ./views/topic_editor { TopicEditor }
 import ./views/topic_list { TopicList }
@@ -35,6 +35,7 @@ view Page() {
       none => {}
     }}
   >
+    <title>"{model.build.code()} · One Manual Per Model"</title>
     <header class="dark">
       <h1><Icon name={icons.drafting_compass}/>"One Manual Per Model"</h1>
       <Toolbar/>
@@ -46,7 +47,7 @@ view Page() {
           if index == 0 {
             <Workspace/>
           } else {
-            <div class="desk"><Sheet draft={model.draft}/></div>
+            <Desk/>
           }
         }
       </Panes>

@@ -3,7 +3,9 @@
 import router
 import ../rules/callouts { Callouts }
 import ../rules/draft { Draft }
+import ../rules/manual
 import ../rules/options { Build, Choice }
+import ../rules/proofreading
 import ../rules/steps { ParsedTopic }
 import ./source
 
@@ -11,6 +13,8 @@ pub live build = Build.from_code(router.query("model") else "") else Build.showr
 pub live parsed_topics = source.current.topics.map(topic => ParsedTopic(topic))
 pub live draft = Draft.compose(@parsed_topics, @build)
 pub live callouts = Callouts(@draft)
+pub live problems = proofreading.problems(@draft)
+pub live is_finished = manual.finish(@draft) is not none
 
 pub fn choose(choice: Choice) { show(@build.choosing(choice)) }
 

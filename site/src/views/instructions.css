@@ -20,3 +20,5 @@ a, .unbroken { white-space: nowrap; }
 .step { position: relative; }
 .step > button { position: absolute; top: 0.5rem; right: 0; color: var(--muted-foreground); }
 @media print { .step > button { display: none; } }
+
+mark { padding: 0 0.15rem; border-radius: 3px; outline: 1.5px solid #c81e1e; background: #fee2e2; color: #991b1b; }

@@ -4,6 +4,7 @@ import ../drawing/scene { Subject }
 import ../rules/callouts { Callouts }
 import ../rules/draft { Draft }
 import ../rules/options { Build }
+import ../rules/proofreading
 import ../rules/steps { Span }
 import ../state/workspace
 import ./figure { Figure }
@@ -17,7 +18,11 @@ pub view Instruction(draft: Draft, at: Size, callouts: Callouts) {
       for position, paragraph in step.paragraphs() key position {
         <p>
           for index, span in paragraph key index {
-            <Phrase span={span} build={draft.build} callouts={callouts}/>
+            if proofreading.span_fault(draft, at, span) is none {
+              <Phrase span={span} build={draft.build} callouts={callouts}/>
+            } else {
+              <mark><Phrase span={span} build={draft.build} callouts={callouts}/></mark>
+            }
           }
         </p>
       }

@@ -1,0 +1,55 @@
+// The manual, under the proofreader's verdict on it.
+import icons { Icon }
+import ../rules/proofreading { Problem }
+import ../rules/wording
+import ../state/model
+import ../state/source
+import ../state/workspace
+import ./sheet { Sheet }
+
+pub view Desk() {
+  <div class="desk">
+    <Verdict/>
+    // The browser's own Print command can't be turned off, so the styles keep a draft off paper.
+    <div class="paper" class.draft={not model.is_finished}><Sheet draft={model.draft}/></div>
+    if not model.is_finished {
+      <ul class="problems" aria-label="Problems">
+        for at, problem in model.problems key at { <ProblemRow problem={problem}/> }
+      </ul>
+    }
+  </div>
+}
+
+view Verdict() {
+  <div class="verdict">
+    <p role="status" class.finished={model.is_finished}>
+      if model.is_finished {
+        <Icon name={icons.circle_check}/>
+        <span><b>"Finished."</b>" References, fasteners and order all check out."</span>
+      } else {
+        <Icon name={icons.triangle_alert}/>
+        <span>
+          <b>"Draft."</b>
+          " {model.problems.size.with_noun("problem", "problems")} to mend before printing."
+        </span>
+      }
+    </p>
+    <button class="primary small" disabled={not model.is_finished} on.click={Window.print()}>
+      <Icon name={icons.printer}/>"Print manual"
+    </button>
+  </div>
+}
+
+view ProblemRow(problem: Problem) {
+  <li>
+    <p>
+      {wording.explain(problem, source.current)}
+      if wording.figures(problem.fault) is some(figures) { " {figures}" }
+    </p>
+    if problem.topic is some(name) {
+      <button class="small" on.click={workspace.open_topic(name)}>"Open topic"</button>
+    } else if problem.fault is :miscounted(_, _, _) {
+      <button class="small" on.click={workspace.show(:bag)}>"See tally"</button>
+    }
+  </li>
+}

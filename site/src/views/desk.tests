@@ -1,0 +1,81 @@
+import test_tabs { BrowserTab, css }
+import ./visits { edit_topic, open_plain }
+
+with test_tabs
+
+fn problems(tab: BrowserTab) -> List<Text> { tab.texts(css(".problems p")) }
+
+// Opens the plainest bench, with step 5 rewritten.
+fn with_step_five(text: Str) -> BrowserTab {
+  tab = open_plain()
+  edit_topic(tab, "square")
+  tab.type("Passage 1", text)
+  tab
+}
+
+test "a reference to a vanished step is marked, and stops the printing until the step is back" {
+  set_time_limit(2m)
+  tab = with_step_five("As in [step casters].")
+  expect problems(tab) == [
+    "“Square and tighten” refers to the step “Fit the casters”, which has vanished from the build.",
+  ]
+  expect tab.texts(css("mark")) == ["step ??"] and tab.is_disabled("Print manual")
+  tab.click("Swivel casters")
+  expect problems(tab) == [] and tab.is_enabled("Print manual")
+  expect tab.texts(css("#step-5 p")) == ["As in step 6."]
+}
+
+test "deleting a topic shows what depended on it, and a problem leads to its topic" {
+  set_time_limit(2m)
+  tab = open_plain()
+  edit_topic(tab, "turn-over")
+  tab.click("Delete topic")
+  expect problems(tab) == ["“Unpack and count” refers to “turn-over”, but no topic has that name."]
+  tab.click("Open topic")
+  expect tab.value("Title") == "Unpack and count"
+}
+
+test "a fastener that isn't in the bag is reported, and shows in the tally" {
+  set_time_limit(2m)
+  tab = with_step_five("Add [3 lock-pin].")
+  expect problems(tab) == ["The steps use more lock pins than the bag holds. 3 used, 0 packed."]
+  tab.click("See tally")
+  expect tab.texts(css("tr:has(.danger) td")) == ["?", "lock pin", "3 in step 5", "3", "0"]
+}
+
+test "fasteners that are left over are reported" {
+  set_time_limit(2m)
+  tab = open_plain()
+  edit_topic(tab, "legs")
+  tab.type("Passage 1", "[fit steel-frame] [5 coach-screw]")
+  expect problems(tab) == ["The steps leave coach screws in the bag. 5 used, 6 packed."]
+}
+
+test "each other slip is explained" {
+  set_time_limit(2m)
+  (text, complaint) = each(
+    (
+      "See step 3.",
+      "says “step 3”, which won't be renumbered. Name the topic in brackets instead.",
+    ),
+    ("Use the [sofa].", "has a bracket that can't be read: [sofa]"),
+    ("Use the [lamp].", "mentions the lamp, but the build has none."),
+    ("Add the [fit rail].", "fits the top rail, which an earlier step has fitted."),
+    ("See [figure unpack].", "refers to the figure of “Unpack and count”, which has none."),
+  )
+  expect problems(with_step_five(text)) == ["“Square and tighten” {complaint}"]
+}
+
+test "paper gets the finished manual alone, and never a draft" {
+  set_time_limit(2m)
+  tab = with_step_five("As in [step casters].")
+  tab.set_printing(true)
+  expect not tab.is_visible(css(".sheet")) and tab.is_visible(css(".problems"))
+  tab.set_printing(false)
+  tab.click("Swivel casters")
+  tab.set_printing(true)
+  expect tab.is_visible(css(".sheet"))
+  for control in ["Print manual", "Passages", "Undo", css("aside"), "Edit step 1"] {
+    expect not tab.is_visible(control)
+  }
+}
