@@ -1,0 +1,41 @@
+// Proofreads the manual of one build after another, and gathers the problems that they share.
+import ./draft { Draft }
+import ./library { Library }
+import ./options { Build, Choice }
+import ./proofreading
+import ./steps { ParsedTopic }
+import ./wording
+
+pub data Outcome { build: Build, steps: Size, is_finished: Bool }
+
+// One problem, and all the builds that have it.
+pub data Finding { key message: Text, topic: Text?, builds: List<Build> }
+
+pub data Audit { outcomes: List<Outcome> = [], findings: Map<Text, Finding> = Map() }
+
+pub fn Audit.check(edit self, build: Build, topics: [ParsedTopic], library: Library) {
+  draft = Draft.compose(topics, build)
+  problems = proofreading.problems(draft)
+  @outcomes.push(Outcome { build, steps: draft.steps.size, is_finished: problems.is_empty() })
+  for problem in problems {
+    message = wording.explain(problem, library)
+    edit finding =
+      @findings.get_or_insert(message, Finding { message, topic: problem.topic, builds: [] })
+
+    // Two of a build's problems may read alike.
+    if finding.builds.last() != build { finding.builds.push(build) }
+  }
+}
+
+pub fn Audit.drafts(self) -> Int { @outcomes.count(outcome => not outcome.is_finished) }
+
+// What the builds have in common, as tags. A group is left out if all its choices turn up.
+pub fn Finding.common_tags(self) -> List<Choice> {
+  seen = Choice.all.filter(choice => @builds.any(build => build.has(choice)))
+  seen.filter(choice => not choice.group.choices().all(other => seen.has(other)))
+}
+
+// The build with this problem that takes the fewest changes to reach from another.
+pub fn Finding.nearest(self, start: Build) -> Build? {
+  @builds.min_by(build => build.choices.count(choice => not start.has(choice)))
+}

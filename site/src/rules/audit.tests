@@ -1,0 +1,47 @@
+import ./helpers { topic }
+import ./library { Change }
+import ./sample
+import ./slips { Slip }
+
+fn audit_after(change: Change) -> Audit {
+  changed = Library { topics: sample.topics() }.after(change)
+  topics = changed.topics.map(it => ParsedTopic(it))
+  var audit = Audit {}
+  for build in options.all_builds() { audit.check(build, topics, changed) }
+  audit
+}
+
+fn summary(audit: Audit) -> List<Text> {
+  audit.findings.values()
+    .map(it => "{it.builds.size}, {options.describe(it.common_tags())}: {it.message}")
+}
+
+test "a forgotten tag spoils just the builds without drawers" {
+  audit = audit_after(:revise(Slip.lost_tag.spoiled_topic()))
+  expect summary(audit) == [
+    "216, No drawers: “Check your bench” refers to the step “Slide in each drawer”, which has vanished from the build.",
+  ]
+  expect audit.findings.values()[0].nearest(Build.showroom())
+    == Build.showroom().choosing(:no_drawers)
+}
+
+test "a count that suits three drawers is too many for one and too few for six" {
+  audit = audit_after(:revise(Slip.miscount.spoiled_topic()))
+  expect audit.drafts() == 432
+  expect summary(audit) == [
+    "216, One drawer: The steps use more M4 × 10 screws than the bag holds.",
+    "216, Six drawers: The steps leave M4 × 10 screws in the bag.",
+  ]
+}
+
+test "a part that can't be fitted in time is traced to the step that uses it" {
+  expect summary(audit_after(:revise(Slip.too_soon.spoiled_topic())))
+    == ["216, Six drawers: “Hang the drawer housing” uses the drawer before any step can fit it."]
+}
+
+test "a build counts once toward problems that read alike" {
+  added = topic("x", "[step y] [figure y]", tags: [:timber, :steel, :shelf])
+  expect summary(audit_after(:add(added))) == [
+    "288, Steel legs or Timber legs + Lower shelf: “x” refers to “y”, but no topic has that name.",
+  ]
+}
