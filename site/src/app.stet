@@ -4,9 +4,11 @@ import extra/panes { Pane, Panes }
 import widgets/shortcuts { Command }
 import widgets/tabs
 import widgets/tooltips
+import ./state/checking
 import ./state/model
 import ./state/source
 import ./state/workspace { Tab }
+import ./views/all_builds { AllBuilds }
 import ./views/bag_check { BagCheck }
 import ./views/desk { Desk }
 import ./views/drawing_board { DrawingBoard }
@@ -65,7 +67,12 @@ view Workspace() {
       selected={workspace.tab}
       on.select={workspace.show(value)}
     >
-      view label(tab) { {tab.label} }
+      view label(tab) {
+        {tab.label}
+        if tab == :builds and checking.latest.drafts() > 0 {
+          " "<span class="badge danger">"{checking.latest.drafts()}"</span>
+        }
+      }
     </tabs.Tabs>
     <tabs.Panel id="workspace" class="panel">
       if source.is_unreadable {
@@ -81,6 +88,7 @@ view Workspace() {
           <TopicList/>
         }
         :bag => <BagCheck/>
+        :builds => <AllBuilds/>
       }
     </tabs.Panel>
   </div>

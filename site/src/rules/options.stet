@@ -83,6 +83,10 @@ pub fn Build.code(self) -> Text {
   "WB-{codes[..3].join("")}-{codes[3..].join("")}"
 }
 
+pub fn Build.summary(self) -> Text {
+  "{@choices.map(choice => choice.label.lower_ascii()).join(", ")}."
+}
+
 pub fn Build.from_code(code: Str) -> Build? {
   all_builds().first_where(build => build.code() == code)
 }

@@ -6,6 +6,7 @@ pub table Tab | label: Str {
   drawing     | "Drawing"
   passages    | "Passages"
   bag         | "Bag"
+  builds      | "All builds"
 }
 
 pub var tab = Tab.drawing

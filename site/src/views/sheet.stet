@@ -51,7 +51,7 @@ view Cover(draft: Draft, callouts: Callouts) {
     <div>
       <p class="kicker">"Workbench assembly manual"</p>
       <h2>{draft.build.code()}</h2>
-      <p class="specification">{draft.build.choices.map(choice => "{choice.label}").join(", ")}</p>
+      <p class="specification">{draft.build.summary()}</p>
     </div>
     <Drawing
       subject={Subject.assembled(draft.build)}

@@ -1,0 +1,62 @@
+// How the library fares in every build.
+import ../rules/audit { Finding }
+import ../rules/options
+import ../rules/sample
+import ../rules/slips { Slip }
+import ../state/checking
+import ../state/model
+import ../state/source
+import ../state/workspace
+import ./build_map { BuildMap }
+
+pub view AllBuilds() {
+  (total, drafts) = (checking.latest.outcomes.size, checking.latest.drafts())
+
+  <h2 id="audit" aria-live="polite">
+    if checking.is_busy {
+      "Checking every build…"
+    } else if drafts == 0 {
+      "All {total} builds have a finished manual"
+    } else {
+      "{drafts} of {total} builds can't be printed"
+    }
+  </h2>
+  <div class="results" class.stale={checking.is_busy}>
+    <BuildMap outcomes={checking.latest.outcomes}/>
+    <ul class="findings">
+      for finding in checking.latest.findings.values() { <FindingRow finding={finding}/> }
+    </ul>
+  </div>
+  if source.current.topics == sample.topics() {
+    <p class="lead">
+      "To see what gets caught, plant a mistake in the sample passages. Undo takes it back."
+    </p>
+    <div class="row">
+      for slip in Slip.all {
+        <button class="small" on.click={source.make(:revise(slip.spoiled_topic()))}>
+          {slip.label}
+        </button>
+      }
+    </div>
+  }
+}
+
+view FindingRow(finding: Finding) {
+  live common = options.describe(finding.common_tags())
+
+  fn show_example() {
+    model.show(finding.nearest(model.build) else return)
+    if finding.topic is some(name) { workspace.open_topic(name) }
+  }
+
+  <li>
+    <div>
+      <p>{finding.message}</p>
+      <small>
+        "In {finding.builds.size.with_noun("build", "builds")}"
+        if not @common.is_empty() { ", all with: {@common}" }
+      </small>
+    </div>
+    <button class="small" on.click={show_example()}>"Show me"</button>
+  </li>
+}
