@@ -16,6 +16,14 @@ pub live callouts = Callouts(@draft)
 pub live problems = proofreading.problems(@draft)
 pub live is_finished = manual.finish(@draft) is not none
 
+// The build that was showing before this one.
+var previous: Build? = none
+pub live previous_draft = @previous.map(build => Draft.compose(@parsed_topics, build))
+
 pub fn choose(choice: Choice) { show(@build.choosing(choice)) }
 
-pub fn show(chosen: Build) { router.replace("?model={chosen.code()}") }
+pub fn show(chosen: Build) {
+  if chosen == @build { return }
+  @previous = @build
+  router.replace("?model={chosen.code()}")
+}

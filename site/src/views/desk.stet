@@ -11,7 +11,9 @@ pub view Desk() {
   <div class="desk">
     <Verdict/>
     // The browser's own Print command can't be turned off, so the styles keep a draft off paper.
-    <div class="paper" class.draft={not model.is_finished}><Sheet draft={model.draft}/></div>
+    <div class="paper" class.draft={not model.is_finished}>
+      <Sheet draft={model.draft} previous={model.previous_draft}/>
+    </div>
     if not model.is_finished {
       <ul class="problems" aria-label="Problems">
         for at, problem in model.problems key at { <ProblemRow problem={problem}/> }

@@ -1,5 +1,6 @@
 import ../rules/options { Group }
 import ../state/model
+import ./last_change { LastChange }
 
 pub view OptionPanel() {
   <aside aria-label="Options">
@@ -23,5 +24,6 @@ pub view OptionPanel() {
         </div>
       </fieldset>
     }
+    if model.previous_draft is some(before) { <LastChange before={before} now={model.draft}/> }
   </aside>
 }

@@ -49,3 +49,7 @@ li { margin: 0; padding: 0.12rem 0; overflow-wrap: anywhere; break-inside: avoid
 
 footer { padding-top: 0.6rem; border-top: 2px solid var(--ink); color: var(--muted-foreground); break-before: avoid; }
 .fresh-page { break-before: page; }
+
+.shift { display: inline; margin-left: 0.4rem; color: var(--muted-foreground); font-size: 0.68rem; white-space: nowrap; }
+.shift.added { padding: 0.05rem 0.35rem; border-radius: 3px; background: #dcfce7; color: #166534; font-weight: 700; }
+@media print { .shift { display: none; } }

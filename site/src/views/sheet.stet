@@ -1,17 +1,19 @@
 // The manual as it's printed.
 import ../drawing/scene { Subject }
 import ../rules/callouts { Callouts }
+import ../rules/comparison
 import ../rules/draft { Draft }
 import ./figure { Drawing, Figure }
 import ./hardware { BagList }
 import ./instructions { Instruction }
 
-pub view Sheet(draft: Draft) {
+// On the screen, the list of steps also shows how it differs from the `previous` one.
+pub view Sheet(draft: Draft, previous: Draft?) {
   live callouts = Callouts(draft)
   live bag_total = @callouts.fasteners.sum(fastener => fastener.packed(draft.build))
 
   <article class="sheet light" aria-label="Assembly manual">
-    <Cover draft={draft} callouts={@callouts}/>
+    <Cover draft={draft} previous={previous} callouts={@callouts}/>
     <section>
       <h3>
         "In the bag " <small>"{@bag_total} fasteners, actual size when printed at 100%"</small>
@@ -46,7 +48,7 @@ pub view Sheet(draft: Draft) {
   </article>
 }
 
-view Cover(draft: Draft, callouts: Callouts) {
+view Cover(draft: Draft, previous: Draft?, callouts: Callouts) {
   <header>
     <div>
       <p class="kicker">"Workbench assembly manual"</p>
@@ -63,7 +65,14 @@ view Cover(draft: Draft, callouts: Callouts) {
     <h3>"Steps"</h3>
     <ol class="contents">
       for at, step in draft.steps key step.topic {
-        <li><a href="#step-{at + 1}"><b>"{at + 1}"</b>" {step.title}"</a></li>
+        <li>
+          <a href="#step-{at + 1}"><b>"{at + 1}"</b>" {step.title}"</a>
+          match previous.map(before => comparison.shift(before, step.topic, at)) {
+            some(:added) => <small class="shift added">"new"</small>
+            some(:renumbered(was)) => <small class="shift">"was {was}"</small>
+            else => {}
+          }
+        </li>
       }
     </ol>
   </section>

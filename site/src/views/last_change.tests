@@ -1,0 +1,18 @@
+import test_tabs { css }
+import ./visits { open_plain }
+
+test "a change of options says which steps came, went and moved, and what it did to the bag"
+    with test_tabs {
+  tab = open_plain()
+  expect tab.texts(css(".changes li")) == []
+  tab.click("Adjustable legs")
+  expect tab.texts(css(".changes li"))
+    == ["+ Set the height", "3 steps renumbered", "+ 4 lock pins"]
+  expect tab.texts(css(".shift")) == ["new", "was 6", "was 7", "was 8"]
+  tab.click("Timber legs")
+  expect tab.is_visible("Changed from WB-MA0-0000")
+  expect tab.texts(css(".changes li")) == [
+    "− Set the height", "3 steps renumbered", "− 10 M8 × 60 bolts", "+ 10 M8 × 90 bolts",
+    "+ 2 coach screws", "− 4 lock pins",
+  ]
+}
