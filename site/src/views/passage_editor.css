@@ -9,9 +9,9 @@
 
 .included { border: 1px solid var(--border); background: var(--muted); }
 .heading { display: flex; align-items: center; gap: 0.6rem; }
-label { font-size: 0.8rem; font-weight: 700; }
+b { font-size: 0.8rem; }
 small { flex: 1; margin: 0; color: var(--muted-foreground); }
 .included small { color: var(--primary-text); }
 
-textarea { width: 100%; min-height: 3rem; font: 0.82rem/1.55 var(--font-code); }
-.passage:not(.included) textarea { color: var(--muted-foreground); }
+.passage :global(textarea) { width: 100%; min-height: 3rem; font: 0.82rem/1.55 var(--font-code); }
+.passage:not(.included) :global(textarea) { color: var(--muted-foreground); }

@@ -3,6 +3,7 @@ import icons { Icon }
 import ../rules/library { Passage, Topic }
 import ../state/model
 import ../state/source
+import ./passage_field { PassageField }
 import ./pickers { TagPicker }
 
 pub view PassageEditor(topic: Topic, at: Size) {
@@ -23,7 +24,7 @@ pub view PassageEditor(topic: Topic, at: Size) {
 
   <div class="passage" class.included={is_included}>
     <div class="heading">
-      <label for="passage-{at + 1}">"Passage {at + 1}"</label>
+      <b>"Passage {at + 1}"</b>
       <small>
         if is_included { "In this build" } else { "Not in this build" }
       </small>
@@ -31,12 +32,11 @@ pub view PassageEditor(topic: Topic, at: Size) {
         <Icon name={icons.x}/>
       </button>
     </div>
-    <textarea
-      id="passage-{at + 1}"
-      value={passage.text}
+    <PassageField
+      number={at + 1}
+      text={passage.text}
       on.input={revise(Passage { ..passage, text: value }, field: "{topic.name} {at}")}
-      on.blur={source.stop_typing()}
-    ></textarea>
+    />
     <TagPicker
       label="Tags of passage {at + 1}"
       tags={passage.tags}

@@ -1,0 +1,26 @@
+import ./notation
+import ./sample
+
+fn offered(typed: Str) -> List<Text> {
+  suggestions(typed, Library { topics: sample.topics() }).map(it => it.bracket)
+}
+
+test "the bracket at the caret is found, whether or not it's closed" {
+  expect bracket_at("a [ra b [lamp]", 5)
+    == OpenBracket { before: "a ", typed: "ra", after: " b [lamp]" }
+  expect bracket_at("a [rail] b", 5) == OpenBracket { before: "a ", typed: "ra", after: " b" }
+  expect bracket_at("a [rail] b", each(0, 2, 8, 99)) is none
+}
+
+test "suggestions go by names and titles, with the closest first" {
+  expect offered("step tighten") == ["[step square]"]
+  expect offered("lamp")[0] == "[lamp]"
+  expect offered("12 nut") == ["[12 m8-nut]", "[12 m6-nut]"]
+  expect offered("3 m4-screw per runn") == ["[3 m4-screw per runner]"]
+}
+
+test "everything that's offered can be read" {
+  for bracket in offered(each("", "4", "4 per")) {
+    expect notation.parse(bracket) is [token] and token is not :mistake(_)
+  }
+}
