@@ -3,6 +3,7 @@ import icons { Icon }
 import extra/panes { Pane, Panes }
 import widgets/shortcuts { Command }
 import widgets/tabs
+import widgets/toasts
 import widgets/tooltips
 import ./state/checking
 import ./state/model
@@ -54,6 +55,7 @@ view Page() {
         }
       </Panes>
     </main>
+    <toasts.ToastList/>
     <tooltips.Tooltips/>
   </div>
 }

@@ -1,7 +1,6 @@
 // How the library fares in every build.
 import ../rules/audit { Finding }
 import ../rules/options
-import ../rules/sample
 import ../rules/slips { Slip }
 import ../state/checking
 import ../state/model
@@ -27,7 +26,7 @@ pub view AllBuilds() {
       for finding in checking.latest.findings.values() { <FindingRow finding={finding}/> }
     </ul>
   </div>
-  if source.current.topics == sample.topics() {
+  if source.is_sample {
     <p class="lead">
       "To see what gets caught, plant a mistake in the sample passages. Undo takes it back."
     </p>

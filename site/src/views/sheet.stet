@@ -63,6 +63,7 @@ view Cover(draft: Draft, previous: Draft?, callouts: Callouts) {
   </header>
   <section>
     <h3>"Steps"</h3>
+    if draft.steps.is_empty() { <p>"No topic has anything to say about this build."</p> }
     <ol class="contents">
       for at, step in draft.steps key step.topic {
         <li>

@@ -1,4 +1,7 @@
 import icons { Icon }
+import widgets/dialog
+import widgets/menus
+import ../state/sharing
 import ../state/source
 
 pub view Toolbar() {
@@ -20,4 +23,33 @@ pub view Toolbar() {
   >
     <Icon name={icons.redo_2}/>
   </button>
+  <FileMenu/>
+}
+
+view FileMenu() {
+  var is_opening = false
+
+  fn open(files: [File]) {
+    sharing.open_file(files.first() else return)
+    @is_opening = false
+  }
+
+  <menus.Menu class="ghost">
+    view label() { "File"<Icon name={icons.chevron_down}/> }
+    <menus.MenuItem on.click={sharing.download()}>"Download the passages"</menus.MenuItem>
+    <menus.MenuItem on.click={@is_opening = true}>"Open passages…"</menus.MenuItem>
+    <menus.MenuItem disabled={source.is_sample} on.click={sharing.restore_sample()}>
+      "Restore the sample"
+    </menus.MenuItem>
+  </menus.Menu>
+  if @is_opening {
+    <dialog.Dialog aria-label="Open passages" on.close={@is_opening = false}>
+      <h2>"Open passages"</h2>
+      <p>"The file's topics take the place of all those that are here."</p>
+      <label>
+        "File of passages"<input type="file" accept=".json" on.change={open(event.files)}/>
+      </label>
+      <footer><button on.click={@is_opening = false}>"Cancel"</button></footer>
+    </dialog.Dialog>
+  }
 }

@@ -1,0 +1,31 @@
+// Passes the library between writers as a file.
+import browser
+import json
+import widgets/toasts
+import ../rules/library { Library }
+import ../rules/sample
+import ./source
+
+pub fn download() {
+  Files.download(File([json.pretty(json.encode(source.current))], "workbench-passages.json"))
+}
+
+pub action open_file(file: File) {
+  queue if running
+
+  text = await Files.read_text(file) else ""
+  opened = json.decode<Library>(text) catch error {
+    toasts.show("That isn't a file of passages, so nothing has changed ({error}).", kind: :error)
+    return
+  }
+
+  source.make(:replace_all(opened))
+  toasts.show(
+    "Opened {opened.topics.size.with_noun("topic", "topics")}. Undo brings back what was here."
+  )
+}
+
+pub fn restore_sample() {
+  source.make(:replace_all(Library { topics: sample.topics() }))
+  toasts.show("The sample is restored. Undo brings back what was here.")
+}

@@ -1,0 +1,46 @@
+import test_tabs { BrowserTab, css }
+import ./visits { edit_topic, open_plain }
+
+with test_tabs
+
+fn from_menu(tab: BrowserTab, item: Str) {
+  tab.click("File")
+  tab.click(item)
+}
+
+fn open_file(tab: BrowserTab, contents: [u8]) {
+  tab.add_file("passages.json", "application/json", contents)
+  from_menu(tab, "Open passages…")
+  tab.type("File of passages", "passages.json")
+}
+
+test "downloaded passages can be opened again, after the sample has been restored" {
+  set_time_limit(2m)
+  tab = open_plain()
+  edit_topic(tab, "legs")
+  tab.type("Title", "Legs")
+  from_menu(tab, "Download the passages")
+  from_menu(tab, "Restore the sample")
+  expect tab.texts(css("#step-2 h4")) == ["2 Mount the leg frames"]
+  open_file(tab, tab.downloads()[0].body)
+  expect tab.texts(css("#step-2 h4")) == ["2 Legs"]
+}
+
+test "some other file changes nothing" {
+  set_time_limit(2m)
+  tab = open_plain()
+  open_file(tab, `{"name": "a sofa"}`)
+  expect tab.has_text(css(".toast"), "nothing has changed")
+  expect tab.count(css(".step")) == 8 and tab.is_disabled("Undo")
+}
+
+test "an empty library gives a draft, and can be undone" {
+  set_time_limit(2m)
+  tab = open_plain()
+  open_file(tab, `{"topics": []}`)
+  expect tab.is_visible("No topic has anything to say about this build.")
+  expect tab.texts(css(".problems p"))[0] == "No step fits the worktop."
+  expect tab.is_disabled("Print manual")
+  tab.click("Undo")
+  expect tab.is_enabled("Print manual")
+}
