@@ -10,15 +10,13 @@ pub fn bracket_at(text: Str, caret: Int) -> OpenBracket? {
   (before, some(typed)) = (try text.slice(0, caret)).cut_last('[') else return none
   if typed.has(']') { return none }
 
-  // If the bracket is closed already, the rest of it gets replaced too.
+  // A bracket that's closed already counts whole, or a pick would drop what follows the caret.
   rest = text[caret..]
-  after = if rest.cut(']') is (inside, some(beyond)) and not inside.has('[') {
-    beyond
-  } else {
-    rest
+  if rest.cut(']') is (inside, some(after)) and not inside.has('[') {
+    return OpenBracket { before, typed: "{typed}{inside}", after }
   }
 
-  OpenBracket { before, typed, after }
+  OpenBracket { before, typed, after: rest }
 }
 
 pub data Suggestion { bracket: Text, meaning: Text }
