@@ -1,6 +1,7 @@
 // The notation that passages are written in. Whatever gets a number in the manual is named in
 // square brackets, as in "Fix the [fit rail] to the [worktop] with [4 m8-bolt per rail]. See [step
 // legs]."
+import ./by_hand
 import ./fasteners { Fastener }
 import ./parts { Part }
 
@@ -20,6 +21,7 @@ pub type Token =
 pub type Mistake =
   | unreadable(Text)
   | typed_number(Text)  // Such as "step 4", which wouldn't follow a renumbering.
+  | typed_count(Text)   // Such as "4 screws", which wouldn't be checked against the bag.
 
 pub fn parse(text: Str) -> List<Token> {
   var tokens = List<Token>()
@@ -53,16 +55,19 @@ fn parse_fasteners(count: Str, key: Str, per: Part?) -> Token? {
   Token.fasten(try Fastener.from_key(key), try Count.of(try count.to_int()), per)
 }
 
-// Reads the text between brackets, and sets apart each reference whose number was typed by hand.
+// Reads the text between brackets, and sets apart each number that should have been in one.
 fn parse_words(text: Str) -> List<Token> {
-  // A no-break space takes two bytes, so two spaces in its place keep every position as it was.
-  lower = text.lower_ascii().replace("\u{a0}", "  ")
+  plain = by_hand.simplified(text)
   var tokens = List<Token>(), start = 0
   for at in 0..text.size {
-    if at < start or (at > 0 and lower[at - 1] is 'a'..='z') { continue }
-    end = typed_number_end(lower.bytes, at) else continue
+    if at < start or not by_hand.starts_word(plain, at) { continue }
+    reference_end = by_hand.reference_end(plain, at)
+    end = reference_end else (by_hand.count_end(plain, at) else continue)
     if start < at { tokens.push(:words(text[start..at])) }
-    tokens.push(:mistake(:typed_number(text[at..end])))
+    phrase = text[at..end]
+    tokens.push(
+      :mistake(if reference_end is none { :typed_count(phrase) } else { :typed_number(phrase) })
+    )
     start = end
   }
 
@@ -70,14 +75,5 @@ fn parse_words(text: Str) -> List<Token> {
   tokens
 }
 
-const numbered_things: List<Text> = ["steps", "step", "figures", "figure", "figs.", "fig.", "fig"]
-const digits = ascii_set("0123456789")
-const gap = ascii_set(" \t\n#")
-
-// If something like "step 4" begins at this position, returns where it ends.
-fn typed_number_end(text: [u8], at: Int) -> Int? {
-  word = try numbered_things.first_where(thing => text[at..].starts_with(thing))
-  number_start = text.skip(at + word.size, gap)
-  end = text.skip(number_start, digits)
-  if end > number_start { end } else { none }
-}
+// A title is printed as it's typed, so it can't have anything that needs numbering.
+pub fn is_plain_title(title: Str) -> Bool { not title.is_blank() and parse(title) is [:words(_)] }

@@ -36,6 +36,13 @@ test "a number that's typed by hand is a mistake" {
     == [:words("É, see "), :mistake(:typed_number(typed)), :words("…")]
 }
 
+test "fasteners that are counted by hand are a mistake, but not if they're only mentioned" {
+  typed = each("4 screws", "Two more M8 × 60 bolts", "1 lock pin")
+  expect parse("Fix {typed}.") == [:words("Fix "), :mistake(:typed_count(typed)), :words(".")]
+  mention = "Tighten the M8 × 60 bolts, M8 nuts and 13 mm nuts. Turn 2 times and screw it in."
+  expect parse(mention) == [:words(mention)]
+}
+
 test "other words and numbers are left alone" {
   text = each("Step back 2 m.", "Configure 3 of them.", "Repeat this step. 2 people are needed.")
   expect parse(text) == [:words(text)]
@@ -44,7 +51,7 @@ test "other words and numbers are left alone" {
 test "text outside brackets is never lost" (text: Text) {
   plain = text.replace("[", "")
   kept = parse(plain).map(token => match token {
-    :words(words) | :mistake(:typed_number(words)) => words
+    :words(words) | :mistake(:typed_number(words)) | :mistake(:typed_count(words)) => words
     else => panic("there are no brackets")
   })
 

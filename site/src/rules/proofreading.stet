@@ -15,7 +15,7 @@ pub type Fault =
   | fitted_again(Part)
   | miscounted(Fastener, used: Int, packed: Int)
   | out_of_turn(after: Text)
-  | untitled
+  | bad_title
 
 // `topic` is none for a fault of the whole manual.
 pub data Problem { topic: Text?, fault: Fault }
@@ -72,7 +72,7 @@ fn step_faults(draft: Draft, at: Size) -> List<Fault> {
     if step.after.has(later.topic) { faults.push(:out_of_turn(later.topic)) }
   }
 
-  if step.title.is_blank() { faults.push(:untitled) }
+  if not notation.is_plain_title(step.title) { faults.push(:bad_title) }
   faults
 }
 

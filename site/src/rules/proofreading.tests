@@ -55,7 +55,8 @@ test "steps that wait for each other are caught" {
   expect faults([rest, lamp]) == [:out_of_turn("lamp")]
 }
 
-test "a step needs a title, and an empty manual isn't finished" {
-  expect faults([Topic { ..everything(), title: " " }]) == [:untitled]
+test "a step needs a plain title, and an empty manual isn't finished" {
+  expect faults([Topic { ..everything(), title: each(" ", "Repeat step 9", "See [step a]") }])
+    == [:bad_title]
   expect faults([]).size == 16 + 9  // Its kinds of part, and its kinds of fastener.
 }

@@ -17,6 +17,7 @@ pub fn explain(problem: Problem, library: Library) -> Text {
       "{subject} has a bracket that can't be read: {text.first_chars(40)}"
     :mistake(:typed_number(text)) =>
       "{subject} says “{text}”, which won't be renumbered. Name the topic in brackets instead."
+    :mistake(:typed_count(text)) => "{subject} says “{text}”, which can't be checked against the bag. Use brackets, or drop the count."
     :not_in_build(part) => "{subject} mentions the {part.one}, but the build has none."
     :used_too_soon(part) => "{subject} uses the {part.one} before any step can fit it."
     :fitted_again(part) => "{subject} fits the {part.one}, which an earlier step has fitted."
@@ -25,7 +26,7 @@ pub fn explain(problem: Problem, library: Library) -> Text {
       "The steps use more {fastener.one}s than the bag holds."
     :miscounted(fastener, _, _) => "The steps leave {fastener.one}s in the bag."
     :out_of_turn(name) => "{subject} can't come after {quote(name, library)}, because steps wait for each other in a circle."
-    :untitled => "{subject} has no title."
+    :bad_title => "{subject} needs a title in plain words, with no references or counts."
   }
 }
 

@@ -49,7 +49,8 @@ pub view Instruction(draft: Draft, at: Size, callouts: Callouts) {
 view Phrase(span: Span, build: Build, callouts: Callouts) {
   match span {
     :paragraph => {}
-    :words(text) | :mistake(:unreadable(text)) | :mistake(:typed_number(text)) => "{text}"
+    :words(text) | :mistake(:unreadable(text)) => "{text}"
+    :mistake(:typed_number(text)) | :mistake(:typed_count(text)) => "{text}"
     :fit(part) => {
       <b>{part.noun(build)}</b>
       <span class="unbroken">" "<span class="callout">{callouts.number(part)}</span></span>
