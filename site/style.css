@@ -33,3 +33,8 @@
   margin: 15mm;
   @bottom-right { content: counter(page) " / " counter(pages); font: 9pt sans-serif; }
 }
+
+/* A link to a step stops short of the options, which stay at the top of a phone's screen. */
+@media screen and (width < 64rem) {
+  :root { scroll-padding-top: 5.5rem; }
+}

@@ -20,3 +20,18 @@ test "the address has the build, and a wrong one gives the showroom's" {
   tab.visit("/?model=sofa")
   expect tab.texts(css("#model")) == ["WB-MS3-CLSP"]
 }
+
+test "every tab fits a phone" {
+  set_time_limit(3m)
+  tab = open_tab("/?model=WB-MT0-0000")
+  tab.resize(375, 800)
+  for control in ["Drawing", "Passages", "Join the frames", "Bag", "All builds"] {
+    tab.click(control)
+    expect not tab.overflows_horizontally(css("html"))
+  }
+}
+
+test "random use never breaks the page" {
+  set_time_limit(5m)
+  open_tab("/?model=WB-MS0-0000").run_random_steps(40)
+}

@@ -42,7 +42,7 @@ pub view BagCheck() {
     view cell(row, field) {
       match field {
         "letter" => <span class="letter">{row.letter}</span>
-        "steps" => <span class="muted" style.white-space="normal">{row.steps}</span>
+        "steps" => for use in row.steps.split_text(", ") { <div class="muted">"{use} "</div> }
         "used" => <span
           class="badge"
           class.success={row.used == row.packed}

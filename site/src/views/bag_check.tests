@@ -6,9 +6,9 @@ test "each fastener is traced to the steps that use it" {
   tab = open_tab("/?model=WB-MT0-C000")
   tab.click("Bag")
   expect tab.texts(css("tbody td")) == [
-    "A", "coach screw", "8 in step 2, 16 in step 6", "24", "24",
-    "B", "M8 × 90 bolt", "8 in step 3, 2 in step 4", "10", "10",
-    "C", "M8 washer", "8 in step 3, 2 in step 4", "10", "10",
-    "D", "M8 nut", "8 in step 3, 2 in step 4", "10", "10",
+    "A", "coach screw", "8 in step 2 16 in step 6", "24", "24",
+    "B", "M8 × 90 bolt", "8 in step 3 2 in step 4", "10", "10",
+    "C", "M8 washer", "8 in step 3 2 in step 4", "10", "10",
+    "D", "M8 nut", "8 in step 3 2 in step 4", "10", "10",
   ]
 }

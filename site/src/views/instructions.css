@@ -22,3 +22,13 @@ a, .unbroken { white-space: nowrap; }
 @media print { .step > button { display: none; } }
 
 mark { padding: 0 0.15rem; border-radius: 3px; outline: 1.5px solid #c81e1e; background: #fee2e2; color: #991b1b; }
+
+@media print {
+  .step { padding: 0.6rem 0; }
+  .step :global(figure) { flex: 0 0 80mm; }
+}
+
+/* A manual has thousands of faces, so the browser skips the figures that are out of sight. */
+@media screen {
+  .step :global(figure > svg) { content-visibility: auto; aspect-ratio: 330 / 260; }
+}

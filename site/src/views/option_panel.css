@@ -47,3 +47,22 @@ label:hover { background: var(--background); }
 label:has(:checked) { background: var(--foreground); color: var(--background); }
 label:has(:focus-visible) { outline: 2px solid var(--ring); outline-offset: 2px; }
 input { position: absolute; inset: 0; width: 100%; height: 100%; margin: 0; opacity: 0; cursor: pointer; }
+
+/* On a phone the options are one row that stays in sight, so that their effect can be seen. */
+@media screen and (width < 64rem) {
+  aside {
+    position: sticky;
+    top: 0;
+    z-index: 5;
+    display: flex;
+    padding: 0.5rem 1rem;
+    overflow-x: auto;
+    border-right: 0;
+    border-bottom: 1px solid var(--border);
+    background: var(--background);
+  }
+
+  fieldset { flex: none; }
+  label { padding-inline: 0.7rem; }
+  .plate, aside > :global(section) { display: none; }
+}
