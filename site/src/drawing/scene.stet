@@ -2,7 +2,7 @@
 import ../rules/draft { Draft }
 import ../rules/options { Build }
 import ../rules/parts { Part }
-import ./balloons
+import ./balloons { Balloon }
 import ./camera { Camera, Point, back_to_front }
 import ./faces { Face }
 import ./pieces
@@ -46,13 +46,12 @@ pub fn Subject.at_step(draft: Draft, at: Size) -> Subject {
 
 pub data Shape { part: Part, material: solids.Material, faces: List<Face> }
 pub data Line { from: Point, to: Point }
-pub data Balloon { key part: Part, center: Point, target: Point }
 
 // The shapes are in the order to paint them. Each guide leads from a loose piece to its place.
 pub data Scene { size: Point, shapes: List<Shape>, guides: List<Line>, balloons: List<Balloon> }
 
-// One solid of a part, where the figure has it. `home` is where its guide leads, if it has one.
-type Placed { part: Part, solid: Solid, home: Vector? }
+// One solid of a part, where the figure has it. A piece's first solid may have a guide.
+type Placed { part: Part, solid: Solid, guide: (Vector, Vector)? }
 
 pub fn Scene.of(subject: Subject) -> Scene {
   size = if subject.explosion is none {
@@ -70,10 +69,9 @@ pub fn Scene.of(subject: Subject) -> Scene {
     faces: faces.of(all[at], camera),
   })
 
-  guides = placed.filter_map(it => it.home.map(home => Line {
-    from: camera.project(it.solid.center()),
-    to: camera.project(home),
-  }))
+  guides = placed
+    .filter_map(it => it.guide)
+    .map(((from, to)) => Line { from: camera.project(from), to: camera.project(to) })
 
   // Until the bench is fully apart, some of its parts are hidden.
   called_out = if (subject.explosion else 1.0) < 1.0 { List<Part>() } else { subject.loose }
@@ -89,10 +87,15 @@ fn Subject.place(self, part: Part) -> List<Placed> {
   for piece in pieces.of(part, @build) {
     away = if @explosion is some(amount) { piece.exploded.times(amount) } else { piece.approach }
     for at, solid in piece.solids {
+      tip = solid.tip(away)
       placed.push(Placed {
         part,
         solid: @posed(if is_loose { solid.moved(away) } else { solid }),
-        home: if has_guides and at == 0 { @posed(solid).center() } else { none },
+        guide: if has_guides and at == 0 {
+          (@posed(tip.moved(away)).center(), @posed(tip).center())
+        } else {
+          none
+        },
       })
     }
   }
@@ -111,7 +114,7 @@ fn call_out(parts: [Part], placed: [Placed], camera: Camera, size: Point) -> Lis
   for part in parts {
     own = placed.filter(it => it.part == part).map(it => it.solid)
     target = camera.project(balloons.anchor(own, all) else continue)
-    center = balloons.place(target, found.map(it => it.center), all, camera, size)
+    center = balloons.place(target, found, all, camera, size)
     found.push(Balloon { part, center, target })
   }
 

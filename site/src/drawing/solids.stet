@@ -54,5 +54,14 @@ pub fn Solid.moved(self, by: Vector) -> Solid {
   Solid { ..self, x: @x.moved(by.x), y: @y.moved(by.y), z: @z.moved(by.z) }
 }
 
+// The speck of the solid that arrives first, when it comes to its place from this far away.
+pub fn Solid.tip(self, away: Vector) -> Solid {
+  Solid { ..self, x: @x.tip(away.x), y: @y.tip(away.y), z: @z.tip(away.z) }
+}
+
+fn Extent.tip(self, away: F64) -> Extent {
+  around(if away > 0.0 { @low } else if away < 0.0 { @high } else { @at(0.5) }, 0.0)
+}
+
 // Rolls the bench over sideways, so that its front still faces the reader.
 pub fn Solid.upside_down(self) -> Solid { Solid { ..self, x: @x.mirrored(), z: @z.mirrored() } }
