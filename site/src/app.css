@@ -11,6 +11,7 @@ header {
 
 h1 { display: flex; align-items: center; gap: 0.5rem; margin: 0 auto 0 0; font-size: 1.05rem; }
 h1 :global(svg) { color: #ff9257; }
+header p { flex: 1; margin: 0 0 0 2.9rem; color: #b9c3cd; font-size: 0.85rem; }
 
 .workspace :global([role=tablist]) { min-height: 3rem; padding-inline: 1rem; }
 .panel { display: block; position: relative; margin: 0; padding: 1rem; }
@@ -28,5 +29,5 @@ h1 :global(svg) { color: #ff9257; }
 }
 
 @media print {
-  header, .workspace, .app > :global(aside) { display: none; }
+  header, .workspace, .app > :global(:is(aside, .toasts)) { display: none; }
 }

@@ -41,6 +41,7 @@ view Page() {
     <title>"{model.build.code()} · One Manual Per Model"</title>
     <header class="dark">
       <h1><Icon name={icons.drafting_compass}/>"One Manual Per Model"</h1>
+      <p class="wide-only">"Choose a bench. Its drawing and its manual rebuild together."</p>
       <Toolbar/>
     </header>
     <OptionPanel/>

@@ -63,6 +63,6 @@ input { position: absolute; inset: 0; width: 100%; height: 100%; margin: 0; opac
   }
 
   fieldset { flex: none; }
-  label { padding-inline: 0.7rem; }
+  label { padding-inline: 0.45rem; }
   .plate, aside > :global(section) { display: none; }
 }

@@ -1,5 +1,6 @@
 // Edits one topic. Each change is saved as it's made, and the manual follows.
 import icons { Icon }
+import widgets/toasts
 import ../rules/library { Passage, Picture, Topic }
 import ../state/model
 import ../state/source
@@ -15,6 +16,7 @@ pub view TopicEditor(topic: Topic) {
 
   fn delete() {
     source.make(:remove(topic.name))
+    toasts.show("Deleted “{topic.heading()}”. Undo brings it back.")
     workspace.close_topic()
   }
 

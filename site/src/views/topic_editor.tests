@@ -65,6 +65,7 @@ test "Undo takes back all that was typed in one field, and then a deletion" {
   tab = open_plain()
   edit_topic(tab, "feet")
   tab.click("Delete topic")
+  expect tab.has_text(css(".toast"), "Deleted “Screw in the feet”.")
   edit_topic(tab, "legs")
   for title in ["L", "Le", "Legs"] { tab.type("Title", title) }
   tab.click("Undo")
