@@ -59,10 +59,16 @@ pub fn ParsedTopic.new(topic: Topic) -> ParsedTopic {
 
 // The step that this topic is in a build, if any. Its references have no numbers yet.
 pub fn ParsedTopic.step_for(self, build: Build) -> Step? {
+  spec has_words = @topic.passages.any(it => build.matches(it.tags) and not it.text.is_blank())
+  claim (result is not none) == (build.matches(@topic.tags) and has_words)
+
   if not build.matches(@topic.tags) { return none }
 
   var spans = List<Span>()
   for at, passage in @topic.passages {
+    invariant spans.is_empty()
+      != @topic.passages[..at].any(it => build.matches(it.tags) and not it.text.is_blank())
+
     if not build.matches(passage.tags) or passage.text.is_blank() { continue }
     spans.push(:paragraph)
     for token in @tokens[at] { spans.push(span_for(token, build)) }
