@@ -30,3 +30,14 @@ test "a step's figure has the earlier parts in place, and its own parts loose" {
 test "a figure of nothing is empty" {
   expect Scene.of(Subject { build: Build.showroom(), loose: [] }).shapes == []
 }
+
+test "the feet are drawn below the worktop, unless the bench is upside down" {
+  is_upside_down = each(false, true)
+  found = Scene.of(Subject {
+    build: Build.showroom().choosing(:no_casters),
+    loose: [:worktop, :foot],
+    is_upside_down,
+  }).balloons
+
+  expect (found[1].target.y < found[0].target.y) == is_upside_down
+}

@@ -46,6 +46,8 @@ test "a square opens the build that its row and column name" {
   // This is the sixth row and the seventeenth column.
   tab.click(css(`.build[x="312"][y="94"]`))
   expect tab.texts(css("#model")) == ["WB-MA1-CE00"]
+  expect tab.count(css(`.chosen[x="311"][y="93"]`)) == 1
+  expect tab.texts(css(".caption b")) == ["WB-MA1-CE00, 14 steps."]
   expect tab.texts(css(`text[x="312"]`)) == ["Sockets"]
     and tab.texts(css(`text[y="103"]`)) == ["One"]
 }

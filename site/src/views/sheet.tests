@@ -55,3 +55,25 @@ test "a figure shows what's been fitted, and colors what's new" {
   expect tab.count(css("#figure-3 .solid[data-part=stretcher]")) == 0
   expect tab.count(css("#figure-4 .solid[data-part=stretcher]")) == 1
 }
+
+test "every link in the fullest manual leads to the step or figure that it names" {
+  set_time_limit(2m)
+  tab = open_tab("/?model=WB-LA6-RLSP")
+  links = tab.texts(css(".step a"))
+  expect links.has("figure 16") and links.has("step 20")
+  for link in Set.of(links) {
+    id = link.replace(" ", "-")
+    expect tab.count(css(".step a[href='#{id}']")) == links.count(it => it == link)
+    expect tab.count(css("#{id}")) == 1
+  }
+
+  expect tab.texts(css(".contents a[href='#step-7']")) == tab.texts(css("#step-7 h4"))
+}
+
+test "a 60 mm bolt is printed 60 mm long" {
+  set_time_limit(2m)
+  tab = open_tab(plain)
+  tab.set_printing(true)
+  millimeters = tab.bounding_box(css(".bag rect")).width * 25.4 / 96.0
+  expect (millimeters - 60.0).abs() < 0.5
+}
