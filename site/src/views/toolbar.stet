@@ -1,4 +1,5 @@
 import icons { Icon }
+import uploads
 import widgets/dialog
 import widgets/menus
 import ../state/sharing
@@ -46,9 +47,12 @@ view FileMenu() {
     <dialog.Dialog aria-label="Open passages" on.close={@is_opening = false}>
       <h2>"Open passages"</h2>
       <p>"The file's topics take the place of all those that are here."</p>
-      <label>
-        "File of passages"<input type="file" accept=".json" on.change={open(event.files)}/>
-      </label>
+      <uploads.DropZone class="empty" on.files={open(value)}>
+        <p>"Drop a file of passages here."</p>
+        <uploads.FileButton accept=".json" multiple={false} on.files={open(value)}>
+          "Choose a file"
+        </uploads.FileButton>
+      </uploads.DropZone>
       <footer><button on.click={@is_opening = false}>"Cancel"</button></footer>
     </dialog.Dialog>
   }

@@ -11,7 +11,7 @@ fn from_menu(tab: BrowserTab, item: Str) {
 fn open_file(tab: BrowserTab, contents: [u8]) {
   tab.add_file("passages.json", "application/json", contents)
   from_menu(tab, "Open passages…")
-  tab.type("File of passages", "passages.json")
+  tab.drop_files(css(".drop-zone"), ["passages.json"])
 }
 
 test "downloaded passages can be opened again, after the sample has been restored" {
