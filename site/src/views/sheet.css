@@ -54,7 +54,7 @@ footer { padding-top: 0.6rem; border-top: 2px solid var(--ink); color: var(--mut
 .shift.added { padding: 0.05rem 0.35rem; border-radius: 3px; background: #dcfce7; color: #166534; font-weight: 700; }
 @media print { .shift { display: none; } }
 
-/* These sizes keep the largest build's cover and parts list to a page each, on Letter or A4. */
+/* These sizes keep the largest build's cover and parts list to a page each. */
 @media print {
   header :global(svg) { height: 48mm; }
   .sheet :global(#figure-1 svg) { height: 160mm; }
