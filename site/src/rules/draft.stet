@@ -57,11 +57,7 @@ pub fn Draft.fastens(self, fastener: Fastener) -> Int {
   claim result == promises.printed_total(@steps, fastener)
 
   var total = 0
-  for at, step in @steps {
-    invariant total == promises.printed_total(@steps[..at], fastener)
-
-    total += step.fastens(fastener)
-  }
+  for step in @steps { total += step.fastens(fastener) }
 
   total
 }

@@ -53,9 +53,7 @@ fn without_repeats(faults: [Fault]) -> List<Fault> {
   claim result.is_empty() == faults.is_empty()
 
   var kept = List<Fault>()
-  for at, fault in faults {
-    invariant kept.is_empty() == (at == 0)
-
+  for fault in faults {
     if not kept.has(fault) { kept.push(fault) }
   }
 

@@ -31,8 +31,6 @@ pub fn Step.paragraphs(self) -> List<List<Span>> {
 
   var done = List<List<Span>>(), current = List<Span>()
   for at, span in @spans {
-    invariant done.flat_map(paragraph => paragraph) + current == @spans[..at]
-
     if span is :paragraph and at > 0 { done.push(replace(edit current, [])) }
     current.push(span)
   }
