@@ -38,3 +38,6 @@
 @media screen and (width < 64rem) {
   :root { scroll-padding-top: 5.5rem; }
 }
+
+/* In their usual corner, toasts would cover the manual's problems. */
+.toasts { --toasts-inset: auto auto 1rem 1rem; }
