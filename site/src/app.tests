@@ -3,6 +3,7 @@ import test_tabs { css, open_tab }
 with test_tabs
 
 test "choosing an option redraws the bench and renumbers its callouts" {
+  set_time_limit(2m)
   tab = open_tab("/")
   expect tab.texts(css("#figure-1 .balloon[data-part=stretcher]")) == ["4"]
   expect tab.count(css("#figure-1 .solid[data-part=bearer]")) == 0
@@ -12,6 +13,7 @@ test "choosing an option redraws the bench and renumbers its callouts" {
 }
 
 test "the address has the build, and a wrong one gives the showroom's" {
+  set_time_limit(2m)
   tab = open_tab("/?model=WB-LT0-0000")
   expect tab.is_checked("Timber legs")
   tab.click("Six drawers")

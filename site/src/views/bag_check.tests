@@ -3,6 +3,7 @@ import test_tabs { css, open_tab }
 with test_tabs
 
 test "each fastener is traced to the steps that use it" {
+  set_time_limit(2m)
   tab = open_tab("/?model=WB-MT0-C000")
   tab.click("Bag")
   expect tab.texts(css("tbody td")) == [

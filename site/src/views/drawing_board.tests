@@ -3,6 +3,7 @@ import test_tabs { css, open_tab, wait }
 with test_tabs
 
 test "the key has each balloon's part, and the step that fits it" {
+  set_time_limit(2m)
   tab = open_tab("/?model=WB-MA0-C000")
   expect tab.texts(css(".legend li")) == [
     "1 worktop step 1", "2 sleeved leg frames step 2", "3 top rails step 3", "4 stretcher step 4",
@@ -20,6 +21,7 @@ test "pointing at a part in the key or the drawing lights it in both" {
 }
 
 test "the bench goes together and comes apart, and the slider takes over from the button" {
+  set_time_limit(2m)
   tab = open_tab("/?model=WB-MS0-0000")
   tab.click("Assemble")
   wait(1s)

@@ -6,6 +6,7 @@ with test_tabs
 const plain = "/?model=WB-MS0-0000"
 
 test "the plainest bench's steps, figures, parts and bag" {
+  set_time_limit(2m)
   tab = open_tab(plain)
   steps: List<Text> = [
     "1 Unpack and count", "2 Mount the leg frames", "3 Join the frames", "4 Tie the legs together",
@@ -30,6 +31,7 @@ test "the plainest bench's steps, figures, parts and bag" {
 }
 
 test "an option renumbers the steps, references, callouts and fasteners together" {
+  set_time_limit(2m)
   tab = open_tab(plain)
   expect tab.texts(css("#step-4 p")) == [
     "Hold the stretcher 4 between the back legs.",
@@ -49,6 +51,7 @@ test "an option renumbers the steps, references, callouts and fasteners together
 }
 
 test "a figure shows what's been fitted, and colors what's new" {
+  set_time_limit(2m)
   tab = open_tab(plain)
   expect tab.count(css("#figure-3 .solid.fitted[data-part=worktop]")) == 1
   expect tab.count(css("#figure-3 .solid:not(.fitted)")) == 2

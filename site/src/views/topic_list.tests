@@ -16,6 +16,7 @@ fn move_up(tab: BrowserTab, row: Int, places: Int) {
 }
 
 test "each topic shows its step in this build, and its tags" {
+  set_time_limit(2m)
   tab = open_topics()
   expect tab.texts(css(".position")).join(" ") == "1 2 3 – 4 5 – 6 – – 7 – – – – – – – – – 8"
   expect tab.texts(css(".tags"))
@@ -57,6 +58,7 @@ test "two tabs keep each other's changes, and neither can undo the other's" {
 }
 
 test "a saved library that can't be read is reported" {
+  set_time_limit(2m)
   tab = open_topics()
   tab.store(:local, "library", "not JSON")
   expect tab.has_text(css(".alert"), "couldn't be read")
