@@ -16,7 +16,7 @@ pub fn Callouts.new(draft: Draft) -> Callouts {
   parts.sort_by(part => spans.find(:fit(part)) else spans.size)
   var fasteners = Fastener.all.filter(it => it.packed(draft.build) > 0)
   fasteners.sort_by(
-    it => spans.find_where(span => span is :fasten(used, _) and used == it) else spans.size
+    it => spans.find_where(span => span is :fasten(used, _, _) and used == it) else spans.size
   )
   Callouts { parts, fasteners }
 }

@@ -1,10 +1,13 @@
 // Puts a build's steps in an order in which they can be done.
 import ./steps { Step }
 
+// A step doesn't wait for a part that it fits itself, even if another fits it by mistake.
 pub fn waits_for(step: Step, other: Step) -> Bool {
   step.topic != other.topic
     and (step.after.has(other.topic)
-      or step.spans.any(span => span is :part(part) and other.fits(part)))
+      or step.spans.any(
+        span => span.used_part() is some(part) and other.fits(part) and not step.fits(part)
+      ))
 }
 
 fn is_held_up(step: Step, steps: [Step]) -> Bool { steps.any(other => waits_for(step, other)) }

@@ -16,6 +16,10 @@ test "a step is held back until its parts are fitted, and the others keep their 
   ]) == "top runner drawer oil"
 }
 
+test "a step doesn't wait for a part that it fits itself" {
+  expect order_of([step("a", [:fit(:rail), :part(:rail)]), step("b", [:fit(:rail)])]) == "a b"
+}
+
 test "a step follows the topics that it names, if they're in the build" {
   expect order_of([step("a", [], after: ["b", "gone", "a"]), step("b", [])]) == "b a"
 }

@@ -36,17 +36,24 @@ pub spec fn empties_the_bag(steps: [Step], build: Build) -> Bool {
 
 pub spec fn printed_total(steps: [Step], fastener: Fastener) -> Int {
   steps.flat_map(step => step.spans).sum(span => match span {
-    :fasten(printed, count) if printed == fastener => Int(count)
+    :fasten(printed, count, _) if printed == fastener => Int(count)
     else => 0
   })
 }
 
-// The step at this position only mentions a part that it fits itself, or that an earlier step has.
+// A step uses each part that it names in brackets, whether alone or after "per".
+pub spec fn uses(step: Step, part: Part) -> Bool {
+  any span in step.spans {
+    span == :part(part) or (span is :fasten(_, _, per) and per == part)
+  }
+}
+
+// The step at this position only uses a part that it fits itself, or that an earlier step has.
 pub spec fn fits_before_use(steps: [Step], at: Int) -> Bool {
   require 0 <= at < steps.size
 
   every part: Part {
-    if steps[at].spans.has(:part(part)) {
+    if uses(steps[at], part) {
       any earlier in 0..=at { steps[earlier].spans.has(:fit(part)) }
     }
   }

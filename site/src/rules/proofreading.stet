@@ -80,9 +80,11 @@ pub fn span_fault(draft: Draft, at: Size, span: Span) -> Fault? {
     :reference(target, number) if number is none or number != draft.number_of(target) =>
       Fault.vanished(target)
     :mistake(mistake) => Fault.mistake(mistake)
-    :fit(part) | :part(part) if not part.is_in(draft.build) => Fault.not_in_build(part)
+    :fit(part) | :part(part) | :fasten(_, _, some(part)) if not part.is_in(draft.build) =>
+      Fault.not_in_build(part)
     :fit(part) if draft.steps[..at].any(it => it.fits(part)) => Fault.fitted_again(part)
-    :part(part) if not draft.steps[..at + 1].any(it => it.fits(part)) => Fault.used_too_soon(part)
+    :part(part) | :fasten(_, _, some(part)) if not draft.steps[..at + 1].any(it => it.fits(part)) =>
+      Fault.used_too_soon(part)
     else => none
   }
 }

@@ -41,11 +41,20 @@ test "a fastener too many, too few or not in the bag is caught" {
 }
 
 test "a part that's missing, left over or fitted twice is caught" {
-  expect faults([everything(), topic("a", each("[pedal]", "[fit pedal]"))])
-    == [:not_in_build(:pedal)]
+  expect faults([
+    everything(),
+    topic("a", each("[pedal]", "[fit pedal]", "[2 m5-screw per pedal]")),
+  ]) == [:not_in_build(:pedal)]
   expect faults([everything(), topic("a", "[fit lamp]")]) == [:fitted_again(:lamp)]
   expect faults([everything_but("[fit lamp]"), topic("a", "[lamp]")])
     == [:used_too_soon(:lamp), :never_fitted(:lamp)]
+}
+
+test "a count for each of a part is caught if it has to come before that part" {
+  screws = topic("screws", "[3 m4-screw per runner]")
+  rest = everything_but("[18 m4-screw]")
+  expect faults([screws, rest]) == []
+  expect faults([screws, Topic { ..rest, after: ["screws"] }]) == [:used_too_soon(:runner)]
 }
 
 test "steps that wait for each other are caught" {

@@ -25,3 +25,17 @@ test "however the topics are shuffled, the manual is finished and ends with the 
   expect proofreading.problems(draft) == []
   expect draft.steps.last()?.topic == "final-check"
 }
+
+test "screws that are counted for each runner wait for the runners" {
+  var moved = topics()
+  for edit topic in moved {
+    if topic.name == "runners" {
+      topic.passages = [passage("Fix the [fit runner] in the [cabinet].")]
+    }
+  }
+
+  moved.insert(1, helpers.topic("screws", "Drive in [3 m4-screw per runner].", tags: with_drawers))
+  draft = draft_of(moved)
+  expect draft.steps[9..12].map(step => step.topic) == ["runners", "screws", "drawers"]
+  expect proofreading.problems(draft) == []
+}

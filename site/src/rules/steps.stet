@@ -11,9 +11,17 @@ pub type Span =
   | words(Text)
   | fit(Part)
   | part(Part)
-  | fasten(Fastener, count: u32)
+  | fasten(Fastener, count: u32, per: Part?)  // The count is the total, for all of the pieces.
   | reference(Target, number: Int?)
   | mistake(Mistake)
+
+// Counting fasteners for each piece of a part uses that part, though its name isn't printed.
+pub fn Span.used_part(self) -> Part? {
+  match self {
+    :part(part) | :fasten(_, _, some(part)) => part
+    else => none
+  }
+}
 
 // All that a step fits, uses and fastens is read from its text, so the two can't disagree.
 pub data Step {
@@ -44,7 +52,11 @@ pub fn Step.fits(self, part: Part) -> Bool {
 }
 
 pub fn Step.fastens(self, fastener: Fastener) -> Int {
-  @spans.sum(span => if span is :fasten(used, count) and used == fastener { Int(count) } else { 0 })
+  @spans.sum(span => if span is :fasten(used, count, _) and used == fastener {
+    Int(count)
+  } else {
+    0
+  })
 }
 
 // A topic with the tokens of each passage, so that it's parsed once for any number of builds.
@@ -87,11 +99,8 @@ fn span_for(token: Token, build: Build) -> Span {
     :words(text) => :words(text)
     :fit(part) => :fit(part)
     :part(part) => :part(part)
-    :fasten(fastener, count, none) => :fasten(fastener, u32(count))
-    // A count for each of a part that isn't there would print as "0 bolts". As a use of that part,
-    // it gets reported.
-    :fasten(_, _, some(part)) if not part.is_in(build) => :part(part)
-    :fasten(fastener, count, some(part)) => :fasten(fastener, u32(count) * part.quantity(build))
+    :fasten(fastener, count, per) =>
+      :fasten(fastener, u32(count) * (per?.quantity(build) else 1), per)
     :reference(target) => :reference(target, none)
     :mistake(mistake) => :mistake(mistake)
   }

@@ -21,6 +21,7 @@ test "a topic makes no step if its tags don't match, or it has nothing to say" {
 
 test "a count for each piece is multiplied by the build's pieces" {
   expect spans_of([Passage { text: "[3 m4-screw per runner]" }])
-    == some([:paragraph, :fasten(:m4_screw, 18)])
-  expect spans_of([Passage { text: "[2 m5-screw per pedal]" }]) == some([:paragraph, :part(:pedal)])
+    == some([:paragraph, :fasten(:m4_screw, 18, :runner)])
+  expect spans_of([Passage { text: "[2 m5-screw per pedal]" }])
+    == some([:paragraph, :fasten(:m5_screw, 0, :pedal)])
 }

@@ -51,6 +51,13 @@ test "fasteners that are left over are reported" {
   expect problems(tab) == ["The steps leave coach screws in the bag. 5 used, 6 packed."]
 }
 
+test "a count for each of a part that the build lacks is marked as that part" {
+  set_time_limit(2m)
+  tab = with_step_five("Add [2 m5-screw per pedal].")
+  expect problems(tab) == ["“Square and tighten” mentions the pedal bar, but the build has none."]
+  expect tab.texts(css("mark")) == ["pedal bar ?"]
+}
+
 test "each other slip is explained" {
   set_time_limit(2m)
   (text, complaint) = each(

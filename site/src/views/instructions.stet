@@ -55,11 +55,12 @@ view Phrase(span: Span, build: Build, callouts: Callouts) {
       <b>{part.noun(build)}</b>
       <span class="unbroken">" "<span class="callout">{callouts.number(part)}</span></span>
     }
-    :part(part) => {
+    // A count for each of a part that the build lacks shows that part, and not "0 bolts".
+    :part(part) | :fasten(_, 0, some(part)) => {
       "{part.noun(build)}"
       <span class="unbroken">" "<span class="callout">{callouts.number(part)}</span></span>
     }
-    :fasten(fastener, count) => {
+    :fasten(fastener, count, _) => {
       <span class="unbroken">
         <b>"{count}"</b>
         " {fastener.noun(count)} "
