@@ -20,6 +20,7 @@ pub type Token =
 
 pub type Mistake =
   | unreadable(Text)
+  | unopened            // A "]" that has lost its "[".
   | typed_number(Text)  // Such as "step 4", which wouldn't follow a renumbering.
   | typed_count(Text)   // Such as "4 screws", which wouldn't be checked against the bag.
 
@@ -27,10 +28,10 @@ pub fn parse(text: Str) -> List<Token> {
   var tokens = List<Token>()
   for at, chunk in text.split_text("[") {
     if at == 0 {
-      tokens += parse_words(chunk)
+      tokens += parse_outside(chunk)
     } else if chunk.cut(']') is (inside, some(after)) {
       tokens.push(parse_bracket(inside) else :mistake(:unreadable("[{inside}]")))
-      tokens += parse_words(after)
+      tokens += parse_outside(after)
     } else {
       tokens.push(:mistake(:unreadable("[{chunk}")))
     }
@@ -55,7 +56,18 @@ fn parse_fasteners(count: Str, key: Str, per: Part?) -> Token? {
   Token.fasten(try Fastener.from_key(key), try Count.of(try count.to_int()), per)
 }
 
-// Reads the text between brackets, and sets apart each number that should have been in one.
+// Reads the text between brackets, where a "]" has nothing to close.
+fn parse_outside(text: Str) -> List<Token> {
+  var tokens = List<Token>()
+  for at, words in text.split_text("]") {
+    if at > 0 { tokens.push(:mistake(:unopened)) }
+    tokens += parse_words(words)
+  }
+
+  tokens
+}
+
+// Reads plain words, and sets apart each number that should have been in a bracket.
 fn parse_words(text: Str) -> List<Token> {
   plain = by_hand.simplified(text)
   var tokens = List<Token>(), start = 0

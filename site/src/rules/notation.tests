@@ -29,6 +29,14 @@ test "a bracket that's left open doesn't swallow the next" {
   expect parse("[fit [rail]") == [:mistake(:unreadable("[fit ")), :part(:rail)]
 }
 
+test "a bracket that was never opened is a mistake, wherever it stands" {
+  unopened = Token.mistake(:unopened)
+  expect parse("See step legs].") == [:words("See step legs"), unopened, :words(".")]
+  expect parse("Add 4 m8-bolt].") == [:words("Add 4 m8-bolt"), unopened, :words(".")]
+  expect parse("[rail] or lamp]") == [:part(:rail), :words(" or lamp"), unopened]
+  expect parse("][rail]]]") == [unopened, :part(:rail), unopened, unopened]
+}
+
 test "a number that's typed by hand is a mistake" {
   typed =
     each("step 4", "Step 12", "steps 3", "FIGURE 2", "fig. 7", "step #4", "step4", "step\u{a0}4")
@@ -52,6 +60,7 @@ test "text outside brackets is never lost" (text: Text) {
   plain = text.replace("[", "")
   kept = parse(plain).map(token => match token {
     :words(words) | :mistake(:typed_number(words)) | :mistake(:typed_count(words)) => words
+    :mistake(:unopened) => "]"
     else => panic("there are no brackets")
   })
 

@@ -34,6 +34,11 @@ test "a reference to a step or figure that isn't there is caught, once" {
   expect faults([everything(), topic("a", "See step 1.")]) == [:mistake(:typed_number("step 1"))]
 }
 
+test "a bracket that has lost its opening is caught" {
+  expect faults([everything(), topic("a", each("See step all].", "Add 4 m8-bolt]."))])
+    == [:mistake(:unopened)]
+}
+
 test "a fastener too many, too few or not in the bag is caught" {
   expect faults([everything(), topic("a", "[1 m6-nut]")]) == [:miscounted(:m6_nut, 5, 4)]
   expect faults([everything_but("[4 m6-nut]")]) == [:miscounted(:m6_nut, 0, 4)]
@@ -65,7 +70,8 @@ test "steps that wait for each other are caught" {
 }
 
 test "a step needs a plain title, and an empty manual isn't finished" {
-  expect faults([Topic { ..everything(), title: each(" ", "Repeat step 9", "See [step a]") }])
-    == [:bad_title]
+  expect faults([
+    Topic { ..everything(), title: each(" ", "Repeat step 9", "See [step a]", "See step a]") },
+  ]) == [:bad_title]
   expect faults([]).size == 16 + 9  // Its kinds of part, and its kinds of fastener.
 }

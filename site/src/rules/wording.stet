@@ -15,6 +15,7 @@ pub fn explain(problem: Problem, library: Library) -> Text {
       "{subject} refers to the figure of {quote(name, library)}, which has vanished from the build."
     :mistake(:unreadable(text)) =>
       "{subject} has a bracket that can't be read: {text.first_chars(40)}"
+    :mistake(:unopened) => "{subject} has a bracket that has lost its “[”."
     :mistake(:typed_number(text)) =>
       "{subject} says “{text}”, which won't be renumbered. Name the topic in brackets instead."
     :mistake(:typed_count(text)) => "{subject} says “{text}”, which can't be checked against the bag. Use brackets, or drop the count."

@@ -58,6 +58,13 @@ test "a count for each of a part that the build lacks is marked as that part" {
   expect tab.texts(css("mark")) == ["pedal bar ?"]
 }
 
+test "a bracket that has lost its opening is marked, and stops the printing" {
+  set_time_limit(2m)
+  tab = with_step_five("See step legs].")
+  expect problems(tab) == ["“Square and tighten” has a bracket that has lost its “[”."]
+  expect tab.texts(css("mark")) == ["]"] and tab.is_disabled("Print manual")
+}
+
 test "each other slip is explained" {
   set_time_limit(2m)
   (text, complaint) = each(

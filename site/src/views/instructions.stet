@@ -51,6 +51,7 @@ view Phrase(span: Span, build: Build, callouts: Callouts) {
     :paragraph => {}
     :words(text) | :mistake(:unreadable(text)) => "{text}"
     :mistake(:typed_number(text)) | :mistake(:typed_count(text)) => "{text}"
+    :mistake(:unopened) => "]"
     :fit(part) => {
       <b>{part.noun(build)}</b>
       <span class="unbroken">" "<span class="callout">{callouts.number(part)}</span></span>
