@@ -38,21 +38,97 @@ test "a bracket that was never opened is a mistake, wherever it stands" {
 }
 
 test "a number that's typed by hand is a mistake" {
-  typed =
-    each("step 4", "Step 12", "steps 3", "FIGURE 2", "fig. 7", "step #4", "step4", "step\u{a0}4")
+  typed = each(
+    "step 4",
+    "Step 12",
+    "steps 3",
+    "FIGURE 2",
+    "fig. 7",
+    "step #4",
+    "step4",
+    "step\u{a0}4",
+    "step twenty",
+    "Figure One",
+    "steps sixteen",
+  )
   expect parse("É, see {typed}…")
     == [:words("É, see "), :mistake(:typed_number(typed)), :words("…")]
 }
 
 test "fasteners that are counted by hand are a mistake, but not if they're only mentioned" {
-  typed = each("4 screws", "Two more M8 × 60 bolts", "1 lock pin")
+  typed = each(
+    "4 screws",
+    "Two more M8 × 60 bolts",
+    "1 lock pin",
+    "sixteen screws",
+    "4 M8×60 bolts",
+    "4 M8x60 bolts",
+    "4 M8 × 60 mm bolts",
+    "4x M6 nuts",
+    "4× M6 nuts",
+    "4×M6 nuts",
+    "4xM6 nuts",
+    "4 x M6 nuts",
+  )
   expect parse("Fix {typed}.") == [:words("Fix "), :mistake(:typed_count(typed)), :words(".")]
   mention = "Tighten the M8 × 60 bolts, M8 nuts and 13 mm nuts. Turn 2 times and screw it in."
   expect parse(mention) == [:words(mention)]
 }
 
+test "a fastener's size isn't taken for a count" {
+  text = "Tighten the {each("M8×60", "M8x60", "M8 x 60", "M8 × 60 mm", "60mm", "ten mm")} bolts."
+  expect parse(text) == [:words(text)]
+}
+
+// Worked out apart from the list of words in by_hand.stet.
+fn spelled_out(number: Int) -> Text {
+  small = "- one two three four five six seven eight nine ten eleven twelve".words().list()
+  teens = "- - - thir four fif six seven eigh nine".words().list()
+  tens = "- - twen thir for fif six seven eigh nine".words().list()
+  match number {
+    1..=12 => small[number]
+    13..=19 => "{teens[number - 10]}teen"
+    _ if number % 10 == 0 => "{tens[number / 10]}ty"
+    else => "{tens[number / 10]}ty-{small[number % 10]}"
+  }
+}
+
+test "every number under 100 is caught, in digits or words, with every fastener's printed name" {
+  for count in 1..100 {
+    for number in ["{count}", spelled_out(count)] {
+      for thing in ["step", "figure"] {
+        expect parse("See {thing} {number}.").any(it => it is :mistake(:typed_number(_)))
+      }
+
+      for fastener in Fastener.all {
+        expect parse("Add {number} {fastener.noun(count)}.")
+          .any(it => it is :mistake(:typed_count(_)))
+      }
+    }
+  }
+}
+
+test "the wordings that README.md gives as its limit aren't noticed" {
+  text = each(
+    "the fourth step",
+    "a pair of screws",
+    "4 hex bolts",
+    "4 of the screws",
+    "4 m8-bolt",
+    "step legs",
+  )
+  expect parse(text) == [:words(text)]
+}
+
 test "other words and numbers are left alone" {
-  text = each("Step back 2 m.", "Configure 3 of them.", "Repeat this step. 2 people are needed.")
+  text = each(
+    "Step back 2 m.",
+    "Configure 3 of them.",
+    "Repeat this step. 2 people are needed.",
+    "This step tends to stick.",
+    "Use a three-pin plug.",
+    "Coil it in a figure-eight.",
+  )
   expect parse(text) == [:words(text)]
 }
 
