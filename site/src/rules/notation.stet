@@ -3,6 +3,7 @@
 // legs]."
 import ./by_hand
 import ./fasteners { Fastener }
+import ./grammar
 import ./parts { Part }
 
 pub type Count = Int where 1 <= it <= 999
@@ -24,23 +25,46 @@ pub type Mistake =
   | typed_number(Text)  // Such as "step 4", which wouldn't follow a renumbering.
   | typed_count(Text)   // Such as "4 screws", which wouldn't be checked against the bag.
 
-pub fn parse(text: Str) -> List<Token> {
-  var tokens = List<Token>()
-  for at, chunk in text.split_text("[") {
-    if at == 0 {
-      tokens += parse_outside(chunk)
-    } else if chunk.cut(']') is (inside, some(after)) {
-      tokens.push(parse_bracket(inside) else :mistake(:unreadable("[{inside}]")))
-      tokens += parse_outside(after)
-    } else {
-      tokens.push(:mistake(:unreadable("[{chunk}")))
-    }
+// A piece of a passage, and what it stands for.
+pub type Phrase { pub readonly written: Text, pub readonly token: Token }
+  claim grammar.means(@written, @token)
+
+pub spec fn spelling(phrases: [Phrase]) -> [u8] { phrases.flat_map(phrase => phrase.written.bytes) }
+
+pub fn parse(text: Str) -> List<Token> { phrases_of(text).map(phrase => phrase.token) }
+
+// Cuts a passage into phrases, with nothing lost, added or moved.
+pub fn phrases_of(text: Str) -> List<Phrase> {
+  claim spelling(result) == text
+
+  chunks = text.split('[').list()
+  var phrases = parse_outside(chunks[0])
+  for at in 1..chunks.size {
+    invariant spelling(phrases) == chunks[..at].join("[")
+
+    phrases += parse_opened(chunks[at])
   }
 
-  tokens
+  proof parts_rejoin(text, chunks, "[")
+  phrases
+}
+
+// Reads from just after one "[" up to the next.
+fn parse_opened(chunk: Str) -> List<Phrase> {
+  proved require not chunk.has('[')
+  claim spelling(result) == "[{chunk}"
+
+  (inside, some(after)) = chunk.cut(']')
+    else return [Phrase { written: "[{chunk}", token: :mistake(:unreadable("[{chunk}")) }]
+
+  written = "[{inside}]"
+  token = parse_bracket(inside) else :mistake(:unreadable(written))
+  [Phrase { written, token }] + parse_outside(after)
 }
 
 fn parse_bracket(inside: Str) -> Token? {
+  claim every token: Token { (result == token) == grammar.says(inside, token) }
+
   match inside.words().list() {
     ["step", name] => Token.reference(:step(name))
     ["figure", name] => Token.reference(:figure(name))
@@ -57,34 +81,56 @@ fn parse_fasteners(count: Str, key: Str, per: Part?) -> Token? {
 }
 
 // Reads the text between brackets, where a "]" has nothing to close.
-fn parse_outside(text: Str) -> List<Token> {
-  var tokens = List<Token>()
-  for at, words in text.split_text("]") {
-    if at > 0 { tokens.push(:mistake(:unopened)) }
-    tokens += parse_words(words)
+fn parse_outside(text: Str) -> List<Phrase> {
+  proved require not text.has('[')
+  claim spelling(result) == text
+
+  chunks = text.split(']').list()
+  var phrases = parse_words(chunks[0])
+  for at in 1..chunks.size {
+    invariant spelling(phrases) == chunks[..at].join("]")
+
+    phrases.push(Phrase { written: "]", token: :mistake(:unopened) })
+    phrases += parse_words(chunks[at])
   }
 
-  tokens
+  proof parts_rejoin(text, chunks, "]")
+  phrases
 }
 
 // Reads plain words, and sets apart each number that should have been in a bracket.
-fn parse_words(text: Str) -> List<Token> {
+fn parse_words(text: Str) -> List<Phrase> {
+  proved require grammar.has_no_brackets(text)
+  claim spelling(result) == text
+
   plain = by_hand.simplified(text)
-  var tokens = List<Token>(), start = 0
+  var phrases = List<Phrase>(), start = 0
   for at in 0..text.size {
+    invariant 0 <= start <= text.size and spelling(phrases) == text.bytes[..start]
+
     if at < start or not by_hand.starts_word(plain, at) { continue }
     reference_end = by_hand.reference_end(plain, at)
     end = reference_end else (by_hand.count_end(plain, at) else continue)
-    if start < at { tokens.push(:words(text[start..at])) }
-    phrase = text[at..end]
-    tokens.push(
-      :mistake(if reference_end is none { :typed_count(phrase) } else { :typed_number(phrase) })
-    )
+    if start < at { phrases.push(plain_words(text[start..at])) }
+    written = text[at..end]
+    mistake: Mistake = if reference_end is none {
+      :typed_count(written)
+    } else {
+      :typed_number(written)
+    }
+
+    phrases.push(Phrase { written, token: :mistake(mistake) })
     start = end
   }
 
-  if start < text.size { tokens.push(:words(text[start..])) }
-  tokens
+  if start < text.size { phrases.push(plain_words(text[start..])) }
+  phrases
+}
+
+fn plain_words(written: Str) -> Phrase {
+  proved require grammar.has_no_brackets(written)
+
+  Phrase { written, token: :words(written) }
 }
 
 // A title is printed as it's typed, so it can't have anything that needs numbering.

@@ -142,3 +142,34 @@ test "text outside brackets is never lost" (text: Text) {
 
   expect kept.join("") == plain
 }
+
+const scraps: List<Text> = [
+  "[",
+  "]",
+  " ",
+  "4",
+  "x",
+  "×",
+  "\u{a0}",
+  "É",
+  "step ",
+  "twenty",
+  " screws",
+  "fit ",
+  "rail",
+  " m8-nut",
+]
+
+// The proof says that each phrase is read rightly, and not that a good bracket is kept in one
+// piece.
+test "a good bracket is read whatever is around it" (before: List<u8>, after: List<u8>) {
+  (bracket, token): (Str, Token) = each(
+    ("[fit lamp]", Token.fit(:lamp)),
+    ("[999 lock-pin per foot]", Token.fasten(:lock_pin, 999, :foot)),
+    ("[figure\n2-legs]", Token.reference(:figure("2-legs"))),
+  )
+  (left, right) = (jumble(before), jumble(after))
+  expect parse("{left}{bracket}{right}") == parse(left) + [token] + parse(right)
+}
+
+fn jumble(picks: [u8]) -> Text { picks.map(pick => scraps[Int(pick) % scraps.size]).join("") }
