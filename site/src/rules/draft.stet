@@ -1,5 +1,6 @@
 // A build's manual, ordered and numbered, but not yet proofread.
 import ./fasteners { Fastener }
+import ./fidelity
 import ./library
 import ./notation { Target }
 import ./options { Build }
@@ -12,14 +13,58 @@ import ./steps { ParsedTopic, Span, Step }
 pub data Draft { build: Build, steps: List<Step> }
 
 pub fn Draft.compose(topics: [ParsedTopic], build: Build) -> Draft {
-  ordered = Draft { build, steps: ordering.in_order(topics.filter_map(it => it.step_for(build))) }
-  Draft {
-    build,
-    steps: ordered.steps.map(step => Step {
-      ..step,
-      spans: step.spans.map(it => ordered.numbered(it)),
-    }),
+  claim result.build == build
+
+  // Each of the build's topics makes one step, which says just what was written.
+  claim is_permutation(result.steps.map(step => step.topic), fidelity.chosen_names(topics, build))
+  claim every step in result.steps {
+    any source in topics { fidelity.is_made_from(step, source, build) }
   }
+
+  written = steps_for(topics, build)
+  ordered = Draft { build, steps: ordering.in_order(written) }
+  draft = ordered.with_numbers()
+
+  proof permutation_map(ordered.steps, written, step => step.topic)
+  prove draft.steps.map(step => step.topic) == ordered.steps.map(step => step.topic)
+  prove every step in ordered.steps {
+    any source in topics { fidelity.is_made_from(step, source, build) }
+  }
+
+  draft
+}
+
+// The build's steps, in the writer's order.
+fn steps_for(topics: [ParsedTopic], build: Build) -> List<Step> {
+  claim result.map(step => step.topic) == fidelity.chosen_names(topics, build)
+  claim every step in result {
+    any source in topics { fidelity.is_made_from(step, source, build) }
+  }
+
+  var found = List<Step>()
+  for at, topic in topics {
+    invariant found.map(step => step.topic) == fidelity.chosen_names(topics[..at], build)
+    invariant every step in found {
+      any source in topics { fidelity.is_made_from(step, source, build) }
+    }
+
+    if topic.step_for(build) is some(step) { found.push(step) }
+  }
+
+  found
+}
+
+fn Draft.with_numbers(self) -> Draft {
+  claim result.build == @build and result.steps.size == @steps.size
+  claim every at, step in result.steps { fidelity.says_the_same(step, @steps[at]) }
+
+  Draft { build: @build, steps: @steps.map(step => @numbered_step(step)) }
+}
+
+fn Draft.numbered_step(self, step: Step) -> Step {
+  claim fidelity.says_the_same(result, step)
+
+  Step { ..step, spans: step.spans.map(span => @numbered(span)) }
 }
 
 fn Draft.numbered(self, span: Span) -> Span {

@@ -1,7 +1,8 @@
 // Chooses the topics and passages for one build, and makes a step of each topic.
 import ./fasteners { Fastener }
-import ./library { Picture, Topic }
-import ./notation { Mistake, Target, Token }
+import ./fidelity
+import ./library { Passage, Picture, Topic }
+import ./notation { Mistake, Phrase, Target, Token }
 import ./options { Build }
 import ./parts { Part }
 
@@ -59,29 +60,41 @@ pub fn Step.fastens(self, fastener: Fastener) -> Int {
   })
 }
 
-// A topic with the tokens of each passage, so that it's parsed once for any number of builds.
-pub type ParsedTopic { topic: Topic, tokens: List<List<Token>> }
-  where tokens.size == topic.passages.size
+pub type ParsedPassage { pub readonly passage: Passage, pub readonly phrases: List<Phrase> }
+  claim notation.spelling(@phrases) == @passage.text
+
+// A topic with the phrases of each passage, so that it's parsed once for any number of builds.
+pub type ParsedTopic { pub readonly topic: Topic, pub readonly passages: List<ParsedPassage> }
+  claim @passages.map(it => it.passage) == @topic.passages
 
 pub fn ParsedTopic.new(topic: Topic) -> ParsedTopic {
-  ParsedTopic { topic, tokens: topic.passages.map(passage => notation.parse(passage.text)) }
+  claim result.topic == topic
+
+  passages = topic.passages.map(passage => ParsedPassage {
+    passage,
+    phrases: notation.phrases_of(passage.text),
+  })
+
+  ParsedTopic { topic, passages }
 }
 
 // The step that this topic is in a build, if any. Its references have no numbers yet.
 pub fn ParsedTopic.step_for(self, build: Build) -> Step? {
-  spec has_words = @topic.passages.any(it => build.matches(it.tags) and not it.text.is_blank())
-  claim (result is not none) == (build.matches(@topic.tags) and has_words)
+  claim (result is not none) == fidelity.makes_a_step(@topic, build)
+  claim if result is some(step) { fidelity.is_made_from(step, self, build) }
 
   if not build.matches(@topic.tags) { return none }
 
   var spans = List<Span>()
-  for at, passage in @topic.passages {
+  for at, parsed in @passages {
     invariant spans.is_empty()
       != @topic.passages[..at].any(it => build.matches(it.tags) and not it.text.is_blank())
+    invariant spans == @passages[..at].flat_map(it => fidelity.paragraph(it, build))
+    invariant every span in spans { fidelity.unnumbered(span) == span }
 
-    if not build.matches(passage.tags) or passage.text.is_blank() { continue }
+    if not build.matches(parsed.passage.tags) or parsed.passage.text.is_blank() { continue }
     spans.push(:paragraph)
-    for token in @tokens[at] { spans.push(span_for(token, build)) }
+    spans += parsed.phrases.map(phrase => span_for(phrase.token, build))
   }
 
   if spans.is_empty() { return none }
@@ -95,6 +108,8 @@ pub fn ParsedTopic.step_for(self, build: Build) -> Step? {
 }
 
 fn span_for(token: Token, build: Build) -> Span {
+  claim result == fidelity.printed(token, build)
+
   match token {
     :words(text) => :words(text)
     :fit(part) => :fit(part)
