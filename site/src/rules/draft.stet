@@ -6,6 +6,7 @@ import ./notation { Target }
 import ./options { Build }
 import ./ordering
 import ./parts { Part }
+import ./precedence
 import ./promises
 import ./steps { ParsedTopic, Span, Step }
 
@@ -13,12 +14,19 @@ import ./steps { ParsedTopic, Span, Step }
 pub data Draft { build: Build, steps: List<Step> }
 
 pub fn Draft.compose(topics: [ParsedTopic], build: Build) -> Draft {
+  spec listed = fidelity.chosen_names(topics, build)
   claim result.build == build
 
   // Each of the build's topics makes one step, which says just what was written.
-  claim is_permutation(result.steps.map(step => step.topic), fidelity.chosen_names(topics, build))
+  claim is_permutation(result.steps.map(step => step.topic), listed)
   claim every step in result.steps {
     any source in topics { fidelity.is_made_from(step, source, build) }
+  }
+
+  // The steps keep the writer's order, except that each waits for those that it has to follow.
+  claim every at in 0..result.steps.size {
+    precedence.starts_well(result.steps[at..])
+      and precedence.starts_fairly(result.steps[at..], listed)
   }
 
   written = steps_for(topics, build)
@@ -29,6 +37,13 @@ pub fn Draft.compose(topics: [ParsedTopic], build: Build) -> Draft {
   prove draft.steps.map(step => step.topic) == ordered.steps.map(step => step.topic)
   prove every step in ordered.steps {
     any source in topics { fidelity.is_made_from(step, source, build) }
+  }
+
+  prove every at in 0..draft.steps.size {
+    precedence.starts_well(draft.steps[at..])
+      and precedence.starts_fairly(draft.steps[at..], listed)
+  } by {
+    precedence.numbering_keeps_order(draft.steps[at..], ordered.steps[at..], listed)
   }
 
   draft

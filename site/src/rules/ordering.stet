@@ -1,8 +1,11 @@
 // Puts a build's steps in an order in which they can be done.
+import ./precedence
 import ./steps { Step }
 
 // A step doesn't wait for a part that it fits itself, even if another fits it by mistake.
 pub fn waits_for(step: Step, other: Step) -> Bool {
+  claim result == precedence.must_follow(step, other)
+
   step.topic != other.topic
     and (step.after.has(other.topic)
       or step.spans.any(
@@ -10,25 +13,45 @@ pub fn waits_for(step: Step, other: Step) -> Bool {
       ))
 }
 
-fn is_held_up(step: Step, steps: [Step]) -> Bool { steps.any(other => waits_for(step, other)) }
+fn is_held_up(step: Step, steps: [Step]) -> Bool {
+  claim result == precedence.is_waiting(step, steps)
 
-// The first of these steps waits for none of the others, unless they all do. Then no order works.
-spec fn starts_well(steps: [Step]) -> Bool {
-  steps.is_empty() or not is_held_up(steps[0], steps) or steps.all(step => is_held_up(step, steps))
+  steps.any(other => waits_for(step, other))
 }
 
 // Keeps the writer's order, except that a step is held back until those that it waits for are done.
 // Steps that wait for each other in a circle are all kept, for the proofreader to report.
 pub fn in_order(steps: List<Step>) -> List<Step> {
+  spec listed = steps.map(step => step.topic)
   claim is_permutation(result, steps)
-  claim every at in 0..result.size { starts_well(result[at..]) }
+  claim every at in 0..result.size { precedence.starts_well(result[at..]) }
+  claim every at in 0..result.size { precedence.starts_fairly(result[at..], listed) }
+
+  // A writer whose order works never finds it changed.
+  claim if precedence.is_workable(steps) { result == steps }
 
   var waiting = copy steps, ordered = List<Step>()
   while not waiting.is_empty() {
     invariant is_permutation(ordered + waiting, steps)
-    invariant every at in 0..ordered.size { starts_well(ordered[at..] + waiting) }
+    invariant every at in 0..ordered.size { precedence.starts_well(ordered[at..] + waiting) }
+    invariant every later in 0..waiting.size {
+      every earlier in 0..later {
+        precedence.is_listed_before(listed, waiting[earlier].topic, waiting[later].topic)
+      }
+    }
+
+    invariant every at in 0..ordered.size {
+      precedence.starts_fairly(ordered[at..] + waiting, listed)
+    }
+
+    invariant if precedence.is_workable(steps) { ordered + waiting == steps }
 
     next = waiting.find_where(step => not is_held_up(step, waiting)) else 0
+    prove if precedence.is_workable(steps) { next == 0 } by {
+      prove identical(waiting, steps[ordered.size..])
+      prove not precedence.is_waiting(waiting[0], waiting)
+    }
+
     ordered.push(waiting.remove(next))
   }
 
