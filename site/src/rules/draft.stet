@@ -89,6 +89,11 @@ fn Draft.numbered(self, span: Span) -> Span {
 // This is none if the step or figure isn't in this build.
 pub fn Draft.number_of(self, target: Target) -> Int? {
   claim if result is some(number) { promises.is_numbered(@steps, target, number) }
+  claim if promises.has_distinct_names(@steps) {
+    every number: Int {
+      if promises.is_numbered(@steps, target, number) { result == number }
+    }
+  }
 
   match target {
     :step(topic) => (try @position_of(topic)) + 1

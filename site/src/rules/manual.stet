@@ -15,7 +15,15 @@ pub type Manual { pub readonly pages: Draft }
   claim promises.leaves_no_part_over(@pages.steps, @pages.build)
 
 pub fn finish(draft: Draft) -> Manual? {
-  claim if result is some(manual) { manual.pages == draft }
+  claim if result is some(manual) {
+    manual.pages == draft and promises.is_sound(draft.steps, draft.build)
+  }
+
+  // A writer who has done nothing wrong can always print.
+  claim if promises.is_sound(draft.steps, draft.build)
+      and promises.has_distinct_names(draft.steps) {
+    result is not none
+  }
 
   if proofreading.problems(draft).is_empty() { Manual { pages: draft } } else { none }
 }

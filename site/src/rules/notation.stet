@@ -134,4 +134,8 @@ fn plain_words(written: Str) -> Phrase {
 }
 
 // A title is printed as it's typed, so it can't have anything that needs numbering.
-pub fn is_plain_title(title: Str) -> Bool { not title.is_blank() and parse(title) is [:words(_)] }
+pub fn is_plain_title(title: Str) -> Bool {
+  claim if result { not title.is_blank() and grammar.has_no_brackets(title) }
+
+  not title.is_blank() and phrases_of(title) is [only] and only.token is :words(_)
+}

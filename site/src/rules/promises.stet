@@ -75,3 +75,30 @@ pub spec fn leaves_no_part_over(steps: [Step], build: Build) -> Bool {
     if part.is_in(build) { steps.any(step => step.spans.has(:fit(part))) }
   }
 }
+
+// The step at this position is behind every topic that it "comes after".
+pub spec fn keeps_its_turn(steps: [Step], at: Int) -> Bool {
+  require 0 <= at < steps.size
+
+  every later in at + 1..steps.size { not steps[at].after.has(steps[later].topic) }
+}
+
+// A reference could mean either of two steps with one name. No library gives such a draft.
+pub spec fn has_distinct_names(steps: [Step]) -> Bool { steps.all_distinct(step => step.topic) }
+
+// All that's asked of a draft before it's called finished.
+pub spec fn is_sound(steps: [Step], build: Build) -> Bool {
+  empties_the_bag(steps, build)
+    and leaves_no_part_over(steps, build)
+    and every at in 0..steps.size { is_sound_step(steps, at, build) }
+}
+
+pub spec fn is_sound_step(steps: [Step], at: Int, build: Build) -> Bool {
+  require 0 <= at < steps.size
+
+  references_are_present(steps, steps[at])
+    and fits_before_use(steps, at)
+    and fits_loose_parts(steps, at, build)
+    and keeps_its_turn(steps, at)
+    and notation.is_plain_title(steps[at].title)
+}

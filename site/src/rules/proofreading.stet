@@ -21,32 +21,23 @@ pub type Fault =
 pub data Problem { topic: Text?, fault: Fault }
 
 pub fn problems(draft: Draft) -> List<Problem> {
-  claim if result.is_empty() {
-    every at in 0..draft.steps.size { is_sound_step(draft, at) }
-  }
-
-  claim if result.is_empty() { promises.leaves_no_part_over(draft.steps, draft.build) }
-  claim if result.is_empty() { promises.empties_the_bag(draft.steps, draft.build) }
+  spec is_sound = promises.is_sound(draft.steps, draft.build)
+  claim if result.is_empty() { is_sound }
+  claim if is_sound and promises.has_distinct_names(draft.steps) { result.is_empty() }
 
   var found = List<Problem>()
   for at, step in draft.steps {
     invariant if found.is_empty() {
-      every earlier in 0..at { is_sound_step(draft, earlier) }
+      every earlier in 0..at { promises.is_sound_step(draft.steps, earlier, draft.build) }
     }
+
+    invariant if is_sound and promises.has_distinct_names(draft.steps) { found.is_empty() }
 
     found += without_repeats(step_faults(draft, at))
       .map(fault => Problem { topic: step.topic, fault })
   }
 
   found + (unfitted_parts(draft) + miscounts(draft)).map(fault => Problem { topic: none, fault })
-}
-
-pub spec fn is_sound_step(draft: Draft, at: Int) -> Bool {
-  require 0 <= at < draft.steps.size
-
-  promises.references_are_present(draft.steps, draft.steps[at])
-    and promises.fits_before_use(draft.steps, at)
-    and promises.fits_loose_parts(draft.steps, at, draft.build)
 }
 
 fn without_repeats(faults: [Fault]) -> List<Fault> {
@@ -62,20 +53,34 @@ fn without_repeats(faults: [Fault]) -> List<Fault> {
 
 fn step_faults(draft: Draft, at: Size) -> List<Fault> {
   require at < draft.steps.size
-  claim if result.is_empty() { is_sound_step(draft, at) }
-
-  step = draft.steps[at]
-  var faults = step.spans.filter_map(span => span_fault(draft, at, span))
-  for later in draft.steps[at + 1..] {
-    if step.after.has(later.topic) { faults.push(:out_of_turn(later.topic)) }
+  claim if result.is_empty() { promises.is_sound_step(draft.steps, at, draft.build) }
+  claim if promises.is_sound(draft.steps, draft.build)
+      and promises.has_distinct_names(draft.steps) {
+    result.is_empty()
   }
 
+  step = draft.steps[at]
+  var faults = step.spans.filter_map(span => span_fault(draft, at, span)) + missed_turns(draft, at)
   if not notation.is_plain_title(step.title) { faults.push(:bad_title) }
   faults
 }
 
+fn missed_turns(draft: Draft, at: Size) -> List<Fault> {
+  require at < draft.steps.size
+  claim result.is_empty() == promises.keeps_its_turn(draft.steps, at)
+
+  draft.steps[at + 1..].filter_map(later => {
+    if draft.steps[at].after.has(later.topic) { some(Fault.out_of_turn(later.topic)) } else { none }
+  })
+}
+
 // What's wrong with one span of the step at this position, if anything.
 pub fn span_fault(draft: Draft, at: Size, span: Span) -> Fault? {
+  claim if promises.is_sound(draft.steps, draft.build)
+      and promises.has_distinct_names(draft.steps) {
+    if at < draft.steps.size and draft.steps[at].spans.has(span) { result is none }
+  }
+
   match span {
     :reference(target, number) if number is none or number != draft.number_of(target) =>
       Fault.vanished(target)
