@@ -29,11 +29,17 @@ pub fn Draft.compose(topics: [ParsedTopic], build: Build) -> Draft {
       and precedence.starts_fairly(result.steps[at..], listed)
   }
 
+  claim if topics.all_distinct(it => it.topic.name) {
+    promises.has_distinct_names(result.steps)
+      and every step in result.steps { promises.references_are_numbered(result.steps, step) }
+  }
+
   written = steps_for(topics, build)
   ordered = Draft { build, steps: ordering.in_order(written) }
   draft = ordered.with_numbers()
 
   proof permutation_map(ordered.steps, written, step => step.topic)
+  proof permutation_distinct(ordered.steps, written, step => step.topic)
   prove draft.steps.map(step => step.topic) == ordered.steps.map(step => step.topic)
   prove every step in ordered.steps {
     any source in topics { fidelity.is_made_from(step, source, build) }
@@ -56,12 +62,20 @@ fn steps_for(topics: [ParsedTopic], build: Build) -> List<Step> {
     any source in topics { fidelity.is_made_from(step, source, build) }
   }
 
+  claim if topics.all_distinct(it => it.topic.name) { promises.has_distinct_names(result) }
+
   var found = List<Step>()
   for at, topic in topics {
     invariant found.map(step => step.topic) == fidelity.chosen_names(topics[..at], build)
     invariant every step in found {
       any source in topics { fidelity.is_made_from(step, source, build) }
     }
+
+    invariant every step in found {
+      any earlier in 0..at { step.topic == topics[earlier].topic.name }
+    }
+
+    invariant if topics.all_distinct(it => it.topic.name) { promises.has_distinct_names(found) }
 
     if topic.step_for(build) is some(step) { found.push(step) }
   }
@@ -72,12 +86,34 @@ fn steps_for(topics: [ParsedTopic], build: Build) -> List<Step> {
 fn Draft.with_numbers(self) -> Draft {
   claim result.build == @build and result.steps.size == @steps.size
   claim every at, step in result.steps { fidelity.says_the_same(step, @steps[at]) }
+  claim if promises.has_distinct_names(@steps) {
+    promises.has_distinct_names(result.steps)
+      and every step in result.steps { promises.references_are_numbered(result.steps, step) }
+  }
 
-  Draft { build: @build, steps: @steps.map(step => @numbered_step(step)) }
+  numbered = @steps.map(step => @numbered_step(step))
+  proof numbering_moves_nothing(numbered, @steps)
+  Draft { build: @build, steps: numbered }
+}
+
+proof fn numbering_moves_nothing(numbered: [Step], plain: [Step]) {
+  require numbered.size == plain.size
+  require every at in 0..plain.size { fidelity.says_the_same(numbered[at], plain[at]) }
+  claim every target: Target {
+    every number: Int {
+      promises.is_numbered(numbered, target, number) == promises.is_numbered(plain, target, number)
+    }
+  }
+
+  prove every at in 0..=plain.size {
+    numbered[..at].count(step => step.picture != :omitted)
+      == plain[..at].count(step => step.picture != :omitted)
+  }
 }
 
 fn Draft.numbered_step(self, step: Step) -> Step {
   claim fidelity.says_the_same(result, step)
+  claim if promises.has_distinct_names(@steps) { promises.references_are_numbered(@steps, result) }
 
   Step { ..step, spans: step.spans.map(span => @numbered(span)) }
 }

@@ -17,6 +17,15 @@ pub spec fn references_are_present(steps: [Step], step: Step) -> Bool {
   }
 }
 
+// Each reference in the step has its target's number, and lacks one only if that target is absent.
+pub spec fn references_are_numbered(steps: [Step], step: Step) -> Bool {
+  every span in step.spans {
+    if span is :reference(target, printed) {
+      every number: Int { (printed == number) == is_numbered(steps, target, number) }
+    }
+  }
+}
+
 pub spec fn is_numbered(steps: [Step], target: Target, number: Int) -> Bool {
   match target {
     :step(topic) => 1 <= number <= steps.size and steps[number - 1].topic == topic

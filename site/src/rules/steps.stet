@@ -1,7 +1,7 @@
 // Chooses the topics and passages for one build, and makes a step of each topic.
 import ./fasteners { Fastener }
 import ./fidelity
-import ./library { Passage, Picture, Topic }
+import ./library { Library, Passage, Picture, Topic }
 import ./notation { Mistake, Phrase, Target, Token }
 import ./options { Build }
 import ./parts { Part }
@@ -76,6 +76,13 @@ pub fn ParsedTopic.new(topic: Topic) -> ParsedTopic {
   })
 
   ParsedTopic { topic, passages }
+}
+
+pub fn parse_library(source: Library) -> List<ParsedTopic> {
+  claim result.map(it => it.topic) == source.topics
+  claim result.all_distinct(it => it.topic.name)
+
+  source.topics.map(topic => ParsedTopic(topic))
 }
 
 // The step that this topic is in a build, if any. Its references have no numbers yet.

@@ -6,11 +6,11 @@ import ../rules/draft { Draft }
 import ../rules/manual
 import ../rules/options { Build, Choice }
 import ../rules/proofreading
-import ../rules/steps { ParsedTopic }
+import ../rules/steps
 import ./source
 
 pub live build = Build.from_code(router.query("model") else "") else Build.showroom()
-pub live parsed_topics = source.current.topics.map(topic => ParsedTopic(topic))
+pub live parsed_topics = steps.parse_library(source.current)
 pub live draft = Draft.compose(@parsed_topics, @build)
 pub live callouts = Callouts(@draft)
 pub live problems = proofreading.problems(@draft)
