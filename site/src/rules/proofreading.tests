@@ -75,3 +75,34 @@ test "a step needs a plain title, and an empty manual isn't finished" {
   ]) == [:bad_title]
   expect faults([]).size == 16 + 9  // Its kinds of part, and its kinds of fastener.
 }
+
+type Link = uses | counts_per | comes_after
+type Place = Int where 0 <= it < 4
+type Links = List<(Place, Link, Place)> where it.size <= 6
+
+// Whether any numbering of the four steps puts each behind all that it's linked to.
+fn can_be_ordered(links: Links) -> Bool {
+  List
+    .filled_by(256, n => [n % 4, n / 4 % 4, n / 16 % 4, n / 64])
+    .any(turns => links.all(((from, _, to)) => from == to or turns[to] < turns[from]))
+}
+
+test "a library is finished just when some order of its steps works" (links: Links) {
+  set_time_limit(120s)
+  keys: List<Text> = ["worktop", "shelf", "pegboard", "lamp"]  // The bench has one of each.
+  var topics = keys.map(key => topic(key, "[fit {key}]")), spare_screws = 18
+  for (from, link, to) in links {
+    match link {
+      :uses => topics[from].passages[0].text += " [{keys[to]}]"
+      :counts_per => {
+        topics[from].passages[0].text += " [1 m4-screw per {keys[to]}]"
+        spare_screws -= 1
+      }
+      :comes_after => topics[from].after.push(keys[to])
+    }
+  }
+
+  var rest = everything().passages[0].text.replace("[18 m4-screw]", "[{spare_screws} m4-screw]")
+  for key in keys { rest = rest.replace("[fit {key}]", "") }
+  expect faults(topics + [topic("rest", rest)]).is_empty() == can_be_ordered(links)
+}
