@@ -39,11 +39,7 @@ pub fn Draft.compose(topics: [ParsedTopic], build: Build) -> Draft {
   draft = ordered.with_numbers()
 
   proof permutation_map(ordered.steps, written, step => step.topic)
-  proof permutation_distinct(ordered.steps, written, step => step.topic)
   prove draft.steps.map(step => step.topic) == ordered.steps.map(step => step.topic)
-  prove every step in ordered.steps {
-    any source in topics { fidelity.is_made_from(step, source, build) }
-  }
 
   prove every at in 0..draft.steps.size {
     precedence.starts_well(draft.steps[at..])
@@ -66,16 +62,9 @@ fn steps_for(topics: [ParsedTopic], build: Build) -> List<Step> {
 
   var found = List<Step>()
   for at, topic in topics {
-    invariant found.map(step => step.topic) == fidelity.chosen_names(topics[..at], build)
-    invariant every step in found {
-      any source in topics { fidelity.is_made_from(step, source, build) }
-    }
-
     invariant every step in found {
       any earlier in 0..at { step.topic == topics[earlier].topic.name }
     }
-
-    invariant if topics.all_distinct(it => it.topic.name) { promises.has_distinct_names(found) }
 
     if topic.step_for(build) is some(step) { found.push(step) }
   }

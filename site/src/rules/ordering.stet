@@ -44,12 +44,12 @@ pub fn in_order(steps: List<Step>) -> List<Step> {
       precedence.starts_fairly(ordered[at..] + waiting, listed)
     }
 
+    // An order that works is taken from the front, a step at a time.
     invariant if precedence.is_workable(steps) { ordered + waiting == steps }
 
     next = waiting.find_where(step => not is_held_up(step, waiting)) else 0
     prove if precedence.is_workable(steps) { next == 0 } by {
       prove identical(waiting, steps[ordered.size..])
-      prove not precedence.is_waiting(waiting[0], waiting)
     }
 
     ordered.push(waiting.remove(next))

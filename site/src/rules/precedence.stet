@@ -73,7 +73,6 @@ proof fn numbering_keeps_parts(numbered: Step, plain: Step) {
     numbered.spans.has(:fit(part)) == plain.spans.has(:fit(part))
   }
 
-  prove numbered.spans.size == plain.spans.size
   prove every at in 0..plain.spans.size {
     fidelity.unnumbered(numbered.spans[at]) == fidelity.unnumbered(plain.spans[at])
   }

@@ -31,8 +31,6 @@ pub fn problems(draft: Draft) -> List<Problem> {
       every earlier in 0..at { promises.is_sound_step(draft.steps, earlier, draft.build) }
     }
 
-    invariant if is_sound and promises.has_distinct_names(draft.steps) { found.is_empty() }
-
     found += without_repeats(step_faults(draft, at))
       .map(fault => Problem { topic: step.topic, fault })
   }

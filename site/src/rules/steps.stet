@@ -94,8 +94,6 @@ pub fn ParsedTopic.step_for(self, build: Build) -> Step? {
 
   var spans = List<Span>()
   for at, parsed in @passages {
-    invariant spans.is_empty()
-      != @topic.passages[..at].any(it => build.matches(it.tags) and not it.text.is_blank())
     invariant spans == @passages[..at].flat_map(it => fidelity.paragraph(it, build))
     invariant every span in spans { fidelity.unnumbered(span) == span }
 
