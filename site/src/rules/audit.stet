@@ -2,6 +2,7 @@
 import ./draft { Draft }
 import ./library { Library }
 import ./options { Build, Choice }
+import ./promises
 import ./proofreading
 import ./steps { ParsedTopic }
 import ./wording
@@ -14,6 +15,16 @@ pub data Finding { key message: Text, topic: Text?, builds: List<Build> }
 pub data Audit { outcomes: List<Outcome> = [], findings: Map<Text, Finding> = Map() }
 
 pub fn Audit.check(edit self, build: Build, topics: [ParsedTopic], library: Library) {
+  // The map of all builds judges a build by the same rules as the manual beside it.
+  claim @outcomes.size == old @outcomes.size + 1 and (old @outcomes).is_prefix_of(@outcomes)
+  claim if Draft.compose(topics, build) returns made {
+    @outcomes.last() is some(outcome)
+      and outcome.build == build
+      and if promises.has_distinct_names(made.steps) {
+        outcome.is_finished == promises.is_sound(made.steps, build)
+      }
+  }
+
   draft = Draft.compose(topics, build)
   problems = proofreading.problems(draft)
   @outcomes.push(Outcome { build, steps: draft.steps.size, is_finished: problems.is_empty() })
