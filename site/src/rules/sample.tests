@@ -39,3 +39,12 @@ test "screws that are counted for each runner wait for the runners" {
   expect draft.steps[9..12].map(step => step.topic) == ["runners", "screws", "drawers"]
   expect proofreading.problems(draft) == []
 }
+
+test "two passages that each fit the stretchers can't both be printed" {
+  var spoiled = topics()
+  for edit topic in spoiled {
+    if topic.name == "stretchers" { topic.passages[0].tags = [] }
+  }
+
+  expect proofreading.problems(draft_of(spoiled)) is [problem] and problem.topic == "stretchers"
+}
