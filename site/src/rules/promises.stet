@@ -68,13 +68,16 @@ pub spec fn fits_before_use(steps: [Step], at: Int) -> Bool {
   }
 }
 
-// The step at this position only fits parts that the build has, and that aren't fitted yet.
+// The step at this position only fits parts that the build has, and that aren't fitted yet, whether
+// by an earlier step or by its own words.
 pub spec fn fits_loose_parts(steps: [Step], at: Int, build: Build) -> Bool {
   require 0 <= at < steps.size
 
   every part: Part {
     if steps[at].spans.has(:fit(part)) {
-      part.is_in(build) and every earlier in 0..at { not steps[earlier].spans.has(:fit(part)) }
+      part.is_in(build)
+        and steps[at].spans.count(span => span == :fit(part)) == 1
+        and every earlier in 0..at { not steps[earlier].spans.has(:fit(part)) }
     }
   }
 }
