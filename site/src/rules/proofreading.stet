@@ -13,6 +13,7 @@ pub type Fault =
   | used_too_soon(Part)
   | never_fitted(Part)
   | fitted_again(Part)
+  | fitted_twice(Part)  // Within one step.
   | miscounted(Fastener, used: Int, packed: Int)
   | out_of_turn(after: Text)
   | bad_title
@@ -86,6 +87,8 @@ pub fn span_fault(draft: Draft, at: Size, span: Span) -> Fault? {
     :fit(part) | :part(part) | :fasten(_, _, some(part)) if not part.is_in(draft.build) =>
       Fault.not_in_build(part)
     :fit(part) if draft.steps[..at].any(it => it.fits(part)) => Fault.fitted_again(part)
+    :fit(part) if draft.steps[at].spans.count(it => it == :fit(part)) > 1 =>
+      Fault.fitted_twice(part)
     :part(part) | :fasten(_, _, some(part)) if not draft.steps[..at + 1].any(it => it.fits(part)) =>
       Fault.used_too_soon(part)
     else => none

@@ -22,6 +22,8 @@ pub fn explain(problem: Problem, library: Library) -> Text {
     :not_in_build(part) => "{subject} mentions the {part.one}, but the build has none."
     :used_too_soon(part) => "{subject} uses the {part.one} before any step can fit it."
     :fitted_again(part) => "{subject} fits the {part.one}, which an earlier step has fitted."
+    :fitted_twice(part) =>
+      "{subject} fits the {part.one} twice. Check its tags, or write [{part.key}] the second time."
     :never_fitted(part) => "No step fits the {part.one}."
     :miscounted(fastener, used, packed) if used > packed =>
       "The steps use more {fastener.one}s than the bag holds."

@@ -51,6 +51,17 @@ test "fasteners that are left over are reported" {
   expect problems(tab) == ["The steps leave coach screws in the bag. 5 used, 6 packed."]
 }
 
+test "a part that one step fits twice is marked in both places" {
+  set_time_limit(2m)
+  tab = open_plain()
+  edit_topic(tab, "feet")
+  tab.type("Passage 1", "Add the [fit foot]. Add the [fit foot].")
+  expect problems(tab) == [
+    "“Screw in the feet” fits the leveling foot twice. Check its tags, or write [foot] the second time.",
+  ]
+  expect tab.texts(css("mark")) == ["leveling feet 5", "leveling feet 5"]
+}
+
 test "a count for each of a part that the build lacks is marked as that part" {
   set_time_limit(2m)
   tab = with_step_five("Add [2 m5-screw per pedal].")
