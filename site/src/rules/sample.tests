@@ -48,3 +48,9 @@ test "two passages that each fit the stretchers can't both be printed" {
 
   expect proofreading.problems(draft_of(spoiled)) is [problem] and problem.topic == "stretchers"
 }
+
+test "a warning that comes before any part is fitted can't have a figure" {
+  warning = helpers.topic("safety", "Wear gloves, as in [figure safety].")
+  expect proofreading.problems(draft_of([warning] + topics())) is [problem]
+    and problem.topic == "safety"
+}
