@@ -38,6 +38,15 @@ pub spec fn is_numbered(steps: [Step], target: Target, number: Int) -> Bool {
   }
 }
 
+// A step's figure is of the parts that have been fitted, so it's blank if there are none.
+spec fn has_no_blank_figure(steps: [Step], at: Int) -> Bool {
+  require 0 <= at < steps.size
+
+  steps[at].picture == :omitted or any earlier in 0..=at {
+    any part: Part { steps[earlier].spans.has(:fit(part)) }
+  }
+}
+
 // The counts that are printed in the steps add up to just what's packed, for every fastener.
 pub spec fn empties_the_bag(steps: [Step], build: Build) -> Bool {
   every fastener: Fastener { printed_total(steps, fastener) == fastener.packed(build) }
@@ -109,6 +118,7 @@ pub spec fn is_sound_step(steps: [Step], at: Int, build: Build) -> Bool {
   require 0 <= at < steps.size
 
   references_are_present(steps, steps[at])
+    and has_no_blank_figure(steps, at)
     and fits_before_use(steps, at)
     and fits_loose_parts(steps, at, build)
     and keeps_its_turn(steps, at)
