@@ -17,6 +17,7 @@ pub type Fault =
   | miscounted(Fastener, used: Int, packed: Int)
   | out_of_turn(after: Text)
   | bad_title
+  | blank_figure
 
 // `topic` is none for a fault of the whole manual.
 pub data Problem { topic: Text?, fault: Fault }
@@ -61,6 +62,11 @@ fn step_faults(draft: Draft, at: Size) -> List<Fault> {
   step = draft.steps[at]
   var faults = step.spans.filter_map(span => span_fault(draft, at, span)) + missed_turns(draft, at)
   if not notation.is_plain_title(step.title) { faults.push(:bad_title) }
+  if step.has_figure()
+      and not draft.steps[..at + 1].any(it => it.spans.any(span => span is :fit(_))) {
+    faults.push(:blank_figure)
+  }
+
   faults
 }
 

@@ -56,7 +56,7 @@ test "a part that's missing, left over or fitted twice is caught" {
 }
 
 test "a count for each of a part is caught if it has to come before that part" {
-  screws = topic("screws", "[3 m4-screw per runner]")
+  screws = topic("screws", "[3 m4-screw per runner]", picture: :omitted)
   rest = everything_but("[18 m4-screw]")
   expect faults([screws, rest]) == []
   expect faults([screws, Topic { ..rest, after: ["screws"] }]) == [:used_too_soon(:runner)]

@@ -62,6 +62,17 @@ test "a part that one step fits twice is marked in both places" {
   expect tab.texts(css("mark")) == ["leveling feet 5", "leveling feet 5"]
 }
 
+test "a figure with nothing in it is explained" {
+  set_time_limit(2m)
+  tab = open_plain()
+  edit_topic(tab, "unpack")
+  tab.type("Figure", "The bench, upright")
+  expect problems(tab) == []
+  tab.type("Passage 1", "Count the bag.")
+  expect problems(tab)[0]
+    == "“Unpack and count” has a blank figure, since no part is fitted yet. Choose “No figure”."
+}
+
 test "a count for each of a part that the build lacks is marked as that part" {
   set_time_limit(2m)
   tab = with_step_five("Add [2 m5-screw per pedal].")
