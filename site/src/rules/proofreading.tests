@@ -39,6 +39,11 @@ test "a bracket that has lost its opening is caught" {
     == [:mistake(:unopened)]
 }
 
+test "a digit that would change a bracket's number is caught" {
+  text = each("Add 1[4 m6-nut].", "Add [4 m6-nut]. See [step all]5.", "[figure overview][4 m6-nut]")
+  expect faults([everything_but("[4 m6-nut]"), topic("a", text)]).size == 1
+}
+
 test "a fastener too many, too few or not in the bag is caught" {
   expect faults([everything(), topic("a", "[1 m6-nut]")]) == [:miscounted(:m6_nut, 5, 4)]
   expect faults([everything_but("[4 m6-nut]")]) == [:miscounted(:m6_nut, 0, 4)]
