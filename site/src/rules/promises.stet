@@ -59,6 +59,19 @@ pub spec fn printed_total(steps: [Step], fastener: Fastener) -> Int {
   })
 }
 
+// A reference is printed with its number last, and a count with its number first. The reader sees
+// just that number only if no other digit touches it.
+spec fn keeps_numbers_apart(step: Step) -> Bool {
+  every at in 1..step.spans.size {
+    match (step.spans[at - 1], step.spans[at]) {
+      (:reference(_, _), :fasten(_, _, _)) => false
+      (:reference(_, _), :words(text)) => text.is_empty() or text[0] is not '0'..='9'
+      (:words(text), :fasten(_, _, _)) => text.is_empty() or text[text.size - 1] is not '0'..='9'
+      else => true
+    }
+  }
+}
+
 // A step uses each part that it names in brackets, whether alone or after "per".
 pub spec fn uses(step: Step, part: Part) -> Bool {
   any span in step.spans {
@@ -119,6 +132,7 @@ pub spec fn is_sound_step(steps: [Step], at: Int, build: Build) -> Bool {
 
   references_are_present(steps, steps[at])
     and has_no_blank_figure(steps, at)
+    and keeps_numbers_apart(steps[at])
     and fits_before_use(steps, at)
     and fits_loose_parts(steps, at, build)
     and keeps_its_turn(steps, at)
