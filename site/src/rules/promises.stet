@@ -61,7 +61,7 @@ pub spec fn printed_total(steps: [Step], fastener: Fastener) -> Int {
 
 // A reference is printed with its number last, and a count with its number first. The reader sees
 // just that number only if no other digit touches it.
-spec fn keeps_numbers_apart(step: Step) -> Bool {
+pub spec fn keeps_numbers_apart(step: Step) -> Bool {
   every at in 1..step.spans.size {
     match (step.spans[at - 1], step.spans[at]) {
       (:reference(_, _), :fasten(_, _, _)) => false

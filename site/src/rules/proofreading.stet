@@ -4,7 +4,7 @@ import ./fasteners { Fastener }
 import ./notation { Mistake, Target }
 import ./parts { Part }
 import ./promises
-import ./steps { Span }
+import ./steps { Span, Step }
 
 pub type Fault =
   | vanished(Target)
@@ -18,6 +18,7 @@ pub type Fault =
   | out_of_turn(after: Text)
   | bad_title
   | blank_figure
+  | joined_numbers  // As in "1[4 m6-nut]", which would be printed as "14 M6 nuts".
 
 // `topic` is none for a fault of the whole manual.
 pub data Problem { topic: Text?, fault: Fault }
@@ -62,12 +63,31 @@ fn step_faults(draft: Draft, at: Size) -> List<Fault> {
   step = draft.steps[at]
   var faults = step.spans.filter_map(span => span_fault(draft, at, span)) + missed_turns(draft, at)
   if not notation.is_plain_title(step.title) { faults.push(:bad_title) }
+  if has_joined_numbers(step) { faults.push(:joined_numbers) }
   if step.has_figure()
       and not draft.steps[..at + 1].any(it => it.spans.any(span => span is :fit(_))) {
     faults.push(:blank_figure)
   }
 
   faults
+}
+
+fn has_joined_numbers(step: Step) -> Bool {
+  claim result != promises.keeps_numbers_apart(step)
+
+  for at in 1..step.spans.size {
+    (left, right) = (step.spans[at - 1], step.spans[at])
+    if left is :reference(_, _) and starts_with_digit(right) { return true }
+    if right is :fasten(_, _, _) and left is :words(text) and text.bytes.last() is some('0'..='9') {
+      return true
+    }
+  }
+
+  false
+}
+
+fn starts_with_digit(span: Span) -> Bool {
+  span is :fasten(_, _, _) or (span is :words(text) and text.bytes.first() is some('0'..='9'))
 }
 
 fn missed_turns(draft: Draft, at: Size) -> List<Fault> {

@@ -41,7 +41,11 @@ test "a bracket that has lost its opening is caught" {
 
 test "a digit that would change a bracket's number is caught" {
   text = each("Add 1[4 m6-nut].", "Add [4 m6-nut]. See [step all]5.", "[figure overview][4 m6-nut]")
-  expect faults([everything_but("[4 m6-nut]"), topic("a", text)]).size == 1
+  expect faults([everything_but("[4 m6-nut]"), topic("a", text)]) == [:joined_numbers]
+  expect faults([
+    everything_but("[4 m6-nut]"),
+    topic("a", "In hole 1 ([4 m6-nut]), turn [step all] 90°."),
+  ]) == []
 }
 
 test "a fastener too many, too few or not in the bag is caught" {

@@ -30,6 +30,8 @@ pub fn explain(problem: Problem, library: Library) -> Text {
     :miscounted(fastener, _, _) => "The steps leave {fastener.one}s in the bag."
     :out_of_turn(name) => "{subject} can't come after {quote(name, library)}, because steps wait for each other in a circle."
     :bad_title => "{subject} needs a title in plain words, with no references or counts."
+    :joined_numbers =>
+      "{subject} has a number that touches a bracket's, so the two would read as one."
     :blank_figure =>
       "{subject} has a blank figure, since no part is fitted yet. Choose “No figure”."
   }
