@@ -47,6 +47,7 @@ test "a number that's typed by hand is a mistake" {
     "step #4",
     "step4",
     "step\u{a0}4",
+    "step\u{202f}40",
     "step twenty",
     "Figure One",
     "steps sixteen",
