@@ -109,6 +109,16 @@ test "every number under 100 is caught, in digits or words, with every fastener'
   }
 }
 
+test "a typed number is caught whichever of Unicode's spaces is in it" {
+  for code in 0..0x10000 {
+    space = "{Char.of(u32(code)) else continue}"
+    if not space.is_blank() { continue }
+    (reference, count) = ("figure{space}ten", "4{space}M8{space}×{space}60{space}bolts")
+    expect parse("{reference}{space}") == [:mistake(:typed_number(reference)), :words(space)]
+    expect parse("{space}{count}") == [:words(space), :mistake(:typed_count(count))]
+  }
+}
+
 test "the wordings that README.md gives as its limit aren't noticed" {
   text = each(
     "the fourth step",
