@@ -1,7 +1,7 @@
 // Spots numbers that a writer has typed in plain words, where they wouldn't follow the build. Each
 // function takes lowercase text, and returns where such a phrase ends if one begins at `at`.
 
-const gap = ascii_set(" \t\n#")
+const gap = ascii_set(" #")
 const digits = ascii_set("0123456789")
 const size_bytes = ascii_set("0123456789mx")
 const word_bytes = ascii_set("abcdefghijklmnopqrstuvwxyz0123456789")
@@ -54,9 +54,19 @@ fn is_measurement(text: [u8], at: Int, end: Int) -> Bool {
   text[..at].trim().ends_with(" x") or text[text.skip(end, gap)..].starts_with("mm")
 }
 
-// Lowercases the text, and swaps two characters for ASCII of the same size, so no position moves.
+// Lowercases the text, and swaps "×" and every kind of space for ASCII of the same size, so no
+// position moves.
 pub fn simplified(text: Str) -> Text {
-  text.lower_ascii().replace("\u{a0}", "  ").replace("×", " x")
+  var plain = ""
+  for letter in text.lower_ascii().replace("×", " x").chars {
+    if "{letter}".is_blank() {
+      plain.add(" ".repeat(letter.utf8_size()))
+    } else {
+      plain.push_char(letter)
+    }
+  }
+
+  plain
 }
 
 pub fn starts_word(text: [u8], at: Int) -> Bool { at == 0 or not word_bytes.has(text[at - 1]) }
