@@ -120,14 +120,7 @@ test "a typed number is caught whichever of Unicode's spaces is in it" {
 }
 
 test "the wordings that README.md gives as its limit aren't noticed" {
-  text = each(
-    "the fourth step",
-    "a pair of screws",
-    "4 hex bolts",
-    "4 of the screws",
-    "4 m8-bolt",
-    "step legs",
-  )
+  text = each("the fourth step", "a pair of screws", "4 hex bolts", "4 of the screws", "step legs")
   expect parse(text) == [:words(text)]
 }
 

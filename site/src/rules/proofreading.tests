@@ -39,6 +39,11 @@ test "a bracket that has lost its opening is caught" {
     == [:mistake(:unopened)]
 }
 
+test "a count whose brackets were forgotten is caught" {
+  expect faults([everything(), topic("a", "Add 4 m8-bolt.")])
+    == [:mistake(:typed_count("4 m8-bolt"))]
+}
+
 test "a digit that would change a bracket's number is caught" {
   text = each("Add 1[4 m6-nut].", "Add [4 m6-nut]. See [step all]5.", "[figure overview][4 m6-nut]")
   expect faults([everything_but("[4 m6-nut]"), topic("a", text)]) == [:joined_numbers]
