@@ -94,7 +94,7 @@ fn spelled_out(number: Int) -> Text {
   }
 }
 
-test "every number under 100 is caught, in digits or words, with every fastener's printed name" {
+test "every number under 100 is caught, in digits or words, with each name of every fastener" {
   for count in 1..100 {
     for number in ["{count}", spelled_out(count)] {
       for thing in ["step", "figure"] {
@@ -102,8 +102,10 @@ test "every number under 100 is caught, in digits or words, with every fastener'
       }
 
       for fastener in Fastener.all {
-        expect parse("Add {number} {fastener.noun(count)}.")
-          .any(it => it is :mistake(:typed_count(_)))
+        names: List<Text> = [fastener.noun(count), fastener.key, "{fastener.key}s"]
+        for name in names {
+          expect parse("Add {number} {name}.").any(it => it is :mistake(:typed_count(_)))
+        }
       }
     }
   }
