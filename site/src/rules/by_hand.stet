@@ -1,5 +1,6 @@
 // Spots numbers that a writer has typed in plain words, where they wouldn't follow the build. Each
 // function takes lowercase text, and returns where such a phrase ends if one begins at `at`.
+import ./fasteners { Fastener }
 
 const gap = ascii_set(" #")
 const digits = ascii_set("0123456789")
@@ -28,12 +29,16 @@ const nouns: List<Text> = [
   "bolt", "bolts", "nut", "nuts", "pin", "pins", "screw", "screws", "washer", "washers",
 ]
 
-// A phrase such as "4 screws", "4x m6 nuts" or "two more m8 x 60 bolts".
+// A phrase such as "4 screws", "4x m6 nuts", "4 m8-bolt" or "two more m8 x 60 bolts".
 pub fn count_end(text: [u8], at: Int) -> Int? {
   var end = try number_end(text, at)
   if is_measurement(text, at, end) { return none }
   loop {
     start = text.skip(end, gap)
+    if Fastener.all.first_where(it => text[start..].starts_with(it.key)) is some(named) {
+      return text.skip(start + named.key.size, word_bytes)
+    }
+
     end = text.skip(start, word_bytes)
     word = text[start..end]
     if is_among(word, nouns) { return end }

@@ -32,7 +32,8 @@ test "a bracket that's left open doesn't swallow the next" {
 test "a bracket that was never opened is a mistake, wherever it stands" {
   unopened = Token.mistake(:unopened)
   expect parse("See step legs].") == [:words("See step legs"), unopened, :words(".")]
-  expect parse("Add 4 m8-bolt].") == [:words("Add 4 m8-bolt"), unopened, :words(".")]
+  expect parse("Add 4 m8-bolt].")
+    == [:words("Add "), :mistake(:typed_count("4 m8-bolt")), unopened, :words(".")]
   expect parse("[rail] or lamp]") == [:part(:rail), :words(" or lamp"), unopened]
   expect parse("][rail]]]") == [unopened, :part(:rail), unopened, unopened]
 }

@@ -35,8 +35,9 @@ test "a reference to a step or figure that isn't there is caught, once" {
 }
 
 test "a bracket that has lost its opening is caught" {
-  expect faults([everything(), topic("a", each("See step all].", "Add 4 m8-bolt]."))])
-    == [:mistake(:unopened)]
+  expect faults([everything(), topic("a", "See step all].")]) == [:mistake(:unopened)]
+  expect faults([everything(), topic("a", "Add 4 m8-bolt].")])
+    == [:mistake(:typed_count("4 m8-bolt")), :mistake(:unopened)]
 }
 
 test "a count whose brackets were forgotten is caught" {
