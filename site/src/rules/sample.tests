@@ -1,7 +1,9 @@
 import ./draft { Draft }
 import ./helpers { draft_of }
+import ./library { Library }
 import ./options { Build }
-import ./proofreading
+import ./proofreading { Problem }
+import ./slips { Slip }
 import ./steps { ParsedTopic }
 
 test "every build gets a finished manual" {
@@ -53,4 +55,13 @@ test "a warning that comes before any part is fitted can't have a figure" {
   warning = helpers.topic("safety", "Wear gloves, as in [figure safety].")
   expect proofreading.problems(draft_of([warning] + topics())) is [problem]
     and problem.topic == "safety"
+}
+
+test "a circle is blamed on a topic that's in it, even if another is listed first" {
+  spoiled = Library { topics: topics() }
+    .after(:revise(Slip.too_soon.spoiled_topic()))
+    .after(:move("final-check", "unpack"))
+  draft = draft_of(spoiled.topics, build: Build.showroom().choosing(:six_drawers))
+  expect proofreading.problems(draft)
+    == [Problem { topic: "cabinet", fault: :used_too_soon(:drawer) }]
 }
