@@ -19,6 +19,29 @@ fn is_held_up(step: Step, steps: [Step]) -> Bool {
   steps.any(other => waits_for(step, other))
 }
 
+// How many steps this one waits for, directly or through others, counting itself.
+fn backlog(at: Int, steps: [Step]) -> Int {
+  var reached: List<Int> = [at], visited = 0
+  while visited < reached.size {
+    for position, other in steps {
+      if not reached.has(position) and waits_for(steps[reached[visited]], other) {
+        reached.push(position)
+      }
+    }
+
+    visited += 1
+  }
+
+  reached.size
+}
+
+// When all the steps wait, one has to go out of turn, and the proofreader will blame it. A step
+// that's only stuck behind a circle has a longer backlog than those in it, so it's never chosen.
+fn first_in_a_circle(steps: [Step]) -> Int {
+  List.filled_by(steps.size, at => at).min_by(at => backlog(at, steps))
+    else panic("there are no steps")
+}
+
 // Keeps the writer's order, except that a step is held back until those that it waits for are done.
 // Steps that wait for each other in a circle are all kept, for the proofreader to report.
 pub fn in_order(steps: List<Step>) -> List<Step> {
@@ -47,7 +70,7 @@ pub fn in_order(steps: List<Step>) -> List<Step> {
     // An order that works is taken from the front, a step at a time.
     invariant if precedence.is_workable(steps) { ordered + waiting == steps }
 
-    next = waiting.find_where(step => not is_held_up(step, waiting)) else 0
+    next = waiting.find_where(step => not is_held_up(step, waiting)) else first_in_a_circle(waiting)
     prove if precedence.is_workable(steps) { next == 0 } by {
       prove identical(waiting, steps[ordered.size..])
     }
