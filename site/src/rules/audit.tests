@@ -1,5 +1,5 @@
 import ./helpers { topic }
-import ./library { Change }
+import ./library { Change, Topic }
 import ./sample
 import ./slips { Slip }
 
@@ -44,4 +44,15 @@ test "a build counts once toward problems that read alike" {
   expect summary(audit_after(:add(added))) == [
     "288, Steel legs or Timber legs + Lower shelf: “x” refers to “y”, but no topic has that name.",
   ]
+}
+
+test "two topics with one title are reported apart" {
+  twins: List<Topic> = [
+    Topic { ..topic("oil", "[sofa]", tags: [:timber]), title: "Protect the legs" },
+    Topic { ..topic("wax", "[sofa]", tags: [:steel]), title: "Protect the legs" },
+  ]
+  audit = audit_after(:replace_all(Library { topics: sample.topics() + twins }))
+  expect audit.findings.values()
+      .map(it => "{it.topic else ""}: {options.describe(it.common_tags())}")
+    == ["wax: Steel legs", "oil: Timber legs"]
 }
