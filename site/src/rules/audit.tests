@@ -56,3 +56,31 @@ test "two topics with one title are reported apart" {
       .map(it => "{it.topic else ""}: {options.describe(it.common_tags())}")
     == ["wax: Steel legs", "oil: Timber legs"]
 }
+
+test "a finding names a topic and a build just when that topic has a problem there" (
+  picks: [(Bool, u8, Choice); 4],
+) {
+  set_time_limit(120s)
+  texts: List<Text> = ["Wipe it.", "[sofa]", "[step gone]", "[pedal]"]
+  drawn = Library {
+    topics: List.filled_by(picks.size, at => {
+      (is_titled_alike, text, tag) = picks[at]
+      Topic {
+        ..topic("{at}", texts[Int(text) % texts.size], tags: [tag], picture: :omitted),
+        title: if is_titled_alike { "Alike" } else { "{at}" },
+      }
+    }),
+  }
+
+  topics = steps.parse_library(drawn)
+  builds = Choice.all.map(choice => Build.showroom().choosing(choice))
+  var audit = Audit {}
+  for build in builds { audit.check(build, topics, drawn) }
+  for build in builds {
+    problems = proofreading.problems(Draft.compose(topics, build))
+    for it in drawn.topics {
+      expect audit.findings.any((_, found) => found.topic == it.name and found.builds.has(build))
+        == problems.any(problem => problem.topic == it.name)
+    }
+  }
+}
