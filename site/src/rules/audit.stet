@@ -9,10 +9,11 @@ import ./wording
 
 pub data Outcome { build: Build, steps: Size, is_finished: Bool }
 
-// One problem, and all the builds that have it.
-pub data Finding { key message: Text, topic: Text?, builds: List<Build> }
+// One problem, and all the builds that have it. Two topics with one title may have the same
+// message.
+pub data Finding { message: Text, topic: Text?, builds: List<Build> }
 
-pub data Audit { outcomes: List<Outcome> = [], findings: Map<Text, Finding> = Map() }
+pub data Audit { outcomes: List<Outcome> = [], findings: Map<(Text?, Text), Finding> = Map() }
 
 pub fn Audit.check(edit self, build: Build, topics: [ParsedTopic], library: Library) {
   // The map of all builds judges a build by the same rules as the manual beside it.
@@ -30,8 +31,11 @@ pub fn Audit.check(edit self, build: Build, topics: [ParsedTopic], library: Libr
   @outcomes.push(Outcome { build, steps: draft.steps.size, is_finished: problems.is_empty() })
   for problem in problems {
     message = wording.explain(problem, library)
-    edit finding =
-      @findings.get_or_insert(message, Finding { message, topic: problem.topic, builds: [] })
+    edit finding = @findings.get_or_insert((problem.topic, message), Finding {
+      message,
+      topic: problem.topic,
+      builds: [],
+    })
 
     // Two of a build's problems may read alike.
     if finding.builds.last() != build { finding.builds.push(build) }

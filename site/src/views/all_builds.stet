@@ -23,7 +23,9 @@ pub view AllBuilds() {
   <div class="results" class.stale={checking.is_busy}>
     <BuildMap outcomes={checking.latest.outcomes}/>
     <ul class="findings">
-      for finding in checking.latest.findings.values() { <FindingRow finding={finding}/> }
+      for finding in checking.latest.findings.values() key (finding.topic, finding.message) {
+        <FindingRow finding={finding}/>
+      }
     </ul>
   </div>
   if source.is_sample {
