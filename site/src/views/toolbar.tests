@@ -34,6 +34,19 @@ test "some other file changes nothing" {
   expect tab.count(css(".step")) == 8 and tab.is_disabled("Undo")
 }
 
+test "a file with a misspelled field, or a misspelled topic to come after, changes nothing" {
+  set_time_limit(2m)
+  (rest, misspelling) = each(
+    (`"passages": [{"txt": "Unplug it first."}]`, "txt"),
+    (`"passages": [], "after": ["castors"]`, "castors"),
+  )
+  tab = open_plain()
+  open_file(tab, `{"topics": [{"name": "a", "title": "A", ` + rest + `}]}`)
+  expect tab.has_text(css(".toast"), "nothing has changed")
+    and tab.has_text(css(".toast"), misspelling)
+  expect tab.count(css(".step")) == 8
+}
+
 test "an empty library gives a draft, and can be undone" {
   set_time_limit(2m)
   tab = open_plain()
