@@ -1,4 +1,6 @@
+import json
 import test_tabs { BrowserTab, css }
+import ../rules/library { Library, Passage, Topic }
 import ./visits { edit_topic, open_plain }
 
 with test_tabs
@@ -45,6 +47,31 @@ test "a file with a misspelled field, or a misspelled topic to come after, chang
   expect tab.has_text(css(".toast"), "nothing has changed")
     and tab.has_text(css(".toast"), misspelling)
   expect tab.count(css(".step")) == 8
+}
+
+test "whichever word of a file is misspelled, other than its prose, the file is refused" {
+  set_time_limit(3m)
+  first = Topic {
+    name: "a",
+    title: "Prose",
+    tags: [:wide],
+    after: ["b"],
+    passages: [Passage { tags: [:shelf], text: "Prose" }],
+  }
+
+  file = json.encode(Library { topics: [first, Topic { ..first, name: "b", after: ["a"] }] })
+  tab = open_plain()
+  pieces: List<Text> = file.split('"').list().map(it => "{it}")
+  for at in 1..pieces.size by 2 {
+    if pieces[at] == "Prose" { continue }
+    var spoiled = copy pieces
+    spoiled[at] += "x"
+    open_file(tab, spoiled.join(`"`))
+    expect (spoiled[at], tab.is_disabled("Undo")) is (_, true)
+  }
+
+  open_file(tab, file)
+  expect tab.is_enabled("Undo")
 }
 
 test "an empty library gives a draft, and can be undone" {
