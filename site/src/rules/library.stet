@@ -52,6 +52,11 @@ fn slug(title: Str) -> Text {
 
 pub fn Library.topic(self, name: Str) -> Topic? { @topics.first_where(topic => topic.name == name) }
 
+// A name that some topic "comes after", but that no topic has.
+pub fn Library.unknown_predecessor(self) -> Text? {
+  @topics.flat_map(topic => topic.after).first_where(name => @topic(name) is none)
+}
+
 // A name for a new topic with this title.
 pub fn Library.free_name(self, title: Str) -> Text {
   var name = slug(title), suffix = 1

@@ -14,8 +14,13 @@ pub action open_file(file: File) {
   queue if running
 
   text = await Files.read_text(file) else ""
-  opened = json.decode<Library>(text) catch error {
+  opened = json.decode_strict<Library>(text) catch error {
     toasts.show("That isn't a file of passages, so nothing has changed ({error}).", kind: :error)
+    return
+  }
+
+  if opened.unknown_predecessor() is some(name) {
+    toasts.show("A topic comes after “{name}”, which isn't in the file, so nothing has changed.", kind: :error)
     return
   }
 
