@@ -28,6 +28,17 @@ test "downloaded passages can be opened again, after the sample has been restore
   expect tab.texts(css("#step-2 h4")) == ["2 Legs"]
 }
 
+test "a slip onto Restore the sample loses nothing" {
+  set_time_limit(2m)
+  tab = open_plain()
+  edit_topic(tab, "legs")
+  tab.type("Title", "Legs")
+  from_menu(tab, "Restore the sample")
+  tab.press("escape")
+  tab.reload()
+  expect tab.texts(css("#step-2 h4")) == ["2 Legs"]
+}
+
 test "some other file changes nothing" {
   set_time_limit(2m)
   tab = open_plain()
