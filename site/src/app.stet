@@ -1,6 +1,7 @@
 // A configurator that redraws a workbench and its assembly manual together.
 import icons { Icon }
 import extra/panes { Pane, Panes }
+import widgets/dialog
 import widgets/shortcuts { Command }
 import widgets/tabs
 import widgets/toasts
@@ -17,6 +18,11 @@ import ./views/option_panel { OptionPanel }
 import ./views/toolbar { Toolbar }
 import ./views/topic_editor { TopicEditor }
 import ./views/topic_list { TopicList }
+
+// All of a writer's topics are replaced only by a file that they chose, or after they've said yes.
+claim before source.make(change, _) {
+  change is not :replace_all(_) or Files.read_text called or dialog.confirm returned true
+}
 
 const layout = [Pane { label: "Workspace", least: 360 }, Pane { label: "Manual", least: 380 }]
 

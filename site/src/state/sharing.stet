@@ -20,7 +20,10 @@ pub action open_file(file: File) {
   }
 
   if opened.unknown_predecessor() is some(name) {
-    toasts.show("A topic comes after “{name}”, which isn't in the file, so nothing has changed.", kind: :error)
+    toasts.show(
+      "A topic comes after “{name}”, which isn't in the file, so nothing has changed.",
+      kind: :error,
+    )
     return
   }
 
