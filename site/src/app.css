@@ -29,5 +29,5 @@ header p { flex: 1; margin: 0 0 0 2.9rem; color: #b9c3cd; font-size: 0.85rem; }
 }
 
 @media print {
-  header, .workspace, .app > :global(:is(aside, .toasts)) { display: none; }
+  header, .workspace, .app > :global(:is(aside, dialog, .toasts)) { display: none; }
 }

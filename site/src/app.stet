@@ -62,6 +62,7 @@ view Page() {
         }
       </Panes>
     </main>
+    <dialog.ConfirmDialog/>
     <toasts.ToastList/>
     <tooltips.Tooltips/>
   </div>

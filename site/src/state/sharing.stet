@@ -1,6 +1,7 @@
 // Passes the library between writers as a file.
 import browser
 import json
+import widgets/dialog
 import widgets/toasts
 import ../rules/library { Library }
 import ../rules/sample
@@ -33,7 +34,16 @@ pub action open_file(file: File) {
   )
 }
 
-pub fn restore_sample() {
+pub action restore_sample() {
+  skip if running
+
+  is_wanted = await dialog.confirm(
+    "Restore the sample?",
+    detail: "It takes the place of all the topics that are here. To keep those, download them first.",
+    accept: "Restore",
+    is_destructive: true,
+  )
+  if not is_wanted { return }
   source.make(:replace_all(Library { topics: sample.topics() }))
   toasts.show("The sample is restored. Undo brings back what was here.")
 }

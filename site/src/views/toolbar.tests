@@ -23,6 +23,7 @@ test "downloaded passages can be opened again, after the sample has been restore
   tab.type("Title", "Legs")
   from_menu(tab, "Download the passages")
   from_menu(tab, "Restore the sample")
+  tab.click("Restore")
   expect tab.texts(css("#step-2 h4")) == ["2 Mount the leg frames"]
   open_file(tab, tab.downloads()[0].body)
   expect tab.texts(css("#step-2 h4")) == ["2 Legs"]
@@ -37,6 +38,17 @@ test "a slip onto Restore the sample loses nothing" {
   tab.press("escape")
   tab.reload()
   expect tab.texts(css("#step-2 h4")) == ["2 Legs"]
+}
+
+test "an open question isn't printed over the manual" {
+  set_time_limit(2m)
+  tab = open_plain()
+  edit_topic(tab, "legs")
+  tab.type("Title", "Legs")
+  from_menu(tab, "Restore the sample")
+  expect tab.is_visible(css("dialog"))
+  tab.set_printing(true)
+  expect not tab.is_visible(css("dialog"))
 }
 
 test "some other file changes nothing" {
