@@ -63,3 +63,13 @@ test "a saved library that can't be read is reported" {
   tab.store(:local, "library", "not JSON")
   expect tab.has_text(css(".alert"), "couldn't be read")
 }
+
+test "a saved library that can't be read can still be downloaded" {
+  set_time_limit(2m)
+  tab = open_topics()
+  saved = `{"topics": [{"name": "a", "title": "A month's work", "tags": ["oak"], "passages": []}]}`
+  tab.store(:local, "library", saved)
+  tab.reload()
+  tab.click("Download what was saved")
+  expect tab.downloads()[0].body == saved.bytes
+}
