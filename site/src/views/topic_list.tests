@@ -1,4 +1,7 @@
+import json
 import test_tabs { BrowserTab, css, open_tab }
+import ../rules/library { Library }
+import ../rules/sample
 
 with test_tabs
 
@@ -72,4 +75,18 @@ test "a saved library that can't be read can still be downloaded" {
   tab.reload()
   tab.click("Download what was saved")
   expect tab.downloads()[0].body == saved.bytes
+}
+
+test "wherever a saved library is damaged, what's left of it can be downloaded whole" {
+  set_time_limit(3m)
+  tab = open_topics()
+  whole = json.encode(Library { topics: sample.topics() })
+  for at in 1..whole.size by whole.size / 5 {
+    damaged: List<Text> = [whole[..at], whole[at..], "{whole[..at]}\"{whole[at..]}"]
+    for saved in damaged {
+      tab.store(:local, "library", saved)
+      tab.click("Download what was saved")
+      expect tab.downloads().last() is some(file) and file.body == saved.bytes
+    }
+  }
 }
