@@ -15,6 +15,7 @@ header p { flex: 1; margin: 0 0 0 2.9rem; color: #b9c3cd; font-size: 0.85rem; }
 
 .workspace :global([role=tablist]) { min-height: 3rem; padding-inline: 1rem; }
 .panel { display: block; position: relative; margin: 0; padding: 1rem; }
+.alert { align-items: center; }
 
 @media screen and (min-width: 64rem) {
   .app { display: grid; grid-template: auto minmax(0, 1fr) / 16.5rem minmax(0, 1fr); height: 100dvh; }

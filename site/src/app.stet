@@ -8,6 +8,7 @@ import widgets/toasts
 import widgets/tooltips
 import ./state/checking
 import ./state/model
+import ./state/sharing
 import ./state/source
 import ./state/workspace { Tab }
 import ./views/all_builds { AllBuilds }
@@ -87,7 +88,9 @@ view Workspace() {
     <tabs.Panel id="workspace" class="panel">
       if source.is_unreadable {
         <p class="alert warning" role="alert">
-          "The passages saved in this browser couldn't be read, so these are the samples."
+          "The passages saved in this browser couldn't be read, so these are the samples. "
+          "Your first edit will replace what was saved. "
+          <button class="small" on.click={sharing.download_unreadable()}>"Download what was saved"</button>
         </p>
       }
       match workspace.tab {

@@ -11,6 +11,11 @@ pub fn download() {
   Files.download(File([json.pretty(json.encode(source.current))], "workbench-passages.json"))
 }
 
+pub fn download_unreadable() {
+  text = source.saved_text() else return
+  Files.download(File([text], "workbench-passages-unreadable.json"))
+}
+
 pub action open_file(file: File) {
   queue if running
 

@@ -4,6 +4,8 @@ import extra/undo
 import ../rules/library { Change, Library }
 import ../rules/sample
 
+const storage_key = "library"
+
 var history = undo.History<Library>.new(max_steps: 200)
 
 // The field that the last change was typed in, until the writer leaves it.
@@ -11,13 +13,16 @@ var typing_in: Text? = none
 
 // Undoing past another tab's change would erase that tab's work.
 live saved =
-  storage.slot("library", Library { topics: sample.topics() }, on.outside_change: forget_history())
+  storage.slot(storage_key, Library { topics: sample.topics() }, on.outside_change: forget_history())
 
 pub live current = @saved.value
 pub live is_sample = @current.topics == sample.topics()
 pub live is_unreadable = @saved.is_unreadable
 pub live can_undo = @history.can_undo()
 pub live can_redo = @history.can_redo()
+
+// What's in the browser, whether or not it can be read.
+pub fn saved_text() -> Text? { Storage.get(:local, storage_key) }
 
 // A run of changes that are typed in the same `field` is undone as one.
 pub fn make(change: Change, field: Text? = none) {

@@ -82,6 +82,7 @@ test "wherever a saved library is damaged, what's left of it can be downloaded w
   tab = open_topics()
   whole = json.encode(Library { topics: sample.topics() })
   for at in 1..whole.size by whole.size / 5 {
+    tab.reload()  // Chromium lets a page start only ten downloads in a burst.
     damaged: List<Text> = [whole[..at], whole[at..], "{whole[..at]}\"{whole[at..]}"]
     for saved in damaged {
       tab.store(:local, "library", saved)
