@@ -20,6 +20,15 @@ test "pointing at a part in the key or the drawing lights it in both" {
   expect tab.count(css(".solid.lit")) == 2 and tab.count(css(".solid.lit[data-part=rail]")) == 2
 }
 
+test "the keyboard lights a part from the key" {
+  set_time_limit(2m)
+  tab = open_tab("/?model=WB-MS0-0000")
+  tab.focus(css(".legend li:nth-child(3) a"))
+  expect tab.count(css(".solid.lit[data-part=rail]")) == 2
+  tab.focus("How far apart")
+  expect tab.count(css(".lit")) == 0
+}
+
 test "the bench goes together and comes apart, and the slider takes over from the button" {
   set_time_limit(2m)
   tab = open_tab("/?model=WB-MS0-0000")
