@@ -1,4 +1,5 @@
 import test_tabs { css, open_tab, wait }
+import ./visits { edit_topic, open_plain }
 
 with test_tabs
 
@@ -27,6 +28,20 @@ test "the keyboard lights a part from the key" {
   expect tab.count(css(".solid.lit[data-part=rail]")) == 2
   tab.focus("How far apart")
   expect tab.count(css(".lit")) == 0
+}
+
+test "Tab lights each part that the pointer does, even one that no step fits" {
+  set_time_limit(3m)
+  tab = open_plain()
+  edit_topic(tab, "feet")
+  tab.type("Passage 1", "Skip the feet.")
+  tab.click("Drawing")
+  tab.focus("How far apart")
+  for row in tab.texts(css(".legend li")) {
+    tab.press("tab")
+    expect tab.texts(css(".legend .lit")) == [row]
+    expect tab.texts(css(".balloon.lit")) == [row.cut(' ').0]
+  }
 }
 
 test "the bench goes together and comes apart, and the slider takes over from the button" {
