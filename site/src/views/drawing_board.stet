@@ -57,13 +57,15 @@ pub view DrawingBoard() {
         class.lit={@pointed == part}
         on.pointerenter={@pointed = part}
         on.pointerleave={@pointed = none}
+        on.focusin={@pointed = part}
+        on.focusout={@pointed = none}
       >
         <span class="callout">{model.callouts.number(part)}</span>
         " {part.noun(model.build)} "
         if model.draft.fitted_in(part) is some(step) {
           <a href="#step-{step}">"step {step}"</a>
         } else {
-          <small class="danger">"no step"</small>
+          <small class="danger" tabindex="0">"no step"</small>
         }
       </li>
     }
