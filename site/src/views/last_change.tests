@@ -16,3 +16,13 @@ test "a change of options says which steps came, went and moved, and what it did
     "+ 2 coach screws", "− 4 lock pins",
   ]
 }
+
+test "Back compares the build with the one that was left" with test_tabs {
+  set_time_limit(2m)
+  tab = open_plain()
+  tab.click("3 Join the frames")
+  tab.click("Timber legs")
+  tab.back()
+  expect tab.texts(css("#model")) == ["WB-MS0-0000"]
+  expect tab.texts(css("aside h2")) == ["Changed from WB-MT0-0000"]
+}
