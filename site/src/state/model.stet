@@ -20,10 +20,18 @@ pub live is_finished = manual.finish(@draft) is not none
 var previous: Build? = none
 pub live previous_draft = @previous.map(build => Draft.compose(@parsed_topics, build))
 
+var showing: Build? = none
+
+// This follows the address, since Back and Forward change the build too.
+task remember_previous {
+  restart on @build
+
+  @previous = replace(edit @showing, @build)
+}
+
 pub fn choose(choice: Choice) { show(@build.choosing(choice)) }
 
 pub fn show(chosen: Build) {
   if chosen == @build { return }
-  @previous = @build
   router.replace("?model={chosen.code()}")
 }
