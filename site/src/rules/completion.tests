@@ -29,3 +29,5 @@ test "everything that's offered can be read" {
     expect notation.parse(bracket) is [token] and token is not :mistake(_)
   }
 }
+
+test "a count of nothing isn't offered" { expect offered("0 nut") == [] }
