@@ -31,3 +31,9 @@ test "everything that's offered can be read" {
 }
 
 test "a count of nothing isn't offered" { expect offered("0 nut") == [] }
+
+test "a count is offered just when it can be read" (drawn: Int) {
+  set_time_limit(120s)
+  typed = "{each(drawn, -1, 1, 999, 1000)} {each("m8-nut", "m8-nut per rail")}"
+  expect offered(typed).has("[{typed}]") == (notation.parse("[{typed}]") is [:fasten(_, _, _)])
+}
