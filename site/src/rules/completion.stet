@@ -1,6 +1,7 @@
 // Offers ways to finish a bracket that a writer has begun.
 import ./fasteners { Fastener }
 import ./library { Library, overview }
+import ./notation { Count }
 import ./parts { Part }
 
 // A passage, split around the bracket that the caret is in.
@@ -25,7 +26,7 @@ pub fn suggestions(typed: Str, library: Library) -> List<Suggestion> {
   wanted = typed.lower_ascii()
   words = wanted.words().list()
   offered = if (words.first() else "").to_int() is some(count) {
-    fasteners(count, words.has("per"))
+    fasteners(Count.of(count) else return [], words.has("per"))
   } else {
     parts() + references(library) + fasteners(1, false)
   }
@@ -54,7 +55,7 @@ fn references(library: Library) -> List<Suggestion> {
   found
 }
 
-fn fasteners(count: Int, is_per_piece: Bool) -> List<Suggestion> {
+fn fasteners(count: Count, is_per_piece: Bool) -> List<Suggestion> {
   if not is_per_piece {
     return Fastener.all.map(it => offer("{count} {it.key}", it.noun(count)))
   }
