@@ -90,7 +90,9 @@ view Workspace() {
         <p class="alert warning" role="alert">
           "The passages saved in this browser couldn't be read, so these are the samples. "
           "Your first edit will replace what was saved. "
-          <button class="small" on.click={sharing.download_unreadable()}>"Download what was saved"</button>
+          <button class="small" on.click={sharing.download_unreadable()}>
+            "Download what was saved"
+          </button>
         </p>
       }
       match workspace.tab {

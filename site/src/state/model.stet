@@ -16,11 +16,10 @@ pub live callouts = Callouts(@draft)
 pub live problems = proofreading.problems(@draft)
 pub live is_finished = manual.finish(@draft) is not none
 
-// The build that was showing before this one.
+// The build that was last seen in the address, and the one before it.
+var showing: Build? = none
 var previous: Build? = none
 pub live previous_draft = @previous.map(build => Draft.compose(@parsed_topics, build))
-
-var showing: Build? = none
 
 // This follows the address, since Back and Forward change the build too.
 task remember_previous {

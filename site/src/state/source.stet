@@ -12,8 +12,11 @@ var history = undo.History<Library>.new(max_steps: 200)
 var typing_in: Text? = none
 
 // Undoing past another tab's change would erase that tab's work.
-live saved =
-  storage.slot(storage_key, Library { topics: sample.topics() }, on.outside_change: forget_history())
+live saved = storage.slot(
+  storage_key,
+  Library { topics: sample.topics() },
+  on.outside_change: forget_history(),
+)
 
 pub live current = @saved.value
 pub live is_sample = @current.topics == sample.topics()
