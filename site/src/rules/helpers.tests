@@ -1,6 +1,7 @@
 import ./draft { Draft }
 import ./library { Passage, Picture, Topic }
 import ./options { Build, Choice }
+import ./sample
 import ./steps { ParsedTopic }
 
 pub fn topic(name: Str, text: Str, tags: List<Choice> = [], picture: Picture = :upright) -> Topic {
@@ -9,4 +10,15 @@ pub fn topic(name: Str, text: Str, tags: List<Choice> = [], picture: Picture = :
 
 pub fn draft_of(topics: [Topic], build: Build = Build.showroom()) -> Draft {
   Draft.compose(topics.map(it => ParsedTopic(it)), build)
+}
+
+// The sample's topics, with each (topic, words, other words) put into that topic's passages.
+pub fn reworded(edits: [(Str, Str, Str)]) -> List<Topic> {
+  var topics = sample.topics()
+  for (name, from, to) in edits {
+    at = topics.find_where(it => it.name == name) else panic("{name} isn't in the sample")
+    for edit passage in topics[at].passages { passage.text = passage.text.replace(from, to) }
+  }
+
+  topics
 }

@@ -1,10 +1,11 @@
 import ./draft { Draft }
-import ./helpers { draft_of }
+import ./helpers { draft_of, reworded }
 import ./library { Library }
 import ./options { Build }
 import ./proofreading { Problem }
 import ./slips { Slip }
 import ./steps { ParsedTopic }
+import ./wording
 
 test "every build gets a finished manual" {
   set_time_limit(120s)
@@ -64,4 +65,27 @@ test "a circle is blamed on a topic that's in it, even if another is listed firs
   draft = draft_of(spoiled.topics, build: Build.showroom().choosing(:six_drawers))
   expect proofreading.problems(draft)
     == [Problem { topic: "cabinet", fault: :used_too_soon(:drawer) }]
+}
+
+fn complaints(topics: List<Topic>) -> List<Text> {
+  proofreading.problems(draft_of(topics)).map(it => wording.explain(it, Library { topics }))
+}
+
+test "the runners' screws can't be driven in while unpacking" {
+  moved = reworded([
+    ("runners", " with [3 m4-screw per runner]", ""),
+    ("unpack", "its carton.", "its carton. Drive in [18 m4-screw]."),
+  ])
+  expect complaints(moved)
+    == ["“Unpack and count” takes 18 M4 × 10 screws, and its parts have none."]
+}
+
+test "a part can be fitted in one step, and screwed down in a later one that names it" {
+  finish = helpers.topic("finish", "Fix the [shelf] with [4 wood-screw].", tags: [:shelf])
+  split = [finish] + reworded([("shelf", "[6 wood-screw]", "[2 wood-screw]")])
+  expect draft_of(split).number_of(:step("finish")) == 9 and draft_of(split).steps.size == 18
+  parsed = split.map(topic => ParsedTopic(topic))
+  for build in options.all_builds() {
+    expect proofreading.problems(Draft.compose(parsed, build)) == []
+  }
 }

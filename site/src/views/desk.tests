@@ -1,4 +1,4 @@
-import test_tabs { BrowserTab, css }
+import test_tabs { BrowserTab, css, open_tab, wait }
 import ./visits { edit_topic, open_plain }
 
 with test_tabs
@@ -49,6 +49,21 @@ test "fasteners that are left over are reported" {
   edit_topic(tab, "legs")
   tab.type("Passage 1", "[fit steel-frame] [5 coach-screw]")
   expect problems(tab) == ["The steps leave coach screws in the bag. 5 used, 6 packed."]
+}
+
+test "a step that takes another part's screws makes a draft, here and in All builds" {
+  set_time_limit(3m)
+  tab = open_tab("/")
+  edit_topic(tab, "shelf")
+  tab.type("Passage 1", tab.value("Passage 1").replace("[6 wood-screw]", "[2 wood-screw]"))
+  edit_topic(tab, "power")
+  tab.type("Passage 1", tab.value("Passage 1").replace("[2 wood-screw]", "[6 wood-screw]"))
+  complaint = "“Mount the power strip” takes 6 wood screws, and its parts have 2."
+  expect problems(tab) == [complaint] and tab.is_disabled("Print manual")
+  tab.click("All builds")
+  wait(1s)
+  expect tab.texts(css("#audit")) == ["720 of 864 builds can't be printed"]
+  expect tab.texts(css(".findings p")).has(complaint)
 }
 
 test "a part that one step fits twice is marked in both places" {
