@@ -29,8 +29,11 @@ pub fn Fastener.noun(self, count: Int) -> Text {
 }
 
 // How many of this fastener are in the build's bag.
-pub fn Fastener.packed(self, build: Build) -> Int {
-  Part.all.sum(part => Int(part.quantity(build)) * needed(part, self, build.has(:timber)))
+pub fn Fastener.packed(self, build: Build) -> Int { Part.all.sum(part => @packed_for(part, build)) }
+
+// How many of those are for this part, with all of its pieces.
+pub fn Fastener.packed_for(self, part: Part, build: Build) -> Int {
+  Int(part.quantity(build)) * needed(part, self, build.has(:timber))
 }
 
 // How many of a fastener it takes to fit one piece of a part.

@@ -7,6 +7,11 @@ import ./proofreading
 pub type Manual { pub readonly pages: Draft }
   claim every step in @pages.steps { promises.references_are_present(@pages.steps, step) }
   claim promises.empties_the_bag(@pages.steps, @pages.build)
+  claim every step in @pages.steps { promises.takes_its_own_fasteners(step, @pages.build) }
+  // Nobody is told to drive in a screw that has nowhere to go yet.
+  claim every at in 0..@pages.steps.size {
+    promises.has_a_place_for_each_fastener(@pages.steps, at, @pages.build)
+  }
   claim every at in 0..@pages.steps.size { promises.fits_before_use(@pages.steps, at) }
   // Nobody is told to fit a part that they don't have or have fitted, or is left with one over.
   claim every at in 0..@pages.steps.size {

@@ -53,10 +53,45 @@ pub spec fn empties_the_bag(steps: [Step], build: Build) -> Bool {
 }
 
 pub spec fn printed_total(steps: [Step], fastener: Fastener) -> Int {
-  steps.flat_map(step => step.spans).sum(span => match span {
+  steps.flat_map(step => step.spans).sum(span => printed_count(span, fastener))
+}
+
+spec fn printed_count(span: Span, fastener: Fastener) -> Int {
+  match span {
     :fasten(printed, count, _) if printed == fastener => Int(count)
     else => 0
+  }
+}
+
+// A step's counts of each fastener come to no more than is packed for the parts that it names.
+pub spec fn takes_its_own_fasteners(step: Step, build: Build) -> Bool {
+  every fastener: Fastener {
+    step.spans.sum(span => printed_count(span, fastener)) <= packed_for_step(step, fastener, build)
+  }
+}
+
+// Each part counts once, however often the step names it.
+pub spec fn packed_for_step(step: Step, fastener: Fastener, build: Build) -> Int {
+  Part.all.sum(part => if step.spans.has(:fit(part)) or uses(step, part) {
+    fastener.packed_for(part, build)
+  } else {
+    0
   })
+}
+
+// Whatever the step at this position takes from the bag is for some part that's on the bench by
+// then.
+pub spec fn has_a_place_for_each_fastener(steps: [Step], at: Int, build: Build) -> Bool {
+  require 0 <= at < steps.size
+
+  every span in steps[at].spans {
+    if span is :fasten(fastener, count, _) and count > 0 {
+      any part: Part {
+        fastener.packed_for(part, build) > 0
+          and any earlier in 0..=at { steps[earlier].spans.has(:fit(part)) }
+      }
+    }
+  }
 }
 
 // A reference is printed with its number last, and a count with its number first. The reader sees
@@ -133,6 +168,7 @@ pub spec fn is_sound_step(steps: [Step], at: Int, build: Build) -> Bool {
   references_are_present(steps, steps[at])
     and has_no_blank_figure(steps, at)
     and keeps_numbers_apart(steps[at])
+    and takes_its_own_fasteners(steps[at], build)
     and fits_before_use(steps, at)
     and fits_loose_parts(steps, at, build)
     and keeps_its_turn(steps, at)
