@@ -29,6 +29,7 @@ test "a count that suits three drawers is too many for one and too few for six" 
   audit = audit_after(:revise(Slip.miscount.spoiled_topic()))
   expect audit.drafts() == 432
   expect summary(audit) == [
+    "216, One drawer: “Fit the runners” takes 18 M4 × 10 screws, and its parts have 6.",
     "216, One drawer: The steps use more M4 × 10 screws than the bag holds.",
     "216, Six drawers: The steps leave M4 × 10 screws in the bag.",
   ]

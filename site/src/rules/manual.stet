@@ -30,5 +30,12 @@ pub fn finish(draft: Draft) -> Manual? {
     result is not none
   }
 
-  if proofreading.problems(draft).is_empty() { Manual { pages: draft } } else { none }
+  if not proofreading.problems(draft).is_empty() { return none }
+  prove every at in 0..draft.steps.size {
+    promises.has_a_place_for_each_fastener(draft.steps, at, draft.build)
+  } by {
+    promises.own_fasteners_have_places(draft.steps, at, draft.build)
+  }
+
+  Manual { pages: draft }
 }

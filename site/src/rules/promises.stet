@@ -63,20 +63,20 @@ spec fn printed_count(span: Span, fastener: Fastener) -> Int {
   }
 }
 
-// A step's counts of each fastener come to no more than is packed for the parts that it names.
 pub spec fn takes_its_own_fasteners(step: Step, build: Build) -> Bool {
-  every fastener: Fastener {
-    step.spans.sum(span => printed_count(span, fastener)) <= packed_for_step(step, fastener, build)
-  }
+  every fastener: Fastener { takes_no_more_than_its_own(step, fastener, build) }
 }
 
-// Each part counts once, however often the step names it.
-pub spec fn packed_for_step(step: Step, fastener: Fastener, build: Build) -> Int {
-  Part.all.sum(part => if step.spans.has(:fit(part)) or uses(step, part) {
+// The step's counts together are no more than is packed for the parts that it names. Each part
+// counts once, however often it's named.
+pub spec fn takes_no_more_than_its_own(step: Step, fastener: Fastener, build: Build) -> Bool {
+  packed = Part.all.sum(part => if step.spans.has(:fit(part)) or uses(step, part) {
     fastener.packed_for(part, build)
   } else {
     0
   })
+
+  step.spans.sum(span => printed_count(span, fastener)) <= packed
 }
 
 // Whatever the step at this position takes from the bag is for some part that's on the bench by
@@ -92,6 +92,12 @@ pub spec fn has_a_place_for_each_fastener(steps: [Step], at: Int, build: Build) 
       }
     }
   }
+}
+
+pub proof fn own_fasteners_have_places(steps: [Step], at: Int, build: Build) {
+  require 0 <= at < steps.size
+  require takes_its_own_fasteners(steps[at], build) and fits_before_use(steps, at)
+  claim has_a_place_for_each_fastener(steps, at, build)
 }
 
 // A reference is printed with its number last, and a count with its number first. The reader sees

@@ -2,6 +2,7 @@
 import ./draft { Draft }
 import ./fasteners { Fastener }
 import ./notation { Mistake, Target }
+import ./options { Build }
 import ./parts { Part }
 import ./promises
 import ./steps { Span, Step }
@@ -15,6 +16,7 @@ pub type Fault =
   | fitted_again(Part)
   | fitted_twice(Part)  // Within one step.
   | miscounted(Fastener, used: Int, packed: Int)
+  | overdrawn(Fastener, taken: Int, packed: Int)  // By one step, against what its own parts have.
   | out_of_turn(after: Text)
   | bad_title
   | blank_figure
@@ -62,6 +64,7 @@ fn step_faults(draft: Draft, at: Size) -> List<Fault> {
 
   step = draft.steps[at]
   var faults = step.spans.filter_map(span => span_fault(draft, at, span)) + missed_turns(draft, at)
+  faults += overdrafts(step, draft.build)
   if not notation.is_plain_title(step.title) { faults.push(:bad_title) }
   if has_joined_numbers(step) { faults.push(:joined_numbers) }
   if step.has_figure()
@@ -88,6 +91,21 @@ fn has_joined_numbers(step: Step) -> Bool {
 
 fn starts_with_digit(span: Span) -> Bool {
   span is :fasten(_, _, _) or (span is :words(text) and text.bytes.first() is some('0'..='9'))
+}
+
+fn overdrafts(step: Step, build: Build) -> List<Fault> {
+  claim result.is_empty() == promises.takes_its_own_fasteners(step, build)
+
+  Fastener.all.filter_map(fastener => overdraft(step, fastener, build))
+}
+
+fn overdraft(step: Step, fastener: Fastener, build: Build) -> Fault? {
+  claim (result is none) == promises.takes_no_more_than_its_own(step, fastener, build)
+
+  taken = step.fastens(fastener)
+  if taken == 0 { return none }
+  packed = Part.all.sum(part => if step.names(part) { fastener.packed_for(part, build) } else { 0 })
+  if taken <= packed { none } else { Fault.overdrawn(fastener, taken, packed) }
 }
 
 fn missed_turns(draft: Draft, at: Size) -> List<Fault> {

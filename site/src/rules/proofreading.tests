@@ -47,17 +47,38 @@ test "a count whose brackets were forgotten is caught" {
 
 test "a digit that would change a bracket's number is caught" {
   text = each("Add 1[4 m6-nut].", "Add [4 m6-nut]. See [step all]5.", "[figure overview][4 m6-nut]")
-  expect faults([everything_but("[4 m6-nut]"), topic("a", text)]) == [:joined_numbers]
+  expect faults([everything_but("[4 m6-nut]"), topic("a", "[cabinet] {text}")]) == [:joined_numbers]
   expect faults([
     everything_but("[4 m6-nut]"),
-    topic("a", "In hole 1 ([4 m6-nut]), turn [step all] 90°."),
+    topic("a", "In the [cabinet]'s hole 1 ([4 m6-nut]), turn [step all] 90°."),
   ]) == []
 }
 
 test "a fastener too many, too few or not in the bag is caught" {
-  expect faults([everything(), topic("a", "[1 m6-nut]")]) == [:miscounted(:m6_nut, 5, 4)]
+  expect faults([everything(), topic("a", "[cabinet] [1 m6-nut]")]) == [:miscounted(:m6_nut, 5, 4)]
   expect faults([everything_but("[4 m6-nut]")]) == [:miscounted(:m6_nut, 0, 4)]
-  expect faults([everything(), topic("a", "[2 lock-pin]")]) == [:miscounted(:lock_pin, 2, 0)]
+  expect faults([everything(), topic("a", "[2 lock-pin]")])
+    == [:overdrawn(:lock_pin, 2, 0), :miscounted(:lock_pin, 2, 0)]
+}
+
+// Two steps that share the bench's 10 wood screws. The second says `text`, and takes `taken`.
+fn with_wood_screws(text: Str, taken: Int) -> List<Fault> {
+  first = everything().passages[0].text.replace("[10 wood-screw]", "[{10 - taken} wood-screw]")
+  faults([topic("all", first), topic("a", text)])
+}
+
+test "a step's counts together are held to the parts that it names, each counted once" {
+  expect with_wood_screws("[shelf] [power-strip] [8 wood-screw]", 8) == []
+  expect with_wood_screws("[6 wood-screw per shelf]", 6) == []
+  expect with_wood_screws(
+    each(
+      "[shelf] [7 wood-screw]",
+      "[shelf] [4 wood-screw] [3 wood-screw]",
+      "[shelf] [shelf] [7 wood-screw per shelf]",
+      "[shelf] [worktop] and the power strip, with [7 wood-screw]",
+    ),
+    7,
+  ) == [:overdrawn(:wood_screw, 7, 6)]
 }
 
 test "a part that's missing, left over or fitted twice is caught" {
@@ -67,7 +88,7 @@ test "a part that's missing, left over or fitted twice is caught" {
   ]) == [:not_in_build(:pedal)]
   expect faults([everything(), topic("a", "[fit lamp]")]) == [:fitted_again(:lamp)]
   expect faults([everything_but("[fit lamp]"), topic("a", "[lamp]")])
-    == [:used_too_soon(:lamp), :never_fitted(:lamp)]
+    == [:overdrawn(:m5_screw, 10, 6), :used_too_soon(:lamp), :never_fitted(:lamp)]
 }
 
 test "a count for each of a part is caught if it has to come before that part" {
@@ -78,8 +99,9 @@ test "a count for each of a part is caught if it has to come before that part" {
 }
 
 test "steps that wait for each other are caught" {
-  rest = Topic { ..everything_but("[fit lamp]"), after: ["lamp"] }
-  lamp = topic("lamp", "[fit lamp] [upright]")
+  var rest = Topic { ..everything_but("[fit lamp]"), after: ["lamp"] }
+  rest.passages[0].text = rest.passages[0].text.replace("[10 m5-screw]", "[6 m5-screw]")
+  lamp = topic("lamp", "[fit lamp] [upright] [4 m5-screw]")
   expect faults([lamp, rest]) == [:used_too_soon(:upright)]
   expect faults([rest, lamp]) == [:out_of_turn("lamp")]
 }
@@ -105,7 +127,9 @@ fn can_be_ordered(links: Links) -> Bool {
 test "a library is finished just when some order of its steps works" (links: Links) {
   set_time_limit(120s)
   keys: List<Text> = ["worktop", "shelf", "pegboard", "lamp"]  // The bench has one of each.
-  var topics = keys.map(key => topic(key, "[fit {key}]")), spare_screws = 18
+
+  // Each names the runners, so that it may take their screws.
+  var topics = keys.map(key => topic(key, "[fit {key}] [runner]")), spare_screws = 18
   for (from, link, to) in links {
     match link {
       :uses => topics[from].passages[0].text += " [{keys[to]}]"
@@ -117,7 +141,8 @@ test "a library is finished just when some order of its steps works" (links: Lin
     }
   }
 
-  var rest = everything().passages[0].text.replace("[18 m4-screw]", "[{spare_screws} m4-screw]")
-  for key in keys { rest = rest.replace("[fit {key}]", "") }
+  topics.push(topic("runner", "[fit runner] [{spare_screws} m4-screw]"))
+  var rest = everything_but("[18 m4-screw]").passages[0].text
+  for key in keys + ["runner"] { rest = rest.replace("[fit {key}]", "[{key}]") }
   expect faults(topics + [topic("rest", rest)]).is_empty() == can_be_ordered(links)
 }

@@ -5,6 +5,7 @@ import ./library { Library, Passage, Picture, Topic }
 import ./notation { Mistake, Phrase, Target, Token }
 import ./options { Build }
 import ./parts { Part }
+import ./promises
 
 // A piece of a step's text, just as it's printed.
 pub type Span =
@@ -50,6 +51,13 @@ pub fn Step.paragraphs(self) -> List<List<Span>> {
 
 pub fn Step.fits(self, part: Part) -> Bool {
   @spans.any(span => span is :fit(fitted) and fitted == part)
+}
+
+// Whether the part is in one of the step's brackets: fitted, alone or after "per".
+pub fn Step.names(self, part: Part) -> Bool {
+  claim result == (@spans.has(:fit(part)) or promises.uses(self, part))
+
+  @fits(part) or @spans.any(span => span.used_part() == part)
 }
 
 pub fn Step.fastens(self, fastener: Fastener) -> Int {

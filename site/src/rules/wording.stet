@@ -28,6 +28,10 @@ pub fn explain(problem: Problem, library: Library) -> Text {
     :miscounted(fastener, used, packed) if used > packed =>
       "The steps use more {fastener.one}s than the bag holds."
     :miscounted(fastener, _, _) => "The steps leave {fastener.one}s in the bag."
+    :overdrawn(fastener, taken, 0) =>
+      "{subject} takes {taken} {fastener.noun(taken)}, and its parts have none."
+    :overdrawn(fastener, taken, packed) =>
+      "{subject} takes {taken} {fastener.noun(taken)}, and its parts have {packed}."
     :out_of_turn(name) => "{subject} can't come after {quote(name, library)}, because steps wait for each other in a circle."
     :bad_title => "{subject} needs a title in plain words, with no references or counts."
     :joined_numbers =>

@@ -38,7 +38,10 @@ test "deleting a topic shows what depended on it, and a problem leads to its top
 test "a fastener that isn't in the bag is reported, and shows in the tally" {
   set_time_limit(2m)
   tab = with_step_five("Add [3 lock-pin].")
-  expect problems(tab) == ["The steps use more lock pins than the bag holds. 3 used, 0 packed."]
+  expect problems(tab) == [
+    "“Square and tighten” takes 3 lock pins, and its parts have none.",
+    "The steps use more lock pins than the bag holds. 3 used, 0 packed.",
+  ]
   tab.click("See tally")
   expect tab.texts(css("tr:has(.danger) td")) == ["?", "lock pin", "3 in step 5", "3", "0"]
 }
