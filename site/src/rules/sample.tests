@@ -1,6 +1,6 @@
 import ./draft { Draft }
 import ./helpers { draft_of, reworded }
-import ./library { Library }
+import ./library { Library, Topic }
 import ./options { Build }
 import ./proofreading { Problem }
 import ./slips { Slip }
@@ -87,5 +87,34 @@ test "a part can be fitted in one step, and screwed down in a later one that nam
   parsed = split.map(topic => ParsedTopic(topic))
   for build in options.all_builds() {
     expect proofreading.problems(Draft.compose(parsed, build)) == []
+  }
+}
+
+fn step_numbers(topics: [Topic], code: Str, names: [Str]) -> List<Int?> {
+  draft = draft_of(topics, build: Build.from_code(code) else panic("{code} isn't a build"))
+  expect proofreading.problems(draft) == []
+  names.map(name => draft.number_of(:step(name)))
+}
+
+test "the housing waits for the bench to be turned over, with or without a shelf" {
+  all = Library { topics: topics() }
+  housing = Topic { ..all.topic("cabinet") else panic("it's in the sample"), after: ["shelf"] }
+  moved = all.after(:revise(housing)).after(:move("cabinet", "unpack")).topics
+  expect step_numbers(moved, "WB-MS3-0000", ["turn-over", "cabinet"]) == [7, 8]
+  expect step_numbers(moved, "WB-MS3-00S0", ["turn-over", "cabinet"]) == [7, 9]
+}
+
+test "a topic that comes after the casters takes their place in a build with none" {
+  wipe = Topic { ..helpers.topic("wipe", "Wipe it.", picture: :omitted), after: ["casters"] }
+  expect step_numbers([wipe] + topics(), "WB-MS0-0000", ["legs", "wipe"]) == [2, 3]
+  expect step_numbers([wipe] + topics(), "WB-MA0-0000", ["height", "wipe"]) == [6, 7]
+}
+
+test "every build's steps are in the order of the list" {
+  set_time_limit(120s)
+  parsed = topics().map(topic => ParsedTopic(topic))
+  for build in options.all_builds() {
+    names = Draft.compose(parsed, build).steps.map(step => step.topic)
+    expect names == parsed.map(it => it.topic.name).filter(name => names.has(name))
   }
 }

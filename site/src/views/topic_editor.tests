@@ -1,4 +1,7 @@
-import test_tabs { css }
+import json
+import test_tabs { css, open_tab }
+import ../rules/library { Library, Topic }
+import ../rules/sample
 import ./visits { edit_topic, open_plain, pick }
 
 with test_tabs
@@ -72,6 +75,23 @@ test "Undo takes back all that was typed in one field, and then a deletion" {
   expect tab.value("Title") == "Mount the leg frames" and tab.count(css(".step")) == 7
   tab.click("Undo")
   expect tab.count(css(".step")) == 8 and tab.is_disabled("Undo")
+}
+
+test "deleting a topic keeps the order that ran through it, and one Undo puts it all back" {
+  set_time_limit(2m)
+  all = Library { topics: sample.topics() }
+  housing = Topic { ..all.topic("cabinet") else panic("it's in the sample"), after: ["shelf"] }
+  moved = all.after(:revise(housing)).after(:move("cabinet", "unpack"))
+  tab = open_tab("/?model=WB-MS3-0000")
+  tab.store(:local, "library", json.encode(moved))
+  edit_topic(tab, "shelf")
+  tab.click("Delete topic")
+  edit_topic(tab, "cabinet")
+  expect tab.has_text(css(".settings"), "Turn the bench over")
+  expect tab.texts(css(".step h4"))[6..8] == ["7 Turn the bench over", "8 Hang the drawer housing"]
+  tab.click("Undo")
+  expect tab.has_text(css(".settings"), "Lay the shelf")
+  expect json.try_decode<Library>(tab.stored(:local, "library") else "") == moved
 }
 
 test "an edit that can't be saved still shows, and the writer is told" {
