@@ -1,7 +1,10 @@
 // A finished manual, which is all that the page will print.
 import ./draft { Draft }
+import ./options { Build }
+import ./precedence
 import ./promises
 import ./proofreading
+import ./steps { ParsedTopic }
 
 // `finish` is the only way to get one of these.
 pub type Manual { pub readonly pages: Draft }
@@ -38,4 +41,22 @@ pub fn finish(draft: Draft) -> Manual? {
   }
 
   Manual { pages: draft }
+}
+
+// Nobody is told to do a step ahead of one that its writer said it comes after, however many of the
+// topics between them the build lacks.
+pub proof fn keeps_the_writers_order(topics: [ParsedTopic], build: Build, run: Int) {
+  require topics.all_distinct(it => it.topic.name)
+  claim if Draft.compose(topics, build) returns made {
+    if promises.is_sound(made.steps, build) {
+      every at in 0..made.steps.size {
+        every later in at + 1..made.steps.size {
+          every source in topics {
+            source.topic.name != made.steps[at].topic
+              or not precedence.comes_after(source.topic, made.steps[later].topic, topics, build, run)
+          }
+        }
+      }
+    }
+  }
 }

@@ -1,9 +1,21 @@
 // The order that a manual's steps should be in. This is stated apart from the code that orders
 // them, so that one slip can't change both.
 import ./fidelity
+import ./library { Topic }
+import ./options { Build }
 import ./parts { Part }
 import ./promises
-import ./steps { Step }
+import ./steps { ParsedTopic, Step }
+
+// The topic comes after the one with this name: directly, or through a run of at most `run` topics
+// that make no step in the build.
+pub spec fn comes_after(topic: Topic, name: Str, topics: [ParsedTopic], build: Build, run: Int) -> Bool {
+  topic.after.has(name) or (run > 0 and any last in topics {
+    not fidelity.makes_a_step(last.topic, build)
+      and last.topic.after.has(name)
+      and comes_after(topic, last.topic.name, topics, build, run - 1)
+  })
+}
 
 // A step has to follow the topics that it "comes after", and those that fit the parts it needs.
 pub spec fn must_follow(step: Step, other: Step) -> Bool {
