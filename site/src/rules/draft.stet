@@ -20,7 +20,7 @@ pub fn Draft.compose(topics: [ParsedTopic], build: Build) -> Draft {
   // Each of the build's topics makes one step, which says just what was written.
   claim is_permutation(result.steps.map(step => step.topic), listed)
   claim every step in result.steps {
-    any source in topics { fidelity.is_made_from(step, source, build) }
+    any source in topics { fidelity.is_made_from(step, source, topics, build) }
   }
 
   // The steps keep the writer's order, except that each waits for those that it has to follow.
@@ -55,7 +55,7 @@ pub fn Draft.compose(topics: [ParsedTopic], build: Build) -> Draft {
 fn steps_for(topics: [ParsedTopic], build: Build) -> List<Step> {
   claim result.map(step => step.topic) == fidelity.chosen_names(topics, build)
   claim every step in result {
-    any source in topics { fidelity.is_made_from(step, source, build) }
+    any source in topics { fidelity.is_made_from(step, source, topics, build) }
   }
 
   claim if topics.all_distinct(it => it.topic.name) { promises.has_distinct_names(result) }
@@ -66,7 +66,7 @@ fn steps_for(topics: [ParsedTopic], build: Build) -> List<Step> {
       any earlier in 0..at { step.topic == topics[earlier].topic.name }
     }
 
-    if topic.step_for(build) is some(step) { found.push(step) }
+    if topic.step_for(topics, build) is some(step) { found.push(step) }
   }
 
   found

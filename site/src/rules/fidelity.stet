@@ -3,6 +3,7 @@
 import ./library { Passage, Topic }
 import ./notation { Token }
 import ./options { Build }
+import ./precedence
 import ./steps { ParsedPassage, ParsedTopic, Span, Step }
 
 // The topics that make steps in this build, in the writer's order.
@@ -19,10 +20,15 @@ spec fn is_included(passage: Passage, build: Build) -> Bool {
 }
 
 // The step is all that the topic has for this build, and only its references' numbers are added.
-pub spec fn is_made_from(step: Step, source: ParsedTopic, build: Build) -> Bool {
+pub spec fn is_made_from(
+  step: Step,
+  source: ParsedTopic,
+  topics: [ParsedTopic],
+  build: Build,
+) -> Bool {
   step.topic == source.topic.name
     and step.title == source.topic.title
-    and step.after == source.topic.after
+    and precedence.lists_predecessors(step.after, source.topic, topics, build)
     and step.picture == source.topic.picture
     and step.spans.map(unnumbered) == source.passages.flat_map(it => paragraph(it, build))
 }

@@ -68,6 +68,16 @@ pub fn Library.free_name(self, title: Str) -> Text {
   name
 }
 
+// What a topic comes after once another is deleted: in that one's place, what that one came after.
+fn Library.after_without(self, topic: Topic, deleted: Str) -> List<Text> {
+  if not topic.after.has(deleted) { return topic.after }
+  passed_on = @topic(deleted)?.after else []
+  inherited = @topics
+    .map(it => it.name)
+    .filter(name => passed_on.has(name) and name != topic.name and not topic.after.has(name))
+  (topic.after + inherited).filter(name => name != deleted)
+}
+
 pub type Change =
   | add(Topic)
   | revise(Topic)
@@ -85,7 +95,7 @@ pub fn Library.after(self, change: Change) -> Library {
     }
     :remove(name) => {
       topics.retain(it => it.name != name)
-      for edit it in topics { it.after.retain(other => other != name) }
+      for edit it in topics { it.after = @after_without(it, name) }
     }
     :move(name, before) => if topics.find_where(it => it.name == name) is some(from) {
       moved = topics.remove(from)

@@ -32,6 +32,13 @@ test "topics are moved, and one that's removed is no longer waited for" {
   expect abc().after(each(:revise(topic("z", "")), :move("z", "a"), :add(topic("a", "x")))) == abc()
 }
 
+test "a removed topic passes on each other topic that it came after, once" {
+  removed = Topic { ..topic("d", ""), after: ["a", "b", "c", "d", "unknown"] }
+  follower = Topic { ..topic("b", ""), after: ["d", "c"] }
+  left = abc().after(:add(removed)).after(:revise(follower)).after(:remove("d"))
+  expect left.topics.map(it => it.after.join(" ")) == ["", "c a", ""]
+}
+
 test "a library reads back from JSON, unless its names can't be referred to" {
   text = json.encode(abc())
   expect json.try_decode<Library>(text) == abc()

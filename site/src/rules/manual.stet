@@ -50,13 +50,33 @@ pub proof fn keeps_the_writers_order(topics: [ParsedTopic], build: Build, run: I
   claim if Draft.compose(topics, build) returns made {
     if promises.is_sound(made.steps, build) {
       every at in 0..made.steps.size {
-        every later in at + 1..made.steps.size {
-          every source in topics {
-            source.topic.name != made.steps[at].topic
-              or not precedence.comes_after(source.topic, made.steps[later].topic, topics, build, run)
+        precedence.is_behind_all(made.steps, at, topics, build, run)
+      }
+    }
+  }
+
+  made = Draft.compose(topics, build)
+  prove every at in 0..made.steps.size {
+    if promises.keeps_its_turn(made.steps, at) {
+      precedence.is_behind_all(made.steps, at, topics, build, run)
+    }
+  } by {
+    prove every source in topics {
+      if source.topic.name == made.steps[at].topic {
+        precedence.lists_predecessors(made.steps[at].after, source.topic, topics, build)
+      }
+    }
+
+    prove every source in topics {
+      if source.topic.name == made.steps[at].topic {
+        every name: Text {
+          if precedence.comes_after(source.topic, name, topics, build, run) {
+            made.steps[at].after.has(name)
           }
         }
       }
+    } by {
+      precedence.predecessors_are_listed(made.steps[at].after, source.topic, topics, build, run)
     }
   }
 }

@@ -7,14 +7,96 @@ import ./parts { Part }
 import ./promises
 import ./steps { ParsedTopic, Step }
 
-// The topic comes after the one with this name: directly, or through a run of at most `run` topics
-// that make no step in the build.
-pub spec fn comes_after(topic: Topic, name: Str, topics: [ParsedTopic], build: Build, run: Int) -> Bool {
-  topic.after.has(name) or (run > 0 and any last in topics {
-    not fidelity.makes_a_step(last.topic, build)
-      and last.topic.after.has(name)
-      and comes_after(topic, last.topic.name, topics, build, run - 1)
-  })
+// The first name is of a topic that makes no step in the build, and that comes after the second.
+pub spec fn passes_on(lacking: Str, name: Str, topics: [ParsedTopic], build: Build) -> Bool {
+  opaque
+  any it in topics {
+    it.topic.name == lacking
+      and not fidelity.makes_a_step(it.topic, build)
+      and it.topic.after.has(name)
+  }
+}
+
+// The topic comes after the one with this name: directly, or through at most `run` lacking topics.
+pub spec fn comes_after(
+  topic: Topic,
+  name: Str,
+  topics: [ParsedTopic],
+  build: Build,
+  run: Int,
+) -> Bool {
+  decreases max(run, 0)
+
+  topic.after.has(name)
+    or (run > 0 and any last in topics {
+      not fidelity.makes_a_step(last.topic, build)
+        and last.topic.after.has(name)
+        and comes_after(topic, last.topic.name, topics, build, run - 1)
+    })
+}
+
+// No step that's later than this one is one that its topic comes after.
+pub spec fn is_behind_all(
+  steps: [Step],
+  at: Int,
+  topics: [ParsedTopic],
+  build: Build,
+  run: Int,
+) -> Bool {
+  require 0 <= at < steps.size
+
+  every source in topics {
+    source.topic.name != steps[at].topic or every later in at + 1..steps.size {
+      not comes_after(source.topic, steps[later].topic, topics, build, run)
+    }
+  }
+}
+
+// The names are all that the topic comes after in this build, and no others.
+pub spec fn lists_predecessors(
+  names: [Text],
+  topic: Topic,
+  topics: [ParsedTopic],
+  build: Build,
+) -> Bool {
+  opaque
+  topic.after.all(name => names.has(name))
+    and has_only_predecessors(names, topic, topics, build)
+    and every lacking in names {
+      every name: Text {
+        if passes_on(lacking, name, topics, build) { names.has(name) }
+      }
+    }
+}
+
+// A name has to be passed on by one that's ahead of it, so that a circle can't vouch for itself.
+pub spec fn has_only_predecessors(
+  names: [Text],
+  topic: Topic,
+  topics: [ParsedTopic],
+  build: Build,
+) -> Bool {
+  every at in 0..names.size {
+    topic.after.has(names[at])
+      or any earlier in 0..at { passes_on(names[earlier], names[at], topics, build) }
+  }
+}
+
+pub proof fn predecessors_are_listed(
+  names: [Text],
+  topic: Topic,
+  topics: [ParsedTopic],
+  build: Build,
+  run: Int,
+) {
+  require lists_predecessors(names, topic, topics, build)
+  claim every name: Text {
+    if comes_after(topic, name, topics, build, run) { names.has(name) }
+  }
+
+  if run > 0 {
+    predecessors_are_listed(names, topic, topics, build, run - 1)
+  }
 }
 
 // A step has to follow the topics that it "comes after", and those that fit the parts it needs.

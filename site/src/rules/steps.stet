@@ -5,6 +5,7 @@ import ./library { Library, Passage, Picture, Topic }
 import ./notation { Mistake, Phrase, Target, Token }
 import ./options { Build }
 import ./parts { Part }
+import ./precedence
 import ./promises
 
 // A piece of a step's text, just as it's printed.
@@ -25,7 +26,8 @@ pub fn Span.used_part(self) -> Part? {
   }
 }
 
-// All that a step fits, uses and fastens is read from its text, so the two can't disagree.
+// All that a step fits, uses and fastens is read from its text, so the two can't disagree. `after`
+// has its topic's "comes after", and what's passed on by the topics that the build lacks.
 pub data Step {
   key topic: Text,
   title: Text,
@@ -93,28 +95,71 @@ pub fn parse_library(source: Library) -> List<ParsedTopic> {
   source.topics.map(topic => ParsedTopic(topic))
 }
 
-// The step that this topic is in a build, if any. Its references have no numbers yet.
-pub fn ParsedTopic.step_for(self, build: Build) -> Step? {
-  claim (result is not none) == fidelity.makes_a_step(@topic, build)
-  claim if result is some(step) { fidelity.is_made_from(step, self, build) }
+fn is_included(passage: Passage, build: Build) -> Bool {
+  build.matches(passage.tags) and not passage.text.is_blank()
+}
 
-  if not build.matches(@topic.tags) { return none }
+fn makes_a_step(topic: Topic, build: Build) -> Bool {
+  claim result == fidelity.makes_a_step(topic, build)
+
+  build.matches(topic.tags) and topic.passages.any(passage => is_included(passage, build))
+}
+
+// The topic's "comes after", and that of each topic on the way that makes no step in the build.
+fn predecessors(topic: Topic, topics: [ParsedTopic], build: Build) -> List<Text> {
+  claim precedence.lists_predecessors(result, topic, topics, build)
+
+  var found = copy topic.after, visited = 0
+  while visited < found.size {
+    invariant 0 <= visited <= found.size and topic.after.is_prefix_of(found)
+    invariant precedence.has_only_predecessors(found, topic, topics, build)
+    invariant every at in 0..visited {
+      every name: Text {
+        if precedence.passes_on(found[at], name, topics, build) { found.has(name) }
+      }
+    }
+
+    found += passed_on(found[visited], topics, build).filter(name => not found.has(name))
+    visited += 1
+  }
+
+  found
+}
+
+fn passed_on(lacking: Str, topics: [ParsedTopic], build: Build) -> List<Text> {
+  claim every name: Text {
+    result.has(name) == precedence.passes_on(lacking, name, topics, build)
+  }
+
+  var names = List<Text>()
+  for it in topics {
+    if it.topic.name == lacking and not makes_a_step(it.topic, build) { names += it.topic.after }
+  }
+
+  names
+}
+
+// The step that this one of the `topics` is in a build, if any. Its references have no numbers yet.
+pub fn ParsedTopic.step_for(self, topics: [ParsedTopic], build: Build) -> Step? {
+  claim (result is not none) == fidelity.makes_a_step(@topic, build)
+  claim if result is some(step) { fidelity.is_made_from(step, self, topics, build) }
+
+  if not makes_a_step(@topic, build) { return none }
 
   var spans = List<Span>()
   for at, parsed in @passages {
     invariant spans == @passages[..at].flat_map(it => fidelity.paragraph(it, build))
     invariant every span in spans { fidelity.unnumbered(span) == span }
 
-    if not build.matches(parsed.passage.tags) or parsed.passage.text.is_blank() { continue }
+    if not is_included(parsed.passage, build) { continue }
     spans.push(:paragraph)
     spans += parsed.phrases.map(phrase => span_for(phrase.token, build))
   }
 
-  if spans.is_empty() { return none }
   Step {
     topic: @topic.name,
     title: @topic.title,
-    after: @topic.after,
+    after: predecessors(@topic, topics, build),
     picture: @topic.picture,
     spans,
   }
