@@ -12,15 +12,39 @@ test "choosing an option redraws the bench and renumbers its callouts" {
   expect tab.count(css("#figure-1 .solid[data-part=bearer]")) == 1
 }
 
-test "the address has the build, and a wrong one gives the showroom's" {
+test "the address has the build, and one with no code gives the showroom's" {
   set_time_limit(2m)
   tab = open_tab("/?model=WB-LT0-0000")
   expect tab.is_checked("Timber legs")
   tab.click("Six drawers")
   tab.reload()
   expect tab.texts(css("#model")) == ["WB-LT6-0000"]
-  tab.visit("/?model=sofa")
-  expect tab.texts(css("#model")) == ["WB-MS3-CLSP"]
+  tab.visit(each("/", "/?model="))
+  expect tab.texts(css("#model")) == ["WB-MS3-CLSP"] and tab.is_enabled("Print manual")
+}
+
+test "a code is read whatever the case of its letters" {
+  set_time_limit(2m)
+  tab = open_tab("/?model=wb-lt6-0000")
+  expect tab.texts(css(".sheet h2")) == ["WB-LT6-0000"] and tab.count(css(".step")) == 12
+  expect tab.is_enabled("Print manual")
+}
+
+test "an unknown code has no manual, on screen or on paper, until a build is chosen" {
+  set_time_limit(2m)
+  tab = open_tab("/?model=WB-LT6-OOOO")
+  expect tab.count(css(".sheet, .step")) == 0 and tab.is_disabled("Print manual")
+  expect tab.has_text(css(".verdict"), "knows no model “WB-LT6-OOOO”")
+  tab.set_printing(true)
+  expect tab.count(css(".sheet, .step")) == 0 and tab.is_visible(css(".verdict"))
+  tab.set_printing(false)
+
+  // The showroom's own options can be chosen too.
+  (option, code) = each(("Timber legs", "WB-MT3-CLSP"), ("Steel legs", "WB-MS3-CLSP"))
+  tab.click(option)
+  expect tab.address().ends_with("?model={code}") and tab.is_enabled("Print manual")
+  tab.set_printing(true)
+  expect tab.is_visible(css(".sheet")) and tab.texts(css(".sheet h2")) == [code]
 }
 
 test "every tab fits a phone" {
