@@ -1,4 +1,6 @@
+import random
 import test_tabs { css, open_tab }
+import ./rules/options
 
 with test_tabs
 
@@ -45,6 +47,32 @@ test "an unknown code has no manual, on screen or on paper, until a build is cho
   expect tab.address().ends_with("?model={code}") and tab.is_enabled("Print manual")
   tab.set_printing(true)
   expect tab.is_visible(css(".sheet")) and tab.texts(css(".sheet h2")) == [code]
+}
+
+test "however a code is mistyped, the page has that model's manual and drawings, or none" {
+  set_time_limit(5m)
+  codes = options.all_builds().map(build => build.code())
+  slips: List<Text> = ["", "O", "0", "l", "s", "3", "-", "%20", "%00", "%FF", "%zz", "%C3%A9"]
+  tab = open_tab("/?model=WB-MS0-0000")
+  var rng = random.new(1)
+  for slip in slips {
+    code = codes[rng.below(codes.size)]
+    at = rng.below(code.size)
+
+    // The slip takes a character's place, and is added at the end. Then only the case is wrong.
+    typed: List<Text> = [
+      "{code[..at]}{slip}{code[at + 1..]}",
+      "{code}{slip}",
+      "{code[..at].lower_ascii()}{code[at..]}",
+    ]
+    for given in typed {
+      tab.visit("/?model={given}")
+      named = codes.filter(it => it.equals_no_case_ascii(given))
+      expect (given, tab.texts(css(".sheet h2"))) == (given, named)
+      expect tab.is_disabled("Print manual") == named.is_empty()
+      expect (tab.count(css(".solid")) == 0) == named.is_empty()
+    }
+  }
 }
 
 test "every tab fits a phone" {
