@@ -45,7 +45,7 @@ view Page() {
       none => {}
     }}
   >
-    <title>"{model.build.code()} · One Manual Per Model"</title>
+    <title>"{model.build?.code() else "Unknown model"} · One Manual Per Model"</title>
     <header class="dark">
       <h1><Icon name={icons.drafting_compass}/>"One Manual Per Model"</h1>
       <p class="wide-only">"Choose a bench. Its drawing and its manual rebuild together."</p>
@@ -96,13 +96,21 @@ view Workspace() {
         </p>
       }
       match workspace.tab {
-        :drawing => <DrawingBoard/>
+        :drawing => if model.draft is some(draft) {
+          <DrawingBoard draft={draft}/>
+        } else {
+          <p class="lead">"Choose a build to see its drawing."</p>
+        }
         :passages => if source.current.topic(workspace.editing else "") is some(topic) {
           <TopicEditor key={topic.name} topic={topic}/>
         } else {
           <TopicList/>
         }
-        :bag => <BagCheck/>
+        :bag => if model.draft is some(draft) {
+          <BagCheck draft={draft}/>
+        } else {
+          <p class="lead">"Choose a build to see its bag."</p>
+        }
         :builds => <AllBuilds/>
       }
     </tabs.Panel>

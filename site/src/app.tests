@@ -1,5 +1,5 @@
 import random
-import test_tabs { css, open_tab }
+import test_tabs { css, open_tab, wait }
 import ./rules/options
 
 with test_tabs
@@ -47,6 +47,24 @@ test "an unknown code has no manual, on screen or on paper, until a build is cho
   expect tab.address().ends_with("?model={code}") and tab.is_enabled("Print manual")
   tab.set_printing(true)
   expect tab.is_visible(css(".sheet")) and tab.texts(css(".sheet h2")) == [code]
+}
+
+test "with an unknown code, the passages can be edited, and All builds leads to a build" {
+  set_time_limit(3m)
+  tab = open_tab("/?model=Sofa")
+  expect tab.has_text(css(".verdict"), "“Sofa”") and tab.count(css("aside input:checked")) == 0
+  tab.click("Bag")
+  expect tab.is_visible("Choose a build to see its bag.") and tab.count(css("tbody td")) == 0
+  tab.click("Passages")
+  expect tab.texts(css(".position")).all(number => number == "–")
+  tab.click("Square and tighten")
+  tab.type("Passage 1", "As in [step casters].")
+  expect not tab.has_text(css(".editor"), "this build") and tab.count(css(".step")) == 0
+  tab.click("All builds")
+  wait(1s)
+  tab.click("Show me")
+  expect tab.address().ends_with("?model=WB-MS3-0LSP")
+    and tab.has_text(css(".editor"), "this build")
 }
 
 test "however a code is mistyped, the page has that model's manual and drawings, or none" {

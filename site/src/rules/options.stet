@@ -87,8 +87,12 @@ pub fn Build.summary(self) -> Text {
   "{@choices.map(choice => choice.label.lower_ascii()).join(", ")}."
 }
 
+// A code is read whatever the case of its letters.
 pub fn Build.from_code(code: Str) -> Build? {
-  all_builds().first_where(build => build.code() == code)
+  claim if result is some(build) { build.code() == code.upper_ascii() }
+
+  wanted = code.upper_ascii()
+  all_builds().first_where(build => build.code() == wanted)
 }
 
 // Says what a list of tags means, as in "Steel legs or Timber legs + Lower shelf".

@@ -7,7 +7,7 @@ test "there are 864 builds, and each has a code of its own" {
 test "a code reads back as its build" {
   build = Build.showroom().choosing(:timber).choosing(:no_power)
   expect build.code() == "WB-MT3-C0SP"
-  expect Build.from_code("WB-MT3-C0SP") == build
+  expect Build.from_code(each("WB-MT3-C0SP", "wb-mt3-c0sp", "Wb-mT3-C0sP")) == build
   expect Build.from_code(each("", "WB-MT3-C0S", "WB-MT2-C0SP")) is none
 }
 

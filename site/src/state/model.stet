@@ -1,7 +1,6 @@
 // The build that's chosen, and its manual. The build is kept in the address, so it can be linked
 // to.
 import router
-import ../rules/callouts { Callouts }
 import ../rules/draft { Draft }
 import ../rules/manual
 import ../rules/options { Build, Choice }
@@ -9,12 +8,21 @@ import ../rules/proofreading
 import ../rules/steps
 import ./source
 
-pub live build = Build.from_code(router.query("model") else "") else Build.showroom()
+// The code, just as the address gives it.
+pub live code = router.query("model") else ""
+
+// An unknown code has no build, and so no draft.
+pub live build = if @code.is_empty() { some(Build.showroom()) } else { Build.from_code(@code) }
 pub live parsed_topics = steps.parse_library(source.current)
-pub live draft = Draft.compose(@parsed_topics, @build)
-pub live callouts = Callouts(@draft)
-pub live problems = proofreading.problems(@draft)
-pub live is_finished = manual.finish(@draft) is not none
+pub live draft = @build.map(chosen => Draft.compose(@parsed_topics, chosen))
+pub live problems = @draft.map(made => proofreading.problems(made)) else []
+pub live is_finished = @draft is some(made) and manual.finish(made) is not none
+
+// What the writer's next choice is a change from.
+pub live starting_point = @build else Build.showroom()
+
+// The number of this topic's step, if the manual has one.
+pub fn step_number(topic: Str) -> Int? { (try @draft).number_of(:step(topic)) }
 
 // The build that was last seen in the address, and the one before it.
 var showing: Build? = none
@@ -28,7 +36,7 @@ task remember_previous {
   @previous = replace(edit @showing, @build)
 }
 
-pub fn choose(choice: Choice) { show(@build.choosing(choice)) }
+pub fn choose(choice: Choice) { show(@starting_point.choosing(choice)) }
 
 pub fn show(chosen: Build) {
   if chosen == @build { return }

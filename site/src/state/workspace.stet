@@ -23,7 +23,7 @@ pub fn open_topic(name: Str) {
   @tab = :passages
   @editing = name
   Window.focus("all-topics")
-  if Window.matches_media(side_by_side) and model.draft.number_of(:step(name)) is some(number) {
+  if Window.matches_media(side_by_side) and model.step_number(name) is some(number) {
     Window.scroll_into_view("step-{number}")
   }
 }

@@ -46,7 +46,7 @@ view FindingRow(finding: Finding) {
   live common = options.describe(finding.common_tags())
 
   fn show_example() {
-    model.show(finding.nearest(model.build) else return)
+    model.show(finding.nearest(model.starting_point) else return)
     if finding.topic is some(name) { workspace.open_topic(name) }
   }
 

@@ -1,31 +1,32 @@
 // What the factory packs, beside what the steps use.
 import fields
 import extra/data_table { column }
+import ../rules/callouts { Callouts }
+import ../rules/draft { Draft }
 import ../rules/fasteners { Fastener }
-import ../state/model
 
 data Tally { letter: Text, fastener: Text, steps: Text, used: Int, packed: Int }
 Tally is fields.Fields
 
-fn tally(fastener: Fastener) -> Tally {
+fn tally(fastener: Fastener, draft: Draft, callouts: Callouts) -> Tally {
   var uses = List<Text>()
-  for at, step in model.draft.steps {
+  for at, step in draft.steps {
     if step.fastens(fastener) > 0 { uses.push("{step.fastens(fastener)} in step {at + 1}") }
   }
 
   Tally {
-    letter: model.callouts.letter(fastener),
+    letter: callouts.letter(fastener),
     fastener: fastener.one,
     steps: uses.join(", "),
-    used: model.draft.fastens(fastener),
-    packed: fastener.packed(model.build),
+    used: draft.fastens(fastener),
+    packed: fastener.packed(draft.build),
   }
 }
 
-pub view BagCheck() {
-  live unpacked =
-    Fastener.all.filter(it => it.packed(model.build) == 0 and model.draft.fastens(it) > 0)
-  live tallies = (model.callouts.fasteners + @unpacked).map(it => tally(it))
+pub view BagCheck(draft: Draft) {
+  live callouts = Callouts(draft)
+  live unpacked = Fastener.all.filter(it => it.packed(draft.build) == 0 and draft.fastens(it) > 0)
+  live tallies = (@callouts.fasteners + @unpacked).map(it => tally(it, draft, @callouts))
   live columns = [
     column("letter", "Letter"),
     column("fastener", "Fastener"),

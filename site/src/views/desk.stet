@@ -12,9 +12,15 @@ pub view Desk() {
     <Verdict/>
     // The browser's own Print command can't be turned off, so the styles keep a draft off paper.
     <div class="paper" class.draft={not model.is_finished}>
-      <Sheet draft={model.draft} previous={model.previous_draft}/>
+      if model.draft is some(draft) {
+        <Sheet draft={draft} previous={model.previous_draft}/>
+      } else {
+        <p>
+          "There's no manual to show. Check the code in the address, or choose the bench's options."
+        </p>
+      }
     </div>
-    if not model.is_finished {
+    if not model.problems.is_empty() {
       <ul class="problems" aria-label="Problems">
         for at, problem in model.problems key at { <ProblemRow problem={problem}/> }
       </ul>
@@ -28,6 +34,9 @@ view Verdict() {
       if model.is_finished {
         <Icon name={icons.circle_check}/>
         <span><b>"Finished."</b>" References, fasteners and order all check out."</span>
+      } else if model.build is none {
+        <Icon name={icons.triangle_alert}/>
+        <span><b>"Unknown model."</b>" This page knows no model “{model.code}”."</span>
       } else {
         <Icon name={icons.triangle_alert}/>
         <span>

@@ -1,16 +1,18 @@
 // The large exploded drawing, with its key.
 import extra/zoomable { Zoomable }
 import ../drawing/scene { Subject }
+import ../rules/callouts { Callouts }
+import ../rules/draft { Draft }
 import ../rules/parts { Part }
-import ../state/model
 import ./figure { Drawing }
 
 const glide_ms = 700.0
 
-pub view DrawingBoard() {
+pub view DrawingBoard(draft: Draft) {
   var percent_apart = 100
   var pointed: Part? = none
-  live subject = Subject.exploded(model.build, F64(@percent_apart) / 100.0)
+  live callouts = Callouts(draft)
+  live subject = Subject.exploded(draft.build, F64(@percent_apart) / 100.0)
 
   action glide_to(goal: Int) {
     restart if running
@@ -31,7 +33,7 @@ pub view DrawingBoard() {
     <Zoomable label="Exploded drawing">
       <Drawing
         subject={@subject}
-        callouts={model.callouts}
+        callouts={@callouts}
         label="The bench and its parts"
         lit={@pointed}
         on.point={@pointed = value}
@@ -52,7 +54,7 @@ pub view DrawingBoard() {
     />
   </div>
   <ul class="legend" aria-label="Parts, each linked to the step that fits it">
-    for part in model.callouts.parts {
+    for part in @callouts.parts {
       <li
         class.lit={@pointed == part}
         on.pointerenter={@pointed = part}
@@ -60,9 +62,9 @@ pub view DrawingBoard() {
         on.focusin={@pointed = part}
         on.focusout={@pointed = none}
       >
-        <span class="callout">{model.callouts.number(part)}</span>
-        " {part.noun(model.build)} "
-        if model.draft.fitted_in(part) is some(step) {
+        <span class="callout">{@callouts.number(part)}</span>
+        " {part.noun(draft.build)} "
+        if draft.fitted_in(part) is some(step) {
           <a href="#step-{step}">"step {step}"</a>
         } else {
           <small class="danger" tabindex="0">"no step"</small>

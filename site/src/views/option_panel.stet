@@ -4,7 +4,9 @@ import ./last_change { LastChange }
 
 pub view OptionPanel() {
   <aside aria-label="Options">
-    <p class="plate"><small>"Model"</small><strong id="model">{model.build.code()}</strong></p>
+    <p class="plate">
+      <small>"Model"</small><strong id="model">{model.build?.code() else "Unknown"}</strong>
+    </p>
     for group in Group.all {
       <fieldset>
         <legend>{group.label}</legend>
@@ -15,7 +17,7 @@ pub view OptionPanel() {
                 type="radio"
                 name={group.name}
                 aria-label={choice.label}
-                checked={model.build.has(choice)}
+                checked={model.build is some(build) and build.has(choice)}
                 on.change={model.choose(choice)}
               />
               {choice.short}
@@ -24,6 +26,8 @@ pub view OptionPanel() {
         </div>
       </fieldset>
     }
-    if model.previous_draft is some(before) { <LastChange before={before} now={model.draft}/> }
+    if model.previous_draft is some(before) and model.draft is some(now) {
+      <LastChange before={before} now={now}/>
+    }
   </aside>
 }

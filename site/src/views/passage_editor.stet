@@ -20,13 +20,14 @@ pub view PassageEditor(topic: Topic, at: Size) {
   }
 
   passage = topic.passages.get(at) else return
-  is_included = model.build.matches(topic.tags) and model.build.matches(passage.tags)
+  is_included =
+    model.build is some(build) and build.matches(topic.tags) and build.matches(passage.tags)
 
   <div class="passage" class.included={is_included}>
     <div class="heading">
       <b>"Passage {at + 1}"</b>
       <small>
-        if is_included { "In this build" } else { "Not in this build" }
+        if is_included { "In this build" } else if model.build is not none { "Not in this build" }
       </small>
       <button class="ghost icon small" aria-label="Remove passage {at + 1}" on.click={remove()}>
         <Icon name={icons.x}/>

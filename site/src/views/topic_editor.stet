@@ -25,9 +25,9 @@ pub view TopicEditor(topic: Topic) {
       <button id="all-topics" class="ghost small" on.click={workspace.close_topic()}>
         <Icon name={icons.arrow_left}/>"All topics"
       </button>
-      if model.draft.number_of(:step(topic.name)) is some(number) {
+      if model.step_number(topic.name) is some(number) {
         <a class="badge primary" href="#step-{number}">"Step {number} in this build"</a>
-      } else {
+      } else if model.build is not none {
         <span class="badge">"No step in this build"</span>
       }
       <button class="ghost small end" on.click={delete()}>

@@ -46,7 +46,7 @@ view NewTopic() {
 }
 
 view Row(topic: Topic) {
-  number = model.draft.number_of(:step(topic.name))
+  number = model.step_number(topic.name)
 
   <div class="topic" class.absent={number is none}>
     <b class="position">
