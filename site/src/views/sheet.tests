@@ -1,4 +1,5 @@
 import test_tabs { css, open_tab }
+import ./visits { edit_topic }
 
 with test_tabs
 
@@ -57,6 +58,22 @@ test "a figure shows what's been fitted, and colors what's new" {
   expect tab.count(css("#figure-3 .solid:not(.fitted)")) == 2
   expect tab.count(css("#figure-3 .solid[data-part=stretcher]")) == 0
   expect tab.count(css("#figure-4 .solid[data-part=stretcher]")) == 1
+}
+
+test "a part that its own figure hides is outlined and called out, on screen and on paper" {
+  set_time_limit(2m)
+  tab = open_tab("/")
+  expect tab.count(css(".outline")) == 0
+  edit_topic(tab, "power")
+  tab.type("Figure", "The bench, upside down")
+  expect tab.is_enabled("Print manual")
+  tab.set_printing(each(false, true))
+  expect tab.texts(css("#figure-13 figcaption")) == ["Figure 13 Mount the power strip"]
+  expect tab.texts(css("#figure-13 .balloon")) == ["13"]
+  expect tab.is_visible(css("#figure-13 .outline[data-part=power_strip][stroke-dasharray]"))
+
+  // It's the only outline, and no solid is painted over it.
+  expect tab.count(css(".outline")) == 1 and tab.count(css(".outline ~ .solid")) == 0
 }
 
 test "every link in the fullest manual leads to the step or figure that it names" {
