@@ -1,3 +1,4 @@
+import random
 import ../rules/helpers { draft_of }
 import ../rules/options
 import ../rules/sample
@@ -18,6 +19,21 @@ test "in every figure of every build, each loose part is in sight and has a ball
     draft = draft_of(sample.topics(), build: build)
     for at in 0..draft.steps.size { expect_clear_callouts(Subject.at_step(draft, at)) }
   }
+}
+
+// A writer can have a step fit any parts, after any others, and draw it either way up.
+test "whatever a step fits, and whichever way up, each of its parts has a callout" (seed: u32) {
+  set_time_limit(120s)
+  var rng = random.new(seed), build = Build.showroom()
+  for group in options.Group.all {
+    build = build.choosing(group.choices()[rng.below(group.choices().size)])
+  }
+
+  parts = Part.all.filter(part => part.is_in(build))
+  loose = parts.filter(_ => rng.below(3) == 0)
+  fitted = parts.filter(part => not loose.has(part) and rng.below(5) > 0)
+  subject = Subject { build, fitted, loose, is_upside_down: rng.below(2) == 0 }
+  expect Scene.of(subject).balloons.map(it => it.part) == loose
 }
 
 test "a step's figure has the earlier parts in place, and its own parts loose" {
