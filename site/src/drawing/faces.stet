@@ -20,8 +20,29 @@ pub fn of(solid: Solid, camera: Camera) -> List<Face> {
 
 fn coordinates(point: Point) -> Text { "{point.x.to_fixed(1)} {point.y.to_fixed(1)}" }
 
+fn line_through(corners: [Vector], camera: Camera) -> Text {
+  "M{corners.map(it => coordinates(camera.project(it))).join("L")}"
+}
+
 fn polygon(shade: Shade, corners: [Vector], camera: Camera) -> Face {
-  Face { shade, path: "M{corners.map(it => coordinates(camera.project(it))).join("L")}Z" }
+  Face { shade, path: "{line_through(corners, camera)}Z" }
+}
+
+// The nine edges of a solid's box that face the eye. Each is drawn once, so that dashes stay apart.
+pub fn edges(it: Solid, camera: Camera) -> Text {
+  near = it.at(1.0, 1.0, 1.0)
+  (left, back, below) = (it.at(0.0, 1.0, 1.0), it.at(1.0, 0.0, 1.0), it.at(1.0, 1.0, 0.0))
+  border = [
+    near,
+    left,
+    it.at(0.0, 0.0, 1.0),
+    back,
+    it.at(1.0, 0.0, 0.0),
+    below,
+    it.at(0.0, 1.0, 0.0),
+    left,
+  ]
+  line_through(border, camera) + line_through([back, near, below], camera)
 }
 
 fn block(it: Solid, camera: Camera) -> List<Face> {

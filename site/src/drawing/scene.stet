@@ -45,10 +45,18 @@ pub fn Subject.at_step(draft: Draft, at: Size) -> Subject {
 }
 
 pub data Shape { part: Part, material: solids.Material, faces: List<Face> }
+pub data Outline { part: Part, path: Text }
 pub data Line { from: Point, to: Point }
 
-// The shapes are in the order to paint them. Each guide leads from a loose piece to its place.
-pub data Scene { size: Point, shapes: List<Shape>, guides: List<Line>, balloons: List<Balloon> }
+// The shapes are in the order to paint them. The outlines go over them, and are of the loose parts
+// that are wholly hidden. Each guide leads from a loose piece to its place.
+pub data Scene {
+  size: Point,
+  shapes: List<Shape>,
+  outlines: List<Outline>,
+  guides: List<Line>,
+  balloons: List<Balloon>,
+}
 
 // One solid of a part, where the figure has it. A piece's first solid may have a guide.
 type Placed { part: Part, solid: Solid, guide: (Vector, Vector)? }
@@ -75,7 +83,8 @@ pub fn Scene.of(subject: Subject) -> Scene {
 
   // Until the bench is fully apart, some of its parts are hidden.
   called_out = if (subject.explosion else 1.0) < 1.0 { List<Part>() } else { subject.loose }
-  Scene { size, shapes, guides, balloons: call_out(called_out, placed, camera, size) }
+  (found, outlines) = call_out(called_out, placed, camera, size)
+  Scene { size, shapes, outlines, guides, balloons: found }
 }
 
 fn Subject.place(self, part: Part) -> List<Placed> {
@@ -107,16 +116,27 @@ fn Subject.posed(self, solid: Solid) -> Solid {
   if @is_upside_down { solid.upside_down() } else { solid }
 }
 
-// A part that's wholly hidden gets no balloon, which would seem to point at some other part.
-fn call_out(parts: [Part], placed: [Placed], camera: Camera, size: Point) -> List<Balloon> {
+// A part that's wholly hidden is outlined, or its balloon would seem to point at some other part.
+fn call_out(
+  parts: [Part],
+  placed: [Placed],
+  camera: Camera,
+  size: Point,
+) -> (List<Balloon>, List<Outline>) {
   all = placed.map(it => it.solid)
-  var found = List<Balloon>()
+  var found = List<Balloon>(), outlines = List<Outline>()
   for part in parts {
     own = placed.filter(it => it.part == part).map(it => it.solid)
-    target = camera.project(balloons.anchor(own, all) else continue)
+    first = own.first() else continue  // A draft may fit a part that the build lacks.
+    in_sight = balloons.anchor(own, all)
+    if in_sight is none {
+      outlines.push(Outline { part, path: own.map(it => faces.edges(it, camera)).join("") })
+    }
+
+    target = camera.project(in_sight else first.at(0.5, 1.0, 0.5))
     center = balloons.place(target, found, all, camera, size)
     found.push(Balloon { part, center, target })
   }
 
-  found
+  (found, outlines)
 }

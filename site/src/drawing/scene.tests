@@ -4,7 +4,9 @@ import ../rules/options
 import ../rules/sample
 
 fn expect_clear_callouts(subject: Subject) {
-  found = Scene.of(subject).balloons
+  scene = Scene.of(subject)
+  found = scene.balloons
+  expect scene.outlines == []
   expect (subject.build.code(), found.map(it => it.part)) == (subject.build.code(), subject.loose)
   for at, one in found {
     expect one.center.distance(one.target) > balloons.radius
@@ -33,7 +35,35 @@ test "whatever a step fits, and whichever way up, each of its parts has a callou
   loose = parts.filter(_ => rng.below(3) == 0)
   fitted = parts.filter(part => not loose.has(part) and rng.below(5) > 0)
   subject = Subject { build, fitted, loose, is_upside_down: rng.below(2) == 0 }
-  expect Scene.of(subject).balloons.map(it => it.part) == loose
+  scene = Scene.of(subject)
+  expect scene.balloons.map(it => it.part) == loose
+
+  // A part that's out of sight is outlined, and one that's plainly in sight isn't.
+  for part in loose {
+    share = share_in_sight(part, subject)
+    expect if scene.outlines.any(it => it.part == part) { share < 0.25 } else { share > 0.0 }
+  }
+}
+
+// How much of a part can be seen, going by a grid of spots on each side that faces the eye.
+fn share_in_sight(part: Part, subject: Subject) -> F64 {
+  all = (subject.fitted + subject.loose).flat_map(it => subject.place(it)).map(it => it.solid)
+  grid = [0.05, 0.2, 0.35, 0.5, 0.65, 0.8, 0.95]
+  var spots = List<Vector>()
+  for it in subject.place(part) {
+    for a in grid {
+      for b in grid {
+        spots.extend([it.solid.at(a, b, 1.0), it.solid.at(a, 1.0, b), it.solid.at(1.0, a, b)])
+      }
+    }
+  }
+
+  F64(spots.count(spot => not camera.is_hidden(spot, all))) / F64(spots.size)
+}
+
+test "a part that the build lacks has no outline and no callout" {
+  scene = Scene.of(Subject { build: Build.showroom(), fitted: [:worktop], loose: [:pedal] })
+  expect scene.outlines == [] and scene.balloons == []
 }
 
 test "a step's figure has the earlier parts in place, and its own parts loose" {

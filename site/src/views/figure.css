@@ -14,6 +14,7 @@ svg { display: block; width: 100%; }
 .face-side { fill: color-mix(in srgb, var(--tint), #1c2733 22%); }
 .face-holes { stroke-width: 1.7; stroke-linecap: round; opacity: 0.55; }
 
+.outline { fill: none; stroke: var(--ink); stroke-width: 1.1; }
 .guide { stroke: var(--accent-ink); stroke-width: 1.1; stroke-dasharray: 3 2; pointer-events: none; }
 
 .balloon line { stroke: var(--ink); stroke-width: 0.9; }

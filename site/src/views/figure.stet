@@ -35,6 +35,9 @@ pub view Drawing(
         }
       </g>
     }
+    for outline in @laid_out.outlines key outline.part {
+      <path class="outline" data-part={outline.part.name} d={outline.path} stroke-dasharray="3 2"/>
+    }
     for at, guide in @laid_out.guides key at {
       <line class="guide" x1={guide.from.x} y1={guide.from.y} x2={guide.to.x} y2={guide.to.y}/>
     }
