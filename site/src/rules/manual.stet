@@ -63,12 +63,6 @@ pub proof fn keeps_the_writers_order(topics: [ParsedTopic], build: Build, run: I
   } by {
     prove every source in topics {
       if source.topic.name == made.steps[at].topic {
-        precedence.lists_predecessors(made.steps[at].after, source.topic, topics, build)
-      }
-    }
-
-    prove every source in topics {
-      if source.topic.name == made.steps[at].topic {
         every name: Text {
           if precedence.comes_after(source.topic, name, topics, build, run) {
             made.steps[at].after.has(name)

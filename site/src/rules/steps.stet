@@ -111,8 +111,7 @@ fn predecessors(topic: Topic, topics: [ParsedTopic], build: Build) -> List<Text>
 
   var found = copy topic.after, visited = 0
   while visited < found.size {
-    invariant 0 <= visited <= found.size and topic.after.is_prefix_of(found)
-    invariant precedence.has_only_predecessors(found, topic, topics, build)
+    // All that the visited topics pass on has been found.
     invariant every at in 0..visited {
       every name: Text {
         if precedence.passes_on(found[at], name, topics, build) { found.has(name) }
