@@ -56,7 +56,7 @@ pub spec fn printed_total(steps: [Step], fastener: Fastener) -> Int {
   steps.flat_map(step => step.spans).sum(span => printed_count(span, fastener))
 }
 
-spec fn printed_count(span: Span, fastener: Fastener) -> Int {
+pub spec fn printed_count(span: Span, fastener: Fastener) -> Int {
   match span {
     :fasten(printed, count, _) if printed == fastener => Int(count)
     else => 0

@@ -63,6 +63,10 @@ fn step_faults(draft: Draft, at: Size) -> List<Fault> {
   }
 
   step = draft.steps[at]
+  prove if promises.is_sound(draft.steps, draft.build) {
+    promises.is_sound_step(draft.steps, at, draft.build)
+  }
+
   var faults = step.spans.filter_map(span => span_fault(draft, at, span)) + missed_turns(draft, at)
   faults += overdrafts(step, draft.build)
   if not notation.is_plain_title(step.title) { faults.push(:bad_title) }
@@ -96,15 +100,29 @@ fn starts_with_digit(span: Span) -> Bool {
 fn overdrafts(step: Step, build: Build) -> List<Fault> {
   claim result.is_empty() == promises.takes_its_own_fasteners(step, build)
 
-  Fastener.all.filter_map(fastener => overdraft(step, fastener, build))
+  counted = step.spans.filter_map(span => if span is :fasten(fastener, _, _) {
+    some(fastener)
+  } else {
+    none
+  })
+
+  // A fastener that the step doesn't count can't be overdrawn.
+  prove every fastener: Fastener {
+    if not counted.has(fastener) { promises.takes_no_more_than_its_own(step, fastener, build) }
+  } by {
+    prove every span in step.spans { promises.printed_count(span, fastener) == 0 }
+    prove step.spans.sum(span => promises.printed_count(span, fastener)) == 0
+  }
+
+  counted.filter_map(fastener => overdraft(step, fastener, build))
 }
 
 fn overdraft(step: Step, fastener: Fastener, build: Build) -> Fault? {
   claim (result is none) == promises.takes_no_more_than_its_own(step, fastener, build)
 
+  named = step.named_parts()
   taken = step.fastens(fastener)
-  if taken == 0 { return none }
-  packed = Part.all.sum(part => if step.names(part) { fastener.packed_for(part, build) } else { 0 })
+  packed = Part.all.sum(part => if named.has(part) { fastener.packed_for(part, build) } else { 0 })
   if taken <= packed { none } else { Fault.overdrawn(fastener, taken, packed) }
 }
 

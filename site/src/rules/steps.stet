@@ -55,11 +55,13 @@ pub fn Step.fits(self, part: Part) -> Bool {
   @spans.any(span => span is :fit(fitted) and fitted == part)
 }
 
-// Whether the part is in one of the step's brackets: fitted, alone or after "per".
-pub fn Step.names(self, part: Part) -> Bool {
-  claim result == (@spans.has(:fit(part)) or promises.uses(self, part))
+// The parts in the step's brackets: fitted, alone or after "per".
+pub fn Step.named_parts(self) -> List<Part> {
+  claim every part: Part {
+    result.has(part) == (@spans.has(:fit(part)) or promises.uses(self, part))
+  }
 
-  @fits(part) or @spans.any(span => span.used_part() == part)
+  @spans.filter_map(span => if span is :fit(part) { some(part) } else { span.used_part() })
 }
 
 pub fn Step.fastens(self, fastener: Fastener) -> Int {
