@@ -80,6 +80,15 @@ test "the runners' screws can't be driven in while unpacking" {
     == ["“Unpack and count” takes 18 M4 × 10 screws, and its parts have none."]
 }
 
+// This is the limit that README.md gives.
+test "a step that names another part may take that part's screws" {
+  swapped = reworded([
+    ("shelf", "[6 wood-screw]", "[2 wood-screw]"),
+    ("power", "[2 wood-screw]", "[6 wood-screw], above the [shelf]"),
+  ])
+  expect complaints(swapped) == []
+}
+
 test "a part can be fitted in one step, and screwed down in a later one that names it" {
   finish = helpers.topic("finish", "Fix the [shelf] with [4 wood-screw].", tags: [:shelf])
   split = [finish] + reworded([("shelf", "[6 wood-screw]", "[2 wood-screw]")])
