@@ -18,7 +18,7 @@ pub fn of(solid: Solid, camera: Camera) -> List<Face> {
   }
 }
 
-fn coordinates(point: Point) -> Text { "{point.x.to_fixed(1)} {point.y.to_fixed(1)}" }
+pub fn coordinates(point: Point) -> Text { "{point.x.to_fixed(1)} {point.y.to_fixed(1)}" }
 
 fn line_through(corners: [Vector], camera: Camera) -> Text {
   "M{corners.map(it => coordinates(camera.project(it))).join("L")}"

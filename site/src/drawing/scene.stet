@@ -87,6 +87,22 @@ pub fn Scene.of(subject: Subject) -> Scene {
   Scene { size, shapes, outlines, guides, balloons: found }
 }
 
+// A worktop by itself does, and so do a few other parts.
+pub fn Subject.looks_the_same_either_way_up(self) -> Bool {
+  // Any other part is above or below the worktop, which saves drawing nearly every figure.
+  shown = @fitted + @loose
+  if shown.has(:worktop) and shown.size > 1 { return false }
+  Scene.of(self).marks()
+    == Scene.of(Subject { ..self, is_upside_down: not @is_upside_down }).marks()
+}
+
+// What's drawn, to a tenth of a unit, and in no order, since turning over swaps left and right.
+fn Scene.marks(self) -> List<Text> {
+  painted = @shapes.flat_map(shape => shape.faces.map(face => "{shape.part.name} {face.path}"))
+  lines = @guides + @balloons.map(it => Line { from: it.center, to: it.target })
+  (painted + lines.map(it => "{faces.coordinates(it.from)} {faces.coordinates(it.to)}")).sorted()
+}
+
 fn Subject.place(self, part: Part) -> List<Placed> {
   var placed = List<Placed>()
   is_loose = @loose.has(part)

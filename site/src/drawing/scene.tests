@@ -87,3 +87,29 @@ test "the feet are drawn below the worktop, unless the bench is upside down" {
 
   expect (found[1].target.y < found[0].target.y) == is_upside_down
 }
+
+test "a worktop looks the same either way up, until any other part is with it" {
+  set_time_limit(120s)
+  for code in ["WB-LA6-RLSP", "WB-MS1-CE00", "WB-MT3-0000"] {
+    build = Build.from_code(code) else panic("{code} isn't a build")
+    expect Subject { build, loose: [:worktop] }.looks_the_same_either_way_up()
+    expect Subject { build, fitted: [:worktop], loose: [] }.looks_the_same_either_way_up()
+    for part in Part.all.filter(it => it.is_in(build) and it != :worktop) {
+      for subject in [
+        Subject { build, fitted: [:worktop], loose: [part] },
+        Subject { build, fitted: [part], loose: [:worktop] },
+        Subject { build, fitted: [:worktop, part], loose: [] },
+      ] {
+        turned = Subject { ..subject, is_upside_down: true }
+        expect Scene.of(subject).marks() != Scene.of(turned).marks()
+        expect not turned.looks_the_same_either_way_up()
+      }
+    }
+  }
+}
+
+test "rails look the same either way up, unless they're on their way to their places" {
+  build = Build.showroom()
+  expect Subject { build, fitted: [:rail], loose: [] }.looks_the_same_either_way_up()
+  expect not Subject { build, loose: [:rail] }.looks_the_same_either_way_up()
+}

@@ -22,3 +22,8 @@ pub fn reworded(edits: [(Str, Str, Str)]) -> List<Topic> {
 
   topics
 }
+
+// These topics, with one's figure drawn another way.
+pub fn redrawn(topics: [Topic], name: Str, picture: Picture) -> List<Topic> {
+  topics.map(it => if it.name == name { Topic { ..it, picture } } else { it })
+}

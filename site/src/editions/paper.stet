@@ -1,0 +1,77 @@
+// What a manual puts on paper, and nothing of how it was written. Two manuals of one build print
+// the same just when their papers are equal. The rest of a manual follows from its build and steps.
+import ../drawing/scene { Subject }
+import ../rules/callouts { Callouts }
+import ../rules/draft { Draft }
+import ../rules/fasteners { Fastener }
+import ../rules/notation { Mistake }
+import ../rules/parts { Part }
+import ../rules/steps { Span }
+
+pub type Piece =
+  | words(Text)
+  | part(Part, is_bold: Bool, callout: Text)
+  | fasteners(Fastener, count: u32, letter: Text)
+  | step(number: Int?)
+  | figure(number: Int?)
+  | mistake(Mistake)
+
+pub data Figure { number: Int, fitted: List<Part>, loose: List<Part>, is_upside_down: Bool }
+pub data PrintedStep { number: Int, title: Text, paragraphs: List<List<Piece>>, figure: Figure? }
+pub data Paper { steps: List<PrintedStep> }
+
+pub fn Paper.of(draft: Draft) -> Paper {
+  callouts = Callouts(draft)
+  Paper {
+    steps: List.filled_by(draft.steps.size, at => PrintedStep {
+      number: at + 1,
+      title: spaced(draft.steps[at].title, true, true),
+      paragraphs: draft.steps[at].paragraphs().map(spans => pieces(spans, callouts)),
+      figure: figure(draft, at),
+    }),
+  }
+}
+
+fn figure(draft: Draft, at: Size) -> Figure? {
+  number = try draft.figure_number(at)
+  subject = Subject.at_step(draft, at)
+  Figure {
+    number,
+    fitted: subject.fitted,
+    loose: subject.loose,
+    is_upside_down: subject.is_upside_down and not subject.looks_the_same_either_way_up(),
+  }
+}
+
+// A paragraph's first span only marks its beginning.
+fn pieces(spans: [Span], callouts: Callouts) -> List<Piece> {
+  var found = List<Piece>()
+  for at, span in spans {
+    piece: Piece = match span {
+      :paragraph => continue
+      :words(text) => :words(spaced(text, at == 1, at == spans.size - 1))
+      :fit(part) => :part(part, true, callouts.number(part))
+      :part(part) => :part(part, false, callouts.number(part))
+      :fasten(fastener, count, _) => :fasteners(fastener, count, callouts.letter(fastener))
+      :reference(:step(_), number) => :step(number)
+      :reference(:figure(_), number) => :figure(number)
+      :mistake(mistake) => :mistake(mistake)
+    }
+
+    if piece is not :words("") { found.push(piece) }
+  }
+
+  found
+}
+
+const no_break_space = "\u{a0}"
+
+// A browser prints a run of spaces, tabs and line breaks as one space, and none at either end of a
+// line. A no-break space looks like a space too, but is never run together with another.
+fn spaced(text: Str, starts_line: Bool, ends_line: Bool) -> Text {
+  var printed = text.words().list().join(" ")
+  if not starts_line and text.trim_start().size < text.size { printed = " {printed}" }
+  if text.trim_end().size < text.size and not text.trim().is_empty() { printed.add(" ") }
+  printed = printed.replace(no_break_space, " ")
+  if ends_line { printed.trim_end() } else { printed }
+}

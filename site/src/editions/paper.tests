@@ -1,0 +1,112 @@
+import ../rules/helpers { draft_of, redrawn, reworded }
+import ../rules/library { Library, Passage, Topic }
+import ../rules/proofreading
+import ../rules/sample
+
+fn paper_of(topics: [Topic]) -> Paper {
+  draft = draft_of(topics)
+  expect proofreading.problems(draft) == []
+  Paper.of(draft)
+}
+
+fn is_as_the_sample(topics: [Topic]) -> Bool { paper_of(topics) == paper_of(sample.topics()) }
+
+fn with_runners(change: fn(Topic) -> Topic) -> List<Topic> {
+  sample.topics().map(it => if it.name == "runners" { change(it) } else { it })
+}
+
+test "a step is printed with its number, title, pieces and figure" {
+  expect paper_of(sample.topics()).steps[1] == PrintedStep {
+    number: 2,
+    title: "Mount the leg frames",
+    paragraphs: [
+      [
+        :words("Stand the "),
+        :part(:steel_frame, true, "2"),
+        :words(" on the pilot holes in the "),
+        :part(:worktop, false, "1"),
+        :words(", and fix them with "),
+        :fasteners(:coach_screw, 6, "A"),
+        :words("."),
+      ],
+    ],
+    figure: Figure { number: 2, fitted: [:worktop], loose: [:steel_frame], is_upside_down: true },
+  }
+}
+
+test "spacing and brackets that print the same make no difference" {
+  rewording = each(
+    ("runners", "Their ", "Their  "),
+    ("runners", "Their ", "Their\n\t"),
+    ("runners", "Their ", "Their\u{a0}"),
+    ("runners", "Fix the", " \n Fix the"),
+    ("runners", "back.", "back. \u{a0}\n"),
+    ("runners", " [cabinet] ", "  [ cabinet ]  "),
+    ("runners", "[3 m4-screw per runner]", "[018 m4-screw]"),
+    ("lamp", "[4 m6-bolt]", "[2 m6-bolt per lamp-arm]"),
+  )
+  expect reworded([rewording]) != sample.topics() and is_as_the_sample(reworded([rewording]))
+}
+
+test "a space beside a bracket counts, unless it's at an end of the paragraph" {
+  expect paper_of(reworded([("runners", "Fix the [fit runner]", " [fit runner]  [runner]")]))
+    == paper_of(reworded([("runners", "Fix the [fit runner]", "[fit runner] [runner]")]))
+  expect paper_of(reworded([("runners", "back.", "[runner] ")]))
+    == paper_of(reworded([("runners", "back.", "[runner]")]))
+  expect paper_of(reworded([("runners", "back.", "[runner] [runner]")]))
+    != paper_of(reworded([("runners", "back.", "[runner][runner]")]))
+}
+
+test "a word, a mark, a gap or a reference that prints otherwise is a difference" {
+  rewording = each(
+    ("runners", "back", "rear"),
+    ("runners", "back", "Back"),
+    ("runners", "back.", "back"),
+    ("runners", "Their ", "Their"),
+    ("runners", "Their ", "Their\u{a0}\u{a0}"),
+    ("runners", "the [cabinet]", "the[cabinet]"),
+    ("runners", "[cabinet] with", "[cabinet]with"),
+    ("runners", "[cabinet]", "drawer cabinet 9"),
+    ("drawers", "[step runners]", "[step cabinet]"),
+    ("drawers", "[step runners]", "[figure runners]"),
+  )
+  expect not is_as_the_sample(reworded([rewording]))
+}
+
+test "it counts which mention of a part is in bold" {
+  expect paper_of(reworded([("runners", "[fit runner]", "[fit runner] or [runner]")]))
+    != paper_of(reworded([("runners", "[fit runner]", "[runner] or [fit runner]")]))
+}
+
+test "tags, names, blank passages and list order make no difference by themselves" {
+  expect is_as_the_sample(with_runners(it => Topic { ..it, tags: [], after: ["legs"] }))
+  expect is_as_the_sample(with_runners(it => Topic { ..it, passages: it.passages + [Passage {}] }))
+  expect is_as_the_sample(
+    Library { topics: sample.topics() }.after(:move("drawers", "unpack")).topics
+  )
+  renamed = reworded([("drawers", "[step runners]", "[step slides]")])
+    .map(it => if it.name == "runners" { Topic { ..it, name: "slides" } } else { it })
+  expect is_as_the_sample(renamed)
+}
+
+test "a title's words count, and so do paragraphs and the order of the steps" {
+  expect is_as_the_sample(with_runners(it => Topic { ..it, title: " Fit  the runners " }))
+  expect not is_as_the_sample(with_runners(it => Topic { ..it, title: "Fit runners" }))
+  expect not is_as_the_sample(with_runners(it => Topic {
+    ..it,
+    passages: it.passages[0].text.replace(" Their", "|Their")
+      .split('|')
+      .list()
+      .map(text => Passage { text }),
+  }))
+
+  expect not is_as_the_sample(
+    Library { topics: sample.topics() }.after(:move("power", "shelf")).topics
+  )
+}
+
+test "a figure counts, and so does which way up it is, if that shows" {
+  expect not is_as_the_sample(redrawn(sample.topics(), "pegboard", each(:upside_down, :omitted)))
+  expect paper_of(redrawn(sample.topics(), "unpack", :upright))
+    == paper_of(redrawn(sample.topics(), "unpack", :upside_down))
+}
