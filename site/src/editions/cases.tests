@@ -1,0 +1,42 @@
+// The passages and editions that several tests use.
+import time { Date }
+import ../rules/helpers { reworded }
+import ../rules/library { Library, Passage, Topic }
+import ../rules/options { Build }
+import ../rules/sample
+import ./history { History }
+
+pub fn build_of(code: Str) -> Build { Build.from_code(code) else panic("{code} isn't a build") }
+
+pub fn march(day: Int) -> Date { Date.of(2027, 3, day) else panic("March has no day {day}") }
+
+// Each list of topics is issued in turn, a day apart.
+pub fn history_of(editions: [List<Topic>]) -> History {
+  var issued = History()
+  for at, topics in editions {
+    issued.issue(march(at + 1), "Note {at + 1}", Library { topics }) catch refusal {
+      panic("edition {at + 1} was refused")
+    }
+  }
+
+  issued
+}
+
+pub fn at_the_rear() -> List<Topic> { reworded([("runners", "at the back", "at the rear")]) }
+
+// This suits three drawers, and makes drafts of the builds with one or six.
+pub fn miscounted() -> List<Topic> {
+  reworded([("runners", "[3 m4-screw per runner]", "[18 m4-screw]")])
+}
+
+pub fn with_oiled_legs() -> List<Topic> {
+  oil = Topic {
+    name: "oil",
+    title: "Oil the legs",
+    tags: [:timber],
+    picture: :omitted,
+    passages: [Passage { text: "Oil them." }],
+  }
+
+  Library { topics: sample.topics() }.after(:add(oil)).after(:move("oil", "turn-over")).topics
+}

@@ -1,0 +1,24 @@
+// Sets every build's manual from some passages beside the one from the edition before.
+import ../rules/draft { Draft }
+import ../rules/library { Library }
+import ../rules/options { Build }
+import ../rules/proofreading
+import ../rules/steps { ParsedTopic }
+import ./paper { Paper }
+
+// A draft has no manual to print, so it's never the same as an issued one.
+pub type Standing = same | differs | draft
+
+// `before` is none if there's no edition before.
+pub fn standing(build: Build, now: [ParsedTopic], before: List<ParsedTopic>?) -> Standing {
+  made = Draft.compose(now, build)
+  if not proofreading.problems(made).is_empty() { return :draft }
+  earlier = Draft.compose(before else return :differs, build)
+  if made == earlier or Paper.of(made) == Paper.of(earlier) { :same } else { :differs }
+}
+
+pub fn of_all_builds(now: Library, before: Library?) -> List<(Build, Standing)> {
+  topics = steps.parse_library(now)
+  earlier = before.map(it => steps.parse_library(it))
+  options.all_builds().map(build => (build, standing(build, topics, earlier)))
+}
