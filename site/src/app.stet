@@ -15,6 +15,7 @@ import ./views/all_builds { AllBuilds }
 import ./views/bag_check { BagCheck }
 import ./views/desk { Desk }
 import ./views/drawing_board { DrawingBoard }
+import ./views/editions { Editions }
 import ./views/option_panel { OptionPanel }
 import ./views/toolbar { Toolbar }
 import ./views/topic_editor { TopicEditor }
@@ -112,6 +113,7 @@ view Workspace() {
           <p class="lead">"Choose a build to see its bag."</p>
         }
         :builds => <AllBuilds/>
+        :editions => <Editions/>
       }
     </tabs.Panel>
   </div>

@@ -1,4 +1,5 @@
 // The editions that have been issued, and the revisions of each model's manual that they make.
+import json { Json }
 import time { Date }
 import ../rules/draft { Draft }
 import ../rules/library { Library }
@@ -13,6 +14,9 @@ pub data Edition { key number: Int, date: Date, note: Text, passages: Library }
 pub type Issued { pub readonly edition: Edition, pub readonly revised: Set<Text> }
 
 pub type History { pub readonly issued: List<Issued> }
+
+pub Issued is Json
+pub History is Json { is_saved = true }
 
 pub type Refusal = drafts(edition: Int, builds: Int) | nothing_differs(edition: Int)
 
@@ -34,6 +38,20 @@ pub fn History.issue(edit self, date: Date, note: Str, passages: Library) {
     edition: Edition { number, date, note, passages },
     revised: Set.of(differing.map(((build, _)) => build.code())),
   })
+}
+
+pub type Addition = issue(Date, note: Text, Library)
+
+// The history with this added, or else as it is, with the reason.
+pub fn History.after(self, addition: Addition) -> (History, Refusal?) {
+  var longer = copy self
+  match addition {
+    :issue(date, note, passages) => longer.issue(date, note, passages)
+  } catch refusal {
+    return (self, refusal)
+  }
+
+  (longer, none)
 }
 
 // One manual of one model, with the number and date of the edition that began it.
@@ -61,6 +79,33 @@ pub fn History.manual(self, edition: Int, build: Build) -> Draft {
   require 1 <= edition <= @issued.size
 
   Draft.compose(steps.parse_library(@issued[edition - 1].edition.passages), build)
+}
+
+// A revision, with its manual as it was issued.
+pub data Printing { revision: Revision, draft: Draft }
+
+pub fn History.printing(self, build: Build, number: Int) -> Printing? {
+  revision = try @revisions(build).first_where(it => it.number == number)
+  Printing { revision, draft: @manual(revision.edition, build) }
+}
+
+// What a finished manual says on its cover and last line.
+pub type Stamp = issued(Revision) | proof
+
+pub fn stamp(finished: Draft, latest: Printing?) -> Stamp {
+  if latest is some(it) and review.prints_the_same(finished, it.draft) {
+    :issued(it.revision)
+  } else {
+    :proof
+  }
+}
+
+// The date is written in one way, so that it prints the same from any browser.
+pub fn Stamp.words(self) -> Text {
+  match self {
+    :issued(revision) => "Revision {revision.number}, {revision.date}"
+    :proof => "Proof, not issued"
+  }
 }
 
 // A line for each model that has a new revision in the edition with this number.

@@ -6,6 +6,11 @@ import ../rules/proofreading
 import ../rules/steps { ParsedTopic }
 import ./paper { Paper }
 
+// The two are of one build. Most edits leave most drafts alone, and those need no papers.
+pub fn prints_the_same(one: Draft, other: Draft) -> Bool {
+  one == other or Paper.of(one) == Paper.of(other)
+}
+
 // A draft has no manual to print, so it's never the same as an issued one.
 pub type Standing = same | differs | draft
 
@@ -14,7 +19,7 @@ pub fn standing(build: Build, now: [ParsedTopic], before: List<ParsedTopic>?) ->
   made = Draft.compose(now, build)
   if not proofreading.problems(made).is_empty() { return :draft }
   earlier = Draft.compose(before else return :differs, build)
-  if made == earlier or Paper.of(made) == Paper.of(earlier) { :same } else { :differs }
+  if prints_the_same(made, earlier) { :same } else { :differs }
 }
 
 pub fn of_all_builds(now: Library, before: Library?) -> List<(Build, Standing)> {

@@ -1,11 +1,13 @@
 // The build that's chosen, and its manual. The build is kept in the address, so it can be linked
 // to.
 import router
+import ../editions/history
 import ../rules/draft { Draft }
 import ../rules/manual
 import ../rules/options { Build, Choice }
 import ../rules/proofreading
 import ../rules/steps
+import ./archive
 import ./source
 
 // The code, just as the address gives it.
@@ -17,6 +19,12 @@ pub live parsed_topics = steps.parse_library(source.current)
 pub live draft = @build.map(chosen => Draft.compose(@parsed_topics, chosen))
 pub live problems = @draft.map(made => proofreading.problems(made)) else []
 pub live is_finished = @draft is some(made) and manual.finish(made) is not none
+
+pub live revisions = @build.map(chosen => archive.current.revisions(chosen)) else []
+live latest = if @build is some(chosen) { archive.current.printing(chosen, @revisions.size) } else { none }
+
+// A draft has none.
+pub live stamp = if @is_finished { @draft.map(made => history.stamp(made, @latest)) } else { none }
 
 // What the writer's next choice is a change from.
 pub live starting_point = @build else Build.showroom()

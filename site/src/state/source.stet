@@ -27,6 +27,12 @@ pub live can_redo = @history.can_redo()
 // What's in the browser, whether or not it can be read.
 pub fn saved_text() -> Text? { Storage.get(:local, storage_key) }
 
+// The passages that are saved at this moment, even if this tab has missed another's change.
+pub fn freshest() -> Library {
+  @saved.read_again()
+  @current
+}
+
 // A run of changes that are typed in the same `field` is undone as one.
 pub fn make(change: Change, field: Text? = none) {
   before = @saved.change(it => replace(edit it, it.after(change)))

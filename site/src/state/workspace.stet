@@ -7,6 +7,7 @@ pub table Tab | label: Str {
   passages    | "Passages"
   bag         | "Bag"
   builds      | "All builds"
+  editions    | "Editions"
 }
 
 pub var tab = Tab.drawing

@@ -13,7 +13,7 @@ pub view Desk() {
     // The browser's own Print command can't be turned off, so the styles keep a draft off paper.
     <div class="paper" class.draft={not model.is_finished}>
       if model.draft is some(draft) {
-        <Sheet draft={draft} previous={model.previous_draft}/>
+        <Sheet draft={draft} stamp={model.stamp} previous={model.previous_draft}/>
       } else {
         <p>
           "There's no manual to show. Check the code in the address, or choose the bench's options."

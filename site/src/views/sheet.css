@@ -14,6 +14,7 @@
 
 header { display: grid; grid-template-columns: 1.15fr 1fr; align-items: center; gap: 0.5rem; }
 h2 { margin: 0.2rem 0 0.5rem; font: 700 clamp(1.3rem, 5vw, 2rem) var(--font-code); white-space: nowrap; }
+.stamp { margin: 0 0 0.3rem; color: var(--ink); font-weight: 700; }
 .specification { margin: 0; color: var(--muted-foreground); }
 
 .kicker {

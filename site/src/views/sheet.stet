@@ -1,5 +1,6 @@
 // The manual as it's printed.
 import ../drawing/scene { Subject }
+import ../editions/history { Stamp }
 import ../rules/callouts { Callouts }
 import ../rules/comparison
 import ../rules/draft { Draft }
@@ -8,12 +9,12 @@ import ./hardware { BagList }
 import ./instructions { Instruction }
 
 // On the screen, the list of steps also shows how it differs from the `previous` one.
-pub view Sheet(draft: Draft, previous: Draft?) {
+pub view Sheet(draft: Draft, stamp: Stamp?, previous: Draft?) {
   live callouts = Callouts(draft)
   live bag_total = @callouts.fasteners.sum(fastener => fastener.packed(draft.build))
 
   <article class="sheet light" aria-label="Assembly manual">
-    <Cover draft={draft} previous={previous} callouts={@callouts}/>
+    <Cover draft={draft} stamp={stamp} previous={previous} callouts={@callouts}/>
     <section>
       <h3>
         "In the bag " <small>"{@bag_total} fasteners, actual size when printed at 100%"</small>
@@ -44,15 +45,20 @@ pub view Sheet(draft: Draft, previous: Draft?) {
         <Instruction draft={draft} at={at} callouts={@callouts}/>
       }
     </section>
-    <footer>"{draft.build.code()} · End of manual. The bag should now be empty."</footer>
+    <footer>
+      "{draft.build.code()} · "
+      if stamp is some(it) { <span class="stamp">{it.words()}</span>" · " }
+      "End of manual. The bag should now be empty."
+    </footer>
   </article>
 }
 
-view Cover(draft: Draft, previous: Draft?, callouts: Callouts) {
+view Cover(draft: Draft, stamp: Stamp?, previous: Draft?, callouts: Callouts) {
   <header>
     <div>
       <p class="kicker">"Workbench assembly manual"</p>
       <h2>{draft.build.code()}</h2>
+      if stamp is some(it) { <p class="stamp">{it.words()}</p> }
       <p class="specification">{draft.build.summary()}</p>
     </div>
     <Drawing

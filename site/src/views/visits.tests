@@ -1,4 +1,4 @@
-import test_tabs { BrowserTab, css, open_tab, role }
+import test_tabs { BrowserTab, becomes_true, css, open_tab, role, wait }
 
 // The plainest bench: narrow, on steel legs, with nothing added. Its manual has eight steps.
 pub fn open_plain() -> BrowserTab { open_tab("/?model=WB-MS0-0000") }
@@ -13,4 +13,48 @@ pub fn pick(tab: BrowserTab, field: Str, option: Str) {
   tab.type(field, option)
   tab.click(role(:option, option))
   tab.press("escape")
+}
+
+// Changes some words of a topic's first passage, in one keystroke.
+pub fn reword(tab: BrowserTab, name: Str, from: Str, to: Str) {
+  edit_topic(tab, name)
+  text = tab.value("Passage 1").replace(from, to)
+  tab.press_in("Passage 1", "ctrl+a")
+  tab.paste("Passage 1", text)
+}
+
+// What the manual says of its revision, on its cover and last line alike.
+pub fn stamp(tab: BrowserTab) -> Text {
+  cover = tab.texts(css(".sheet header .stamp"))
+  expect tab.texts(css(".sheet footer .stamp")) == cover
+  cover.join("")
+}
+
+// Waits for a toast, reads it and dismisses it.
+pub fn answer(tab: BrowserTab) -> Text {
+  expect becomes_true(10s, () => tab.count(css(".toast")) > 0)
+  words = tab.texts(css(".toast")).join("").replace(" ×", "")
+  tab.click(css(".toast button"))
+  wait(1s)
+  words
+}
+
+pub fn ask_to_issue(tab: BrowserTab, note: Str = "") {
+  tab.click("Editions")
+  if not note.is_empty() { tab.type("Note for the next edition", note) }
+  tab.click("Issue edition")
+}
+
+// Says yes to the question, and gives the page's answer.
+pub fn issue(tab: BrowserTab, note: Str = "") -> Text {
+  ask_to_issue(tab, note: note)
+  tab.click("Issue")
+  answer(tab)
+}
+
+// The sample is edition 1, on 2027-03-01.
+pub fn open_issued() -> BrowserTab {
+  tab = open_tab("/")
+  expect issue(tab, note: "First printing") == "Issued edition 1."
+  tab
 }

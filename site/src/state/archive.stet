@@ -1,0 +1,76 @@
+// The editions that have been issued. They're kept apart from the passages and their Undo, and
+// among the browser's files, where a save is known to be on disk and has room to grow.
+import browser
+import json
+import storage
+import worker
+import ../editions/history { Addition, History, Refusal }
+
+const storage_key = "editions"
+
+// What was saved when this tab last looked.
+pub var current = History()
+pub var is_loading = true
+pub var is_unreadable = false
+
+live other_tabs = storage.watch(storage_key, on.outside_change: look_again())
+
+task look_first { _ = await load() }
+
+action look_again() {
+  queue if running
+
+  _ = await load()
+}
+
+// This is none if what's saved can't be read.
+pub fn load() -> History? {
+  found: History? = match await Storage.get_file(storage_key) {
+    :found(file) => json.try_decode<History>(await Files.read_text(file) else "")
+    :missing => History()
+    :failed(_) => none
+  }
+
+  @is_loading = false
+  @is_unreadable = found is none
+  if found is some(saved) { @current = saved }
+  found
+}
+
+fn save(longer: History) -> Bool {
+  await Storage.set_file(storage_key, File([json.encode(longer)], "editions.json"))
+}
+
+// `added` has how many editions there were, and how many there are now.
+pub type Outcome = added(from: Int, to: Int) | refused(Refusal) | unreadable | overtaken | unsaved
+
+// A lock's closure can't give a value, so it leaves it here.
+var outcome = Outcome.unsaved
+
+// Tabs take turns, so that each one adds to all that the others have saved.
+pub fn add(addition: Addition) -> Outcome {
+  // A browser has locks only for a page that's served over https, or from the same computer.
+  if not window.is_secure_context { return await check_and_save(addition) }
+  _ = await navigator.locks.request(storage_key, _ => {
+    ended = await check_and_save(addition)
+    @outcome = ended
+  }) catch _ {
+    return :unsaved
+  }
+
+  @outcome
+}
+
+fn check_and_save(addition: Addition) -> Outcome {
+  before = await load() else return :unreadable
+
+  // This makes every build's manual, so it's done in a worker if the browser will start one.
+  (longer, refusal) = await worker.run(() => before.after(addition)) else before.after(addition)
+  if refusal is some(why) { return :refused(why) }
+
+  // With no lock, another tab may have saved meanwhile.
+  if await load() != before { return :overtaken }
+  if not await save(longer) { return :unsaved }
+  @current = longer
+  :added(before.issued.size, longer.issued.size)
+}

@@ -1,0 +1,41 @@
+// Issues the passages as the next edition.
+import locale
+import time
+import widgets/dialog
+import widgets/toasts
+import ./archive
+import ./source
+
+pub var note = ""
+
+pub fn write_note(text: Str) { @note = text }
+
+pub action issue() {
+  skip if running
+
+  is_wanted = await dialog.confirm(
+    "Issue the passages as the next edition?",
+    detail: "Each manual that differs gets a new revision. An edition can't be changed or taken back.",
+    accept: "Issue",
+  )
+  if not is_wanted { return }
+  now = Clock.now()
+  today = locale.local_date(now) else time.date(now)
+  match await archive.add(:issue(today, @note.trim(), source.freshest())) {
+    :added(_, number) => {
+      @note = ""
+      toasts.show("Issued edition {number}.", kind: :success)
+    }
+    :refused(:drafts(_, builds)) => refuse(
+      "{builds.with_noun("build is a draft", "builds are drafts")}. All builds shows what to mend"
+    )
+    :refused(:nothing_differs(number)) => refuse("no manual differs from edition {number - 1}")
+    :unreadable => refuse("the editions that are saved in this browser can't be read")
+    :overtaken => refuse("another tab has just added one")
+    :unsaved => refuse("it couldn't be saved. This browser's storage may be full")
+  }
+}
+
+fn refuse(reason: Str) {
+  toasts.show("No edition was issued, since {reason}.", kind: :error, duration: 10s)
+}
