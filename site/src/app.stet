@@ -102,7 +102,12 @@ view Workspace() {
         } else {
           <p class="lead">"Choose a build to see its drawing."</p>
         }
-        :passages => if source.current.topic(workspace.editing else "") is some(topic) {
+        :passages => if model.recalled is some(it) {
+          <p class="lead">"Revision {it.revision.number} has been issued, and can't be edited."</p>
+          <button class="small" on.click={model.show_working_manual()}>
+            "Edit the working passages"
+          </button>
+        } else if source.current.topic(workspace.editing else "") is some(topic) {
           <TopicEditor key={topic.name} topic={topic}/>
         } else {
           <TopicList/>

@@ -1,7 +1,7 @@
-// The build that's chosen, and its manual. The build is kept in the address, so it can be linked
-// to.
+// The build that's chosen, and its manual. The build and any revision are kept in the address, so
+// they can be linked to.
 import router
-import ../editions/history
+import ../editions/history { Printing }
 import ../rules/draft { Draft }
 import ../rules/manual
 import ../rules/options { Build, Choice }
@@ -15,16 +15,32 @@ pub live code = router.query("model") else ""
 
 // An unknown code has no build, and so no draft.
 pub live build = if @code.is_empty() { some(Build.showroom()) } else { Build.from_code(@code) }
+pub live revisions = @build.map(chosen => archive.current.revisions(chosen)) else []
+
+// The revision, just as the address gives it. With none, the manual is made from the passages.
+pub live wanted_revision = router.query("revision") else ""
+pub live is_working = @wanted_revision.is_empty()
+
+// An unknown revision has no printing, and so no draft.
+pub live recalled =
+  printing(@revisions.first_where(it => "{it.number}" == @wanted_revision)?.number)
+
+live latest = printing(@revisions.size)
+
+fn printing(number: Int?) -> Printing? { archive.current.printing(try @build, try number) }
+
 pub live parsed_topics = steps.parse_library(source.current)
-pub live draft = @build.map(chosen => Draft.compose(@parsed_topics, chosen))
+pub live working_draft = @build.map(chosen => Draft.compose(@parsed_topics, chosen))
+pub live draft = if @is_working { @working_draft } else { @recalled?.draft }
 pub live problems = @draft.map(made => proofreading.problems(made)) else []
 pub live is_finished = @draft is some(made) and manual.finish(made) is not none
 
-pub live revisions = @build.map(chosen => archive.current.revisions(chosen)) else []
-live latest = if @build is some(chosen) { archive.current.printing(chosen, @revisions.size) } else { none }
-
 // A draft has none.
-pub live stamp = if @is_finished { @draft.map(made => history.stamp(made, @latest)) } else { none }
+pub live stamp = if @is_finished and @draft is some(made) {
+  some(history.stamp(made, if @is_working { @latest } else { @recalled }))
+} else {
+  none
+}
 
 // What the writer's next choice is a change from.
 pub live starting_point = @build else Build.showroom()
@@ -35,7 +51,12 @@ pub fn step_number(topic: Str) -> Int? { (try @draft).number_of(:step(topic)) }
 // The build that was last seen in the address, and the one before it.
 var showing: Build? = none
 var previous: Build? = none
-pub live previous_draft = @previous.map(build => Draft.compose(@parsed_topics, build))
+
+pub live previous_draft = if @is_working {
+  @previous.map(build => Draft.compose(@parsed_topics, build))
+} else {
+  none
+}
 
 // This follows the address, since Back and Forward change the build too.
 task remember_previous {
@@ -46,7 +67,10 @@ task remember_previous {
 
 pub fn choose(choice: Choice) { show(@starting_point.choosing(choice)) }
 
+pub fn show_working_manual() { show(@starting_point) }
+
+// This leaves any revision for the working manual.
 pub fn show(chosen: Build) {
-  if chosen == @build { return }
+  if chosen == @build and @is_working { return }
   router.replace("?model={chosen.code()}")
 }

@@ -2,6 +2,7 @@
 import icons { Icon }
 import ../rules/proofreading { Problem }
 import ../rules/wording
+import ../state/archive
 import ../state/model
 import ../state/source
 import ../state/workspace
@@ -14,10 +15,12 @@ pub view Desk() {
     <div class="paper" class.draft={not model.is_finished}>
       if model.draft is some(draft) {
         <Sheet draft={draft} stamp={model.stamp} previous={model.previous_draft}/>
-      } else {
+      } else if model.build is none {
         <p>
           "There's no manual to show. Check the code in the address, or choose the bench's options."
         </p>
+      } else if not archive.is_loading {
+        <p>"There's no manual to show. The Editions tab lists this model's revisions."</p>
       }
     </div>
     if not model.problems.is_empty() {
@@ -29,14 +32,33 @@ pub view Desk() {
 }
 
 view Verdict() {
+  latest = model.revisions.size
+  is_superseded = model.recalled is some(it) and it.revision.number < latest
+
   <div class="verdict">
-    <p role="status" class.finished={model.is_finished}>
-      if model.is_finished {
+    <p role="status" class.finished={model.is_finished} class.superseded={is_superseded}>
+      if model.is_finished and is_superseded {
+        <Icon name={icons.history}/>
+        <span>
+          <b>"Superseded."</b>" This is revision {model.wanted_revision}, and the latest is {latest}."
+        </span>
+      } else if model.is_finished and not model.is_working {
+        <Icon name={icons.circle_check}/>
+        <span><b>"As issued."</b>" Revision {latest} is the latest."</span>
+      } else if model.is_finished {
         <Icon name={icons.circle_check}/>
         <span><b>"Finished."</b>" References, fasteners and order all check out."</span>
       } else if model.build is none {
         <Icon name={icons.triangle_alert}/>
         <span><b>"Unknown model."</b>" This page knows no model “{model.code}”."</span>
+      } else if model.draft is none and archive.is_loading {
+        <span>"Looking for the revision…"</span>
+      } else if model.draft is none {
+        <Icon name={icons.triangle_alert}/>
+        <span>
+          <b>"Unknown revision."</b>
+          " This browser knows no revision “{model.wanted_revision}” of this model."
+        </span>
       } else {
         <Icon name={icons.triangle_alert}/>
         <span>
@@ -45,6 +67,9 @@ view Verdict() {
         </span>
       }
     </p>
+    if not model.is_working and model.build is not none {
+      <button class="small" on.click={model.show_working_manual()}>"Back to the working manual"</button>
+    }
     <button class="primary small" disabled={not model.is_finished} on.click={Window.print()}>
       <Icon name={icons.printer}/>"Print manual"
     </button>

@@ -6,6 +6,7 @@ import ../rules/draft { Draft }
 import ../rules/options { Build }
 import ../rules/proofreading
 import ../rules/steps { Span }
+import ../state/model
 import ../state/workspace
 import ./figure { Figure }
 
@@ -35,14 +36,16 @@ pub view Instruction(draft: Draft, at: Size, callouts: Callouts) {
         callouts={callouts}
       />
     }
-    <button
-      class="ghost icon small"
-      aria-label="Edit step {at + 1}"
-      data-tip="Edit this step"
-      on.click={workspace.open_topic(step.topic)}
-    >
-      <Icon name={icons.pencil}/>
-    </button>
+    if model.is_working {
+      <button
+        class="ghost icon small"
+        aria-label="Edit step {at + 1}"
+        data-tip="Edit this step"
+        on.click={workspace.open_topic(step.topic)}
+      >
+        <Icon name={icons.pencil}/>
+      </button>
+    }
   </section>
 }
 

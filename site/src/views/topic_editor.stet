@@ -27,7 +27,7 @@ pub view TopicEditor(topic: Topic) {
       </button>
       if model.step_number(topic.name) is some(number) {
         <a class="badge primary" href="#step-{number}">"Step {number} in this build"</a>
-      } else if model.build is not none {
+      } else if model.draft is not none {
         <span class="badge">"No step in this build"</span>
       }
       <button class="ghost small end" on.click={delete()}>

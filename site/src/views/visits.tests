@@ -58,3 +58,12 @@ pub fn open_issued() -> BrowserTab {
   expect issue(tab, note: "First printing") == "Issued edition 1."
   tab
 }
+
+// Edition 2, a day after the first, says "at the rear" in the runners' step.
+pub fn open_reissued() -> BrowserTab {
+  tab = open_issued()
+  reword(tab, "runners", "at the back", "at the rear")
+  wait(24h)
+  expect issue(tab, note: "Rear") == "Issued edition 2."
+  tab
+}

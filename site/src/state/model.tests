@@ -1,0 +1,96 @@
+import test_tabs { BrowserTab, css, open_tab, wait }
+import ../views/visits { edit_topic, issue, open_issued, open_reissued, reword, stamp }
+
+with test_tabs
+
+fn verdict(tab: BrowserTab) -> Text { tab.texts(css(".verdict p")).join("") }
+
+test "an old revision has its own words and date, and is shown as superseded" {
+  set_time_limit(3m)
+  tab = open_reissued()
+  expect stamp(tab) == "Revision 2, 2027-03-02" and tab.has_text(css("#step-10"), "at the rear")
+  expect tab.texts(css(".revisions li"))
+    == ["Revision 2 2027-03-02, edition 2", "Revision 1 2027-03-01, edition 1"]
+  tab.click("Revision 2")
+  expect verdict(tab) == "As issued. Revision 2 is the latest."
+  tab.click("Revision 1")
+  expect tab.address() == "/?model=WB-MS3-CLSP&revision=1" and tab.is_enabled("Undo")
+  tab.reload()
+  expect stamp(tab) == "Revision 1, 2027-03-01" and tab.has_text(css("#step-10"), "at the back")
+  expect verdict(tab) == "Superseded. This is revision 1, and the latest is 2."
+
+  // The paper is just as it was issued.
+  tab.set_printing(true)
+  expect stamp(tab) == "Revision 1, 2027-03-01" and not tab.is_visible(css(".verdict"))
+  tab.set_printing(false)
+  tab.click("Back to the working manual")
+  expect tab.address() == "/?model=WB-MS3-CLSP" and stamp(tab) == "Revision 2, 2027-03-02"
+  tab.visit("/?model=WB-MS0-0000")
+  expect stamp(tab) == "Revision 1, 2027-03-01"
+}
+
+test "a revision can't be edited, and choosing another build leaves it" {
+  set_time_limit(3m)
+  tab = open_issued()
+  tab.click("No shelf")
+  edit_topic(tab, "legs")
+  expect tab.count(css(".step button, .editor")) == 17 and tab.count(css(".shift")) > 0
+  tab.click("Editions")
+  tab.click("Revision 1")
+  tab.click("Passages")
+  expect tab.count(css(".step button, .editor, .shift")) == 0
+  expect tab.is_visible("Revision 1 has been issued, and can't be edited.")
+  tab.click("Timber legs")
+  expect tab.address() == "/?model=WB-MT3-CL0P" and tab.count(css(".editor")) == 1
+}
+
+test "a revision prints, with its own drawing and bag, while its working manual is a draft" {
+  set_time_limit(3m)
+  tab = open_issued()
+  reword(tab, "runners", "[3 m4-screw per runner]", "[18 m4-screw]")
+  reword(tab, "shelf", "[fit shelf]", "board")
+  tab.visit("/?model=WB-MS6-CLSP")
+  expect tab.is_disabled("Print manual") and tab.texts(css(".legend .danger")) == ["no step"]
+  tab.visit("/?model=wb-ms6-clsp&revision=1")
+  expect tab.is_enabled("Print manual") and tab.count(css(".problems, .legend .danger")) == 0
+  tab.click("Bag")
+  expect tab.count(css("td .danger")) == 0 and tab.has_text(css("tbody"), "36 in step 10")
+  tab.set_printing(true)
+  expect tab.is_visible(css(".sheet")) and tab.has_text(css("#step-10"), "36 M4 × 10 screws")
+}
+
+test "an unknown revision has no manual, on screen or on paper" {
+  set_time_limit(3m)
+  tab = open_issued()
+  for given in ["2", "0", "x", "-1", "01", "1.0", "1x", "99999999999999999999"] {
+    tab.visit("/?model=WB-MS6-CLSP&revision={given}")
+    expect tab.count(css(".sheet, .solid")) == 0 and tab.is_disabled("Print manual")
+    expect verdict(tab)
+      == "Unknown revision. This browser knows no revision “{given}” of this model."
+  }
+
+  tab.set_printing(true)
+  expect tab.count(css(".sheet")) == 0 and tab.is_visible(css(".verdict"))
+  tab.set_printing(false)
+  tab.click("Back to the working manual")
+  expect tab.texts(css(".sheet h2")) == ["WB-MS6-CLSP"]
+  tab.visit("/?model=Sofa&revision=1")
+  expect verdict(tab).starts_with("Unknown model.") and tab.count(css(".sheet")) == 0
+}
+
+test "Undo, Redo and Restore the sample leave the editions alone" {
+  set_time_limit(4m)
+  tab = open_reissued()
+  edit_topic(tab, "pegboard")
+  tab.type("Figure", "The bench, upside down")
+  expect issue(tab) == "Issued edition 3."
+  reword(tab, "runners", "at the rear", "at the back")
+  expect issue(tab) == "Issued edition 4." and stamp(tab) == "Revision 4, 2027-03-02"
+  saved = tab.stored_file("editions")
+  while tab.is_enabled("Undo") { tab.click("Undo") }
+  expect stamp(tab) == "Proof, not issued" and tab.count(css(".revisions li")) == 4
+  while tab.is_enabled("Redo") { tab.click("Redo") }
+  expect stamp(tab) == "Revision 4, 2027-03-02"
+  for control in ["File", "Restore the sample", "Restore"] { tab.click(control) }
+  expect stamp(tab) == "Proof, not issued" and tab.stored_file("editions") == saved
+}
