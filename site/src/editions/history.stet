@@ -5,7 +5,7 @@ import ../rules/draft { Draft }
 import ../rules/library { Library }
 import ../rules/options { Build }
 import ../rules/steps
-import ./review
+import ./review { Standing }
 
 pub data Edition { key number: Int, date: Date, note: Text, passages: Library }
 
@@ -79,6 +79,14 @@ pub fn History.manual(self, edition: Int, build: Build) -> Draft {
   require 1 <= edition <= @issued.size
 
   Draft.compose(steps.parse_library(@issued[edition - 1].edition.passages), build)
+}
+
+// How each build's manual in the edition with this number stands to the one before.
+pub fn History.standings(self, edition: Int) -> List<(Build, Standing)> {
+  require 1 <= edition <= @issued.size
+
+  revised = @issued[edition - 1].revised
+  options.all_builds().map(build => (build, if revised.has(build.code()) { Standing.differs } else { :same }))
 }
 
 // A revision, with its manual as it was issued.

@@ -1,4 +1,5 @@
-// Issues the passages as the next edition.
+// Issues the passages as the next edition, and hands out what there is to reprint.
+import browser
 import locale
 import time
 import widgets/dialog
@@ -34,6 +35,10 @@ pub action issue() {
     :overtaken => refuse("another tab has just added one")
     :unsaved => refuse("it couldn't be saved. This browser's storage may be full")
   }
+}
+
+pub fn download_reprint_list(edition: Int) {
+  Files.download(File([archive.current.reprint_list(edition)], "edition-{edition}-reprints.csv"))
 }
 
 fn refuse(reason: Str) {

@@ -1,14 +1,25 @@
 // How the library fares in every build.
-import ../rules/audit { Finding }
+import ../rules/audit { Finding, Outcome }
 import ../rules/options
 import ../rules/slips { Slip }
 import ../state/checking
 import ../state/model
 import ../state/source
 import ../state/workspace
-import ./build_map { BuildMap }
+import ./build_map { BuildMap, Square }
+
+fn squares(outcomes: [Outcome]) -> List<Square> {
+  most_steps = max(1, outcomes.map(outcome => outcome.steps).max() else 1)
+  outcomes.map(outcome => Square {
+    build: outcome.build,
+    mark: if outcome.is_finished { :finished } else { :failing },
+    remark: outcome.steps.with_noun("step", "steps"),
+    strength: F64(outcome.steps) / F64(most_steps),
+  })
+}
 
 pub view AllBuilds() {
+  live map = squares(checking.latest.outcomes)
   (total, drafts) = (checking.latest.outcomes.size, checking.latest.drafts())
 
   <h2 id="audit" aria-live="polite">
@@ -21,7 +32,7 @@ pub view AllBuilds() {
     }
   </h2>
   <div class="results" class.stale={checking.is_busy}>
-    <BuildMap outcomes={checking.latest.outcomes}/>
+    <BuildMap squares={@map} legend="A stronger green has more steps, and red can't be printed."/>
     <ul class="findings">
       for finding in checking.latest.findings.values() key (finding.topic, finding.message) {
         <FindingRow finding={finding}/>

@@ -10,9 +10,10 @@
 
 p { flex: 1; margin: 0; font-size: 0.83rem; overflow-wrap: anywhere; }
 button { flex: none; }
-.verdict p { --tone: var(--bad); display: flex; flex-basis: 11rem; align-items: center; gap: 0.45rem; }
+.verdict p { --tone: var(--bad); display: flex; align-items: center; gap: 0.45rem; }
 .verdict p.finished { --tone: var(--good); }
 .verdict p.superseded { --tone: light-dark(#b45309, #fbbf24); }
+.verdict:has(button + button) p { flex-basis: 100%; }
 .verdict b, .verdict p :global(svg) { flex: none; color: var(--tone); }
 
 .problems { margin: 0; padding: 0.3rem 1rem; border-top: 2px solid var(--bad); list-style: none; }
