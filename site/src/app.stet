@@ -96,6 +96,11 @@ view Workspace() {
           </button>
         </p>
       }
+      if sharing.open_file.running {
+        <p class="alert" role="status">
+          "Checking the file, and every manual of its new editions…"
+        </p>
+      }
       match workspace.tab {
         :drawing => if model.draft is some(draft) {
           <DrawingBoard draft={draft}/>

@@ -15,12 +15,27 @@ pub type Issued { pub readonly edition: Edition, pub readonly revised: Set<Text>
 
 pub type History { pub readonly issued: List<Issued> }
 
+pub Edition is Json
 pub Issued is Json
 pub History is Json { is_saved = true }
 
-pub type Refusal = drafts(edition: Int, builds: Int) | nothing_differs(edition: Int)
+// The last two are only for a file's editions.
+pub type Reason = drafts(builds: Int) | nothing_differs | not_ours | out_of_order(in_place_of: Int)
+pub data Refusal { edition: Int, reason: Reason }
+
+// This follows "since".
+pub fn Refusal.why(self) -> Text {
+  match @reason {
+    :drafts(builds) => builds.with_noun("build is a draft", "builds are drafts")
+    :nothing_differs => "no manual differs from edition {@edition - 1}"
+    :not_ours => "it differs from this browser's edition {@edition}"
+    :out_of_order(number) => "it stands where edition {number} should"
+  }
+}
 
 pub fn History.new() -> History { History { issued: [] } }
+
+pub fn History.editions(self) -> List<Edition> { @issued.map(it => it.edition) }
 
 // The passages of the edition before the one with this number.
 pub fn History.passages_before(self, number: Int) -> Library? {
@@ -31,22 +46,38 @@ pub fn History.issue(edit self, date: Date, note: Str, passages: Library) {
   number = @issued.size + 1
   reviewed = review.of_all_builds(passages, @passages_before(number))
   drafts = reviewed.count(((_, standing)) => standing == :draft)
-  if drafts > 0 { fail Refusal.drafts(number, drafts) }
+  if drafts > 0 { fail Refusal { edition: number, reason: :drafts(drafts) } }
   differing = reviewed.filter(((_, standing)) => standing == :differs)
-  if differing.is_empty() { fail Refusal.nothing_differs(number) }
+  if differing.is_empty() { fail Refusal { edition: number, reason: :nothing_differs } }
   @issued.push(Issued {
     edition: Edition { number, date, note, passages },
     revised: Set.of(differing.map(((build, _)) => build.code())),
   })
 }
 
-pub type Addition = issue(Date, note: Text, Library)
+// A file's editions have to be ours as far as ours go. The rest are issued here as they were there.
+fn History.merge(edit self, editions: [Edition]) {
+  for at, edition in editions {
+    if edition.number != at + 1 {
+      fail Refusal { edition: edition.number, reason: :out_of_order(at + 1) }
+    }
+
+    if at >= @issued.size {
+      @issue(edition.date, edition.note, edition.passages)
+    } else if edition != @issued[at].edition {
+      fail Refusal { edition: edition.number, reason: :not_ours }
+    }
+  }
+}
+
+pub type Addition = issue(Date, note: Text, Library) | merge(List<Edition>)
 
 // The history with this added, or else as it is, with the reason.
 pub fn History.after(self, addition: Addition) -> (History, Refusal?) {
   var longer = copy self
   match addition {
     :issue(date, note, passages) => longer.issue(date, note, passages)
+    :merge(editions) => longer.merge(editions)
   } catch refusal {
     return (self, refusal)
   }
@@ -86,7 +117,8 @@ pub fn History.standings(self, edition: Int) -> List<(Build, Standing)> {
   require 1 <= edition <= @issued.size
 
   revised = @issued[edition - 1].revised
-  options.all_builds().map(build => (build, if revised.has(build.code()) { Standing.differs } else { :same }))
+  options.all_builds()
+    .map(build => (build, if revised.has(build.code()) { Standing.differs } else { :same }))
 }
 
 // A revision, with its manual as it was issued.

@@ -41,11 +41,14 @@ fn save(longer: History) -> Bool {
   await Storage.set_file(storage_key, File([json.encode(longer)], "editions.json"))
 }
 
-// `added` has how many editions there were, and how many there are now.
-pub type Outcome = added(from: Int, to: Int) | refused(Refusal) | unreadable | overtaken | unsaved
+// `added` has how many editions there were, and how many there are now. A failure comes with words
+// to follow "since".
+pub type Outcome = added(from: Int, to: Int) | refused(Refusal) | failed(why: Text)
+
+const unsaved = Outcome.failed("this browser couldn't save any more, and its storage may be full")
 
 // A lock's closure can't give a value, so it leaves it here.
-var outcome = Outcome.unsaved
+var outcome = unsaved
 
 // Tabs take turns, so that each one adds to all that the others have saved.
 pub fn add(addition: Addition) -> Outcome {
@@ -55,22 +58,23 @@ pub fn add(addition: Addition) -> Outcome {
     ended = await check_and_save(addition)
     @outcome = ended
   }) catch _ {
-    return :unsaved
+    return unsaved
   }
 
   @outcome
 }
 
 fn check_and_save(addition: Addition) -> Outcome {
-  before = await load() else return :unreadable
+  before = await load() else return :failed("the editions saved in this browser can't be read")
 
   // This makes every build's manual, so it's done in a worker if the browser will start one.
   (longer, refusal) = await worker.run(() => before.after(addition)) else before.after(addition)
   if refusal is some(why) { return :refused(why) }
+  if longer == before { return :added(before.issued.size, before.issued.size) }
 
   // With no lock, another tab may have saved meanwhile.
-  if await load() != before { return :overtaken }
-  if not await save(longer) { return :unsaved }
+  if await load() != before { return :failed("another tab has just added an edition") }
+  if not await save(longer) { return unsaved }
   @current = longer
   :added(before.issued.size, longer.issued.size)
 }

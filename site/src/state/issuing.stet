@@ -27,13 +27,8 @@ pub action issue() {
       @note = ""
       toasts.show("Issued edition {number}.", kind: :success)
     }
-    :refused(:drafts(_, builds)) => refuse(
-      "{builds.with_noun("build is a draft", "builds are drafts")}. All builds shows what to mend"
-    )
-    :refused(:nothing_differs(number)) => refuse("no manual differs from edition {number - 1}")
-    :unreadable => refuse("the editions that are saved in this browser can't be read")
-    :overtaken => refuse("another tab has just added one")
-    :unsaved => refuse("it couldn't be saved. This browser's storage may be full")
+    :refused(refusal) => refuse(refusal.why())
+    :failed(why) => refuse(why)
   }
 }
 

@@ -45,8 +45,7 @@ test "drafts stop an edition straight after the keystroke, and have no revision"
   set_time_limit(3m)
   tab = open_issued()
   reword(tab, "runners", "[3 m4-screw per runner]", "[18 m4-screw]")
-  expect issue(tab)
-    == "No edition was issued, since 432 builds are drafts. All builds shows what to mend."
+  expect issue(tab) == "No edition was issued, since 432 builds are drafts."
   expect stamp(tab) == "Revision 1, 2027-03-01"
   tab.click("Six drawers")
   expect stamp(tab) == "" and tab.is_disabled("Print manual")
@@ -56,7 +55,7 @@ test "an edition that can't be saved isn't issued, and its note is kept" {
   set_time_limit(2m)
   tab = open_plain()
   tab.set_storage_full(true)
-  expect issue(tab, note: "Spring").contains("it couldn't be saved")
+  expect issue(tab, note: "Spring").contains("couldn't save")
   expect stamp(tab) == "Proof, not issued" and tab.value("Note for the next edition") == "Spring"
   tab.set_storage_full(false)
   expect issue(tab) == "Issued edition 1."

@@ -40,7 +40,8 @@ view Verdict() {
       if model.is_finished and is_superseded {
         <Icon name={icons.history}/>
         <span>
-          <b>"Superseded."</b>" This is revision {model.wanted_revision}, and the latest is {latest}."
+          <b>"Superseded."</b>
+          " This is revision {model.wanted_revision}, and the latest is {latest}."
         </span>
       } else if model.is_finished and not model.is_working {
         <Icon name={icons.circle_check}/>
@@ -68,7 +69,9 @@ view Verdict() {
       }
     </p>
     if not model.is_working and model.build is not none {
-      <button class="small" on.click={model.show_working_manual()}>"Back to the working manual"</button>
+      <button class="small" on.click={model.show_working_manual()}>
+        "Back to the working manual"
+      </button>
     }
     <button class="primary small" disabled={not model.is_finished} on.click={Window.print()}>
       <Icon name={icons.printer}/>"Print manual"

@@ -89,6 +89,7 @@ view Steps(number: Int, now: Draft) {
   } else {
     archive.current.manual(number - 1, now.build)
   }
+
   live changes = step_changes.between(@before, now)
 
   <h3>"Steps of {now.build.code()}"</h3>

@@ -46,7 +46,10 @@ view FileMenu() {
   if @is_opening {
     <dialog.Dialog aria-label="Open passages" on.close={@is_opening = false}>
       <h2>"Open passages"</h2>
-      <p>"The file's topics take the place of all those that are here."</p>
+      <p>
+        "The file's topics take the place of all those that are here. "
+        "Any editions that it has beyond these are added, for good."
+      </p>
       <uploads.DropZone class="empty" on.files={open(value)}>
         <p>"Drop a file of passages here."</p>
         <uploads.FileButton accept=".json" multiple={false} on.files={open(value)}>

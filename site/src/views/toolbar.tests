@@ -1,20 +1,9 @@
 import json
-import test_tabs { BrowserTab, css }
+import test_tabs { css }
 import ../rules/library { Library, Passage, Topic }
-import ./visits { edit_topic, open_plain }
+import ./visits { edit_topic, from_menu, open_file, open_plain }
 
 with test_tabs
-
-fn from_menu(tab: BrowserTab, item: Str) {
-  tab.click("File")
-  tab.click(item)
-}
-
-fn open_file(tab: BrowserTab, contents: [u8]) {
-  tab.add_file("passages.json", "application/json", contents)
-  from_menu(tab, "Open passages…")
-  tab.drop_files(css(".drop-zone"), ["passages.json"])
-}
 
 test "downloaded passages can be opened again, after the sample has been restored" {
   set_time_limit(2m)

@@ -15,6 +15,17 @@ pub fn pick(tab: BrowserTab, field: Str, option: Str) {
   tab.press("escape")
 }
 
+pub fn from_menu(tab: BrowserTab, item: Str) {
+  tab.click("File")
+  tab.click(item)
+}
+
+pub fn open_file(tab: BrowserTab, contents: [u8]) {
+  tab.add_file("passages.json", "application/json", contents)
+  from_menu(tab, "Open passages…")
+  tab.drop_files(css(".drop-zone"), ["passages.json"])
+}
+
 // Changes some words of a topic's first passage, in one keystroke.
 pub fn reword(tab: BrowserTab, name: Str, from: Str, to: Str) {
   edit_topic(tab, name)

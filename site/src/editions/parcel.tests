@@ -1,0 +1,39 @@
+import ../rules/helpers { topic }
+import ./cases { march }
+
+fn small() -> Parcel {
+  passages = Library { topics: [topic("a", "Say “hi”, {"\""} and\n[rail].", tags: [:wide])] }
+  Parcel {
+    passages,
+    editions: List.filled_by(2, at => Edition {
+      number: at + 1,
+      date: march(1),
+      note: "é \\",
+      passages,
+    }),
+  }
+}
+
+test "a file reads back as it was written" { expect Parcel.read(small().write()) == small() }
+
+test "a file from before there were editions has none" {
+  expect Parcel.read(json.pretty(json.encode(small().passages)))
+    == Parcel { ..small(), editions: [] }
+}
+
+test "a damaged edition is named" {
+  (from, to) = each(
+    (`"note"`, `"notes"`),
+    (`"2027-03-01"`, `"2027-02-30"`),
+    (`"number": 2`, `"number": "two"`),
+    (`"name": "a"`, `"name": "overview"`),
+    (`"tags"`, `"tag"`),
+  )
+  (before, some(after)) = small().write().cut_text(`"number": 2`) else panic("it has an edition 2")
+  expect Parcel.read(before + (`"number": 2` + after).replace(from, to)) fails :in_edition(2, _)
+}
+
+test "topics whose names clash aren't read" {
+  twin = `{"name": "a", "title": "A", "passages": []}`
+  expect Parcel.read(`{"topics": [` + twin + "," + twin + "]}") fails :in_passages(_)
+}

@@ -1,0 +1,91 @@
+import test_tabs { BrowserTab, css, open_tab, wait }
+import ../editions/cases { at_the_rear, history_of }
+import ../rules/library { Topic }
+import ../views/visits {
+  answer, ask_to_issue, from_menu, issue, open_file, open_issued, reword, stamp,
+}
+
+with test_tabs
+
+fn download_from(tab: BrowserTab) -> Text {
+  from_menu(tab, "Download the passages")
+  wait(1s)
+  (tab.downloads().last() else panic("nothing was downloaded")).text()
+}
+
+fn opening(tab: BrowserTab, file: Str) -> Text {
+  open_file(tab, file)
+  answer(tab)
+}
+
+fn editions(tab: BrowserTab) -> List<Text> {
+  tab.click("Editions")
+  tab.texts(css("tbody tr"))
+}
+
+// The sample is its edition 1, and these are its passages and its edition 2.
+fn file_with(topics: List<Topic>) -> Text {
+  Parcel {
+    passages: Library { topics },
+    editions: history_of([sample.topics(), topics]).editions(),
+  }.write()
+}
+
+test "editions go to other browsers in the file, unless those have issued their own" {
+  set_time_limit(5m)
+  tab = open_issued()
+  file_a = download_from(tab)
+  reword(tab, "runners", "at the back", "at the rear")
+  wait(24h)
+  expect issue(tab, note: "Rear") == "Issued edition 2."
+  file_b = download_from(tab)
+  both: List<Text> = ["Edition 2 2027-03-02 Rear 648", "Edition 1 2027-03-01 First printing 864"]
+
+  fresh = open_tab("/", browser: "fresh")
+  expect opening(fresh, file_b).starts_with("Opened 21 topics, and added 2 editions.")
+  expect editions(fresh) == both and stamp(fresh) == "Revision 2, 2027-03-02"
+  expect opening(fresh, file_a) == "Opened 21 topics. Undo brings back what was here."
+  expect editions(fresh) == both and stamp(fresh) == "Proof, not issued"
+  expect fresh.has_text(css("#step-10"), "at the back")
+  expect opening(fresh, `{"topics": []}`).starts_with("Opened 0 topics.")
+    and editions(fresh) == both
+
+  other = open_tab("/", browser: "other")
+  expect opening(other, file_a).starts_with("Opened 21 topics, and added 1 edition.")
+  reword(other, "runners", "at the back", "behind")
+  expect issue(other) == "Issued edition 2."
+  own = download_from(other)
+  expect opening(other, file_b)
+    == "The file's edition 2 is refused, since it differs from this browser's edition 2, so nothing has changed."
+  expect download_from(other) == own and other.has_text(css("#step-10"), "behind")
+}
+
+test "a file is refused whole if an edition has drafts, is damaged or can't be saved" {
+  set_time_limit(3m)
+  good = file_with(at_the_rear())
+  (first, some(second)) = good.cut_text(`"number": 2`) else panic("it has an edition 2")
+  tab = open_tab("/")
+  expect opening(
+    tab,
+    first + `"number": 2` + second.replace("[3 m4-screw per runner]", "[18 m4-screw]"),
+  ) == "The file's edition 2 is refused, since 432 builds are drafts, so nothing has changed."
+  expect opening(tab, good.replace("2027-03-02", "soon"))
+    .starts_with("The file's edition 2 can't be read")
+  tab.set_storage_full(true)
+  expect opening(tab, good).starts_with("The file's editions can't be added")
+  expect editions(tab) == [] and tab.stored_file("editions") is none
+  expect tab.is_disabled("Undo") and tab.has_text(css("#step-10"), "at the back")
+}
+
+test "a file that's opened while another tab issues takes nothing from that tab" {
+  set_time_limit(3m)
+  (issuer, opener) = (open_tab("/"), open_tab("/"))
+  opener.add_file("theirs.json", "application/json", file_with(at_the_rear()))
+  from_menu(opener, "Open passages…")
+  ask_to_issue(issuer, note: "Ours")
+  issuer.click("Issue")
+  opener.drop_files(css(".drop-zone"), ["theirs.json"])
+  expect answer(issuer) == "Issued edition 1."
+  expect answer(opener).starts_with("The file's edition 1 is refused")
+  expect editions(opener) == ["Edition 1 2027-03-01 Ours 864"]
+}
