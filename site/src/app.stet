@@ -6,6 +6,7 @@ import widgets/shortcuts { Command }
 import widgets/tabs
 import widgets/toasts
 import widgets/tooltips
+import ./state/archive
 import ./state/checking
 import ./state/model
 import ./state/sharing
@@ -25,6 +26,10 @@ import ./views/topic_list { TopicList }
 claim before source.make(change, _) {
   change is not :replace_all(_) or Files.read_text called or dialog.confirm returned true
 }
+
+// The editions are saved in just one place, which claims that none is changed or lost.
+claim never uses Storage.set_file except [archive.save, archive.take_turn]
+claim never uses archive.save except [archive.check_and_save]
 
 const layout = [Pane { label: "Workspace", least: 360 }, Pane { label: "Manual", least: 380 }]
 

@@ -5,6 +5,7 @@ import ../rules/draft { Draft }
 import ../rules/library { Library }
 import ../rules/options { Build }
 import ../rules/steps
+import ./guarantees
 import ./review { Standing }
 
 pub data Edition { key number: Int, date: Date, note: Text, passages: Library }
@@ -14,6 +15,9 @@ pub data Edition { key number: Int, date: Date, note: Text, passages: Library }
 pub type Issued { pub readonly edition: Edition, pub readonly revised: Set<Text> }
 
 pub type History { pub readonly issued: List<Issued> }
+  claim every at, it in @issued { it.edition.number == at + 1 }
+  // No edition is ever changed or lost.
+  claim every method { (old @issued).is_prefix_of(@issued) }
 
 pub Edition is Json
 pub Issued is Json
@@ -37,26 +41,80 @@ pub fn History.new() -> History { History { issued: [] } }
 
 pub fn History.editions(self) -> List<Edition> { @issued.map(it => it.edition) }
 
+pub fn History.begins_with(self, shorter: History) -> Bool {
+  shorter.issued.size <= @issued.size and @issued[..shorter.issued.size] == shorter.issued
+}
+
 // The passages of the edition before the one with this number.
 pub fn History.passages_before(self, number: Int) -> Library? {
   @issued.get(number - 2)?.edition.passages
 }
 
 pub fn History.issue(edit self, date: Date, note: Str, passages: Library) {
+  claim if fails {
+    identical(self, old self)
+  } else {
+    @issued.size == old @issued.size + 1
+      and @issued[@issued.size - 1].edition
+        == Edition { number: @issued.size, date, note, passages }
+  }
+
+  claim if succeeds {
+    every build in options.all_builds() {
+      guarantees.is_well_issued(@issued, @issued.size - 1, build)
+    }
+  }
+
+  claim if old guarantees.are_well_issued(@issued) { guarantees.are_well_issued(@issued) }
+
+  // Passages are refused only for a reason that's true.
+  claim if fails {
+    latest = @issued.last()?.edition.passages
+    options.all_builds().any(build => not guarantees.is_finished(passages, build))
+      or options.all_builds()
+        .all(build => latest is some(it) and guarantees.is_same(passages, it, build))
+  }
+
   number = @issued.size + 1
-  reviewed = review.of_all_builds(passages, @passages_before(number))
+  before = @passages_before(number)
+  reviewed = review.of_all_builds(passages, before)
   drafts = reviewed.count(((_, standing)) => standing == :draft)
   if drafts > 0 { fail Refusal { edition: number, reason: :drafts(drafts) } }
-  differing = reviewed.filter(((_, standing)) => standing == :differs)
+  differing = reviewed.filter(it => it.1 == :differs).map(it => it.0)
   if differing.is_empty() { fail Refusal { edition: number, reason: :nothing_differs } }
-  @issued.push(Issued {
-    edition: Edition { number, date, note, passages },
-    revised: Set.of(differing.map(((build, _)) => build.code())),
-  })
+  revised = codes_of(differing)
+  prove every build in options.all_builds() {
+    differing.has(build) == not (before is some(it) and guarantees.is_same(passages, it, build))
+  }
+
+  @issued.push(Issued { edition: Edition { number, date, note, passages }, revised })
+}
+
+fn codes_of(builds: [Build]) -> Set<Text> {
+  claim every build: Build { guarantees.is_listed(build, result) == builds.has(build) }
+
+  codes = builds.map(build => build.code())
+  prove every build: Build {
+    every other in builds {
+      if build.code() returns code {
+        if code == other.code() { build == other }
+      }
+    }
+  } by {
+    options.codes_differ(build, other)
+  }
+
+  Set.of(codes)
 }
 
 // A file's editions have to be ours as far as ours go. The rest are issued here as they were there.
 fn History.merge(edit self, editions: [Edition]) {
+  claim if old guarantees.are_well_issued(@issued) { guarantees.are_well_issued(@issued) }
+  claim if succeeds {
+    @issued.size == max(old @issued.size, editions.size)
+      and every at, edition in editions { @issued[at].edition == edition }
+  }
+
   for at, edition in editions {
     if edition.number != at + 1 {
       fail Refusal { edition: edition.number, reason: :out_of_order(at + 1) }
@@ -74,6 +132,10 @@ pub type Addition = issue(Date, note: Text, Library) | merge(List<Edition>)
 
 // The history with this added, or else as it is, with the reason.
 pub fn History.after(self, addition: Addition) -> (History, Refusal?) {
+  claim @issued.is_prefix_of(result.0.issued)
+  claim if result.1 is not none { result.0 == self }
+  claim if guarantees.are_well_issued(@issued) { guarantees.are_well_issued(result.0.issued) }
+
   var longer = copy self
   match addition {
     :issue(date, note, passages) => longer.issue(date, note, passages)
@@ -90,6 +152,13 @@ pub data Revision { key number: Int, edition: Int, date: Date }
 
 // The model's revisions, oldest first.
 pub fn History.revisions(self, build: Build) -> List<Revision> {
+  claim result.size == guarantees.revision_in(@issued, build)
+  claim every at, revision in result {
+    revision.number == at + 1
+      and guarantees.begins(@issued, revision.edition, build, at + 1)
+      and revision.date == @issued[revision.edition - 1].edition.date
+  }
+
   code = build.code()
   var found = List<Revision>()
   for it in @issued {
@@ -125,7 +194,14 @@ pub fn History.standings(self, edition: Int) -> List<(Build, Standing)> {
 pub data Printing { revision: Revision, draft: Draft }
 
 pub fn History.printing(self, build: Build, number: Int) -> Printing? {
-  revision = try @revisions(build).first_where(it => it.number == number)
+  claim (result is not none) == (1 <= number <= guarantees.revision_in(@issued, build))
+  claim if result is some(it) {
+    it.revision.number == number
+      and guarantees.begins(@issued, it.revision.edition, build, number)
+      and it.draft == guarantees.draft_of(@issued[it.revision.edition - 1].edition.passages, build)
+  }
+
+  revision = try @revisions(build).get(number - 1)
   Printing { revision, draft: @manual(revision.edition, build) }
 }
 
@@ -133,6 +209,10 @@ pub fn History.printing(self, build: Build, number: Int) -> Printing? {
 pub type Stamp = issued(Revision) | proof
 
 pub fn stamp(finished: Draft, latest: Printing?) -> Stamp {
+  claim (result is :issued(_))
+    == (latest is some(it) and guarantees.paper_of(finished) == guarantees.paper_of(it.draft))
+  claim if result is :issued(revision) { revision == latest?.revision }
+
   if latest is some(it) and review.prints_the_same(finished, it.draft) {
     :issued(it.revision)
   } else {

@@ -50,11 +50,8 @@ const unsaved = Outcome.failed("this browser couldn't save any more, and its sto
 // A lock's closure can't give a value, so it leaves it here.
 var outcome = unsaved
 
-// Tabs take turns, so that each one adds to all that the others have saved.
 pub fn add(addition: Addition) -> Outcome {
-  // A browser has locks only for a page that's served over https, or from the same computer.
-  if not window.is_secure_context { return await check_and_save(addition) }
-  _ = await navigator.locks.request(storage_key, _ => {
+  await take_turn(() => {
     ended = await check_and_save(addition)
     @outcome = ended
   }) catch _ {
@@ -64,13 +61,28 @@ pub fn add(addition: Addition) -> Outcome {
   @outcome
 }
 
+// Tabs take turns, so that each one adds to all that the others have saved.
+fn take_turn(work: fn()) {
+  // A browser has locks only for a page that's served over https, or from the same computer.
+  if not window.is_secure_context { return await work() }
+  _ = await navigator.locks.request(storage_key, _ => await work())
+}
+
 fn check_and_save(addition: Addition) -> Outcome {
+  // What's saved begins with all the editions that have just been read, unchanged.
+  claim before save(now) {
+    last load returned some(was) and every at, it in was.issued { now.issued.get(at) == it }
+  }
+
   before = await load() else return :failed("the editions saved in this browser can't be read")
 
   // This makes every build's manual, so it's done in a worker if the browser will start one.
   (longer, refusal) = await worker.run(() => before.after(addition)) else before.after(addition)
   if refusal is some(why) { return :refused(why) }
   if longer == before { return :added(before.issued.size, before.issued.size) }
+
+  // A proof can't see into a worker, so its answer is checked.
+  if not longer.begins_with(before) { panic("an edition would have been changed or lost") }
 
   // With no lock, another tab may have saved meanwhile.
   if await load() != before { return :failed("another tab has just added an edition") }

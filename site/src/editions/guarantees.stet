@@ -1,0 +1,99 @@
+// What the editions guarantee to those who print from them. These are stated apart from the code
+// that issues, so that one slip can't change both.
+import ../rules/draft { Draft }
+import ../rules/library { Library }
+import ../rules/options { Build }
+import ../rules/promises
+import ../rules/steps
+import ./history { History, Issued }
+import ./paper { Paper }
+
+// To a proof, these three are none for a call that doesn't return.
+pub fn draft_of(passages: Library, build: Build) -> Draft? {
+  Draft.compose(steps.parse_library(passages), build)
+}
+
+pub fn paper_of(draft: Draft) -> Paper? { Paper.of(draft) }
+
+pub fn code_of(build: Build) -> Text? { build.code() }
+
+pub spec fn is_listed(build: Build, codes: Set<Text>) -> Bool {
+  code_of(build) is some(code) and codes.has(code)
+}
+
+pub spec fn is_finished(passages: Library, build: Build) -> Bool {
+  draft_of(passages, build) is some(made) and promises.is_sound(made.steps, build)
+}
+
+pub spec fn is_same(one: Library, other: Library, build: Build) -> Bool {
+  draft_of(one, build) is some(first)
+    and draft_of(other, build) is some(second)
+    and paper_of(first) == paper_of(second)
+}
+
+// The build's manual in the edition at this position is finished, and has a new revision just if
+// it's the first, or differs from the one before.
+pub spec fn is_well_issued(issued: [Issued], at: Int, build: Build) -> Bool {
+  require 0 <= at < issued.size
+
+  passages = issued[at].edition.passages
+  is_finished(passages, build)
+    and is_listed(build, issued[at].revised)
+      == (at == 0 or not is_same(passages, issued[at - 1].edition.passages, build))
+}
+
+pub spec fn are_well_issued(issued: [Issued]) -> Bool {
+  every at in 0..issued.size {
+    every build in options.all_builds() { is_well_issued(issued, at, build) }
+  }
+}
+
+// The build's revision in the last of these editions.
+pub spec fn revision_in(issued: [Issued], build: Build) -> Int {
+  issued.count(it => is_listed(build, it.revised))
+}
+
+// The edition with this number is the one that began the build's revision.
+pub spec fn begins(issued: [Issued], edition: Int, build: Build, revision: Int) -> Bool {
+  1 <= edition <= issued.size
+    and revision_in(issued[..edition - 1], build) == revision - 1
+    and revision_in(issued[..edition], build) == revision
+}
+
+proof fn revisions_never_fall(issued: [Issued], build: Build, first: Int, last: Int) {
+  require 0 <= first <= last <= issued.size
+  claim revision_in(issued[..first], build) <= revision_in(issued[..last], build)
+}
+
+// Nobody is handed two different manuals with one code and revision, however many editions lie
+// between them.
+pub proof fn one_revision_is_one_manual(issued: [Issued], build: Build, first: Int, last: Int) {
+  require are_well_issued(issued) and options.all_builds().has(build)
+  require 0 <= first <= last < issued.size
+  require revision_in(issued[..first + 1], build) == revision_in(issued[..last + 1], build)
+  claim is_same(issued[last].edition.passages, issued[first].edition.passages, build)
+
+  if first < last { one_revision_is_one_manual(issued, build, first, last - 1) }
+}
+
+// Nobody who rings about a revision is shown anything but what it was when it was first shown.
+pub proof fn revisions_last(before: History, later: History, build: Build, number: Int) {
+  require before.issued.is_prefix_of(later.issued)
+  claim if before.printing(build, number) returns some(shown) {
+    if later.printing(build, number) returns again { again == shown }
+  }
+
+  prove every first in 1..=before.issued.size {
+    every second in 1..=later.issued.size {
+      if begins(before.issued, first, build, number)
+          and begins(later.issued, second, build, number) {
+        first == second
+      }
+    }
+  } by {
+    prove identical(before.issued[..first], later.issued[..first])
+    prove identical(before.issued[..first - 1], later.issued[..first - 1])
+    if first < second { revisions_never_fall(later.issued, build, first, second - 1) }
+    if second < first { revisions_never_fall(later.issued, build, second, first - 1) }
+  }
+}
