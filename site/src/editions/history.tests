@@ -1,3 +1,4 @@
+import random
 import ../rules/helpers { redrawn, reworded }
 import ../rules/library { Topic }
 import ../rules/sample
@@ -98,4 +99,57 @@ test "a file adds nothing if an edition differs from ours, or couldn't have been
   for (editions, edition, reason) in refused {
     expect ours.after(:merge(editions)) == (ours, some(Refusal { edition, reason }))
   }
+}
+
+// Edits that a writer can make and take back.
+type Toggle = rear | pegboard | oil | spacing | miscount
+
+fn topics_with(toggles: [Toggle]) -> List<Topic> {
+  var topics = if toggles.has(:oil) { with_oiled_legs() } else { sample.topics() }
+  if toggles.has(:pegboard) { topics = redrawn(topics, "pegboard", :upside_down) }
+  edit text =
+    topics[topics.find_where(it => it.name == "runners") else panic("it's there")].passages[0].text
+  if toggles.has(:rear) { text = text.replace("back", "rear") }
+  if toggles.has(:spacing) { text = text.replace(" ", "  ") }
+  if toggles.has(:miscount) { text = text.replace("[3 ", "[4 ") }
+  topics
+}
+
+// The slow model knows from a model's code which of the edits its manual shows.
+fn shown_in(code: Str, toggles: [Toggle]) -> List<Bool> {
+  [
+    toggles.has(:rear) and code[5] != '0',
+    toggles.has(:pegboard) and code[10] == 'P',
+    toggles.has(:oil) and code[4] == 'T',
+  ]
+}
+
+test "over fifty editions, the revisions and reprint lists agree with a slow model" {
+  set_time_limit(5m)
+  codes = options.all_builds().map(build => build.code()).sorted()
+  var rng = random.new(14), issued = History(), latest: List<Toggle>? = none
+  var revisions = Map.of(codes, code => (code, 0)), lists = List<Text>()
+  while lists.size < 50 {
+    toggles = Toggle.all.filter(it => rng.below(if it == :miscount { 8 } else { 2 }) == 0)
+    revised = codes.filter(code => latest.map(it => shown_in(code, it)) != shown_in(code, toggles))
+    (longer, refusal) = issued.after(:issue(march(1), "", Library { topics: topics_with(toggles) }))
+    issued = longer
+    if toggles.has(:miscount) {
+      expect refusal?.reason == :drafts(648)
+    } else if revised.is_empty() {
+      expect refusal?.reason == :nothing_differs
+    } else {
+      expect refusal is none
+      for code in revised { revisions.get_or_insert(code, 0) += 1 }
+      lists.push(revised.map(code => "{code},{revisions.get(code) else 0}\n").join(""))
+      latest = toggles
+    }
+  }
+
+  expect List.filled_by(50, at => issued.reprint_list(at + 1)) == lists
+  for build in options.all_builds() {
+    expect issued.revisions(build).size == revisions.get(build.code())
+  }
+
+  expect json.decode<History>(json.encode(issued)) == issued
 }

@@ -1,5 +1,9 @@
-import test_tabs { BrowserTab, css, open_tab, wait }
-import ../views/visits { edit_topic, issue, open_issued, open_reissued, reword, stamp }
+import json
+import test_tabs { BrowserTab, css }
+import ../rules/helpers { redrawn, reworded }
+import ../rules/library { Library, Topic }
+import ../rules/sample
+import ../views/visits { edit_topic, issue, open_issued, open_plain, open_reissued, reword, stamp }
 
 with test_tabs
 
@@ -93,4 +97,54 @@ test "Undo, Redo and Restore the sample leave the editions alone" {
   expect stamp(tab) == "Revision 4, 2027-03-02"
   for control in ["File", "Restore the sample", "Restore"] { tab.click(control) }
   expect stamp(tab) == "Proof, not issued" and tab.stored_file("editions") == saved
+}
+
+// The sheet as the browser lays it out for printing, leaving aside the revision and date.
+fn layout(tab: BrowserTab) -> List<Text> {
+  boxes = tab.bounding_boxes(css(".step :is(b, a, .callout, .letter, path, circle)"))
+  tab.texts(css(".step :is(h4, p, b, figcaption), .sheet li"))
+    + boxes.map(box => [box.x, box.y, box.width, box.height].map(it => it.to_fixed(0)).join(" "))
+}
+
+test "a manual keeps its revision just when the browser lays it out as it was issued" {
+  set_time_limit(5m)
+  first = redrawn(sample.topics(), "unpack", :upright)
+  var variants: List<List<Topic>> = [
+    redrawn(first, "unpack", :upside_down),
+    redrawn(first, "unpack", :omitted),
+    redrawn(first, "legs", :upright),
+    first.map(it => Topic { ..it, title: " {it.title.replace(" ", "  ")} " }),
+    Library { topics: first }.after(:move("square", "unpack")).topics,
+    Library { topics: first }.after(:move("feet", "square")).topics,
+  ]
+  for words in [
+    "Stand the  [fit steel-frame]\n on",
+    "\tStand\u{a0}the [ fit steel-frame ] on",
+    "\u{a0}Stand the [fit steel-frame] on",
+    "Stand \u{a0}the [fit steel-frame] on",
+    "Stand the[fit steel-frame] on",
+    "Stand the [fit steel-frame]on",
+    "Stand the [fit steel-frame] in",
+  ] {
+    variants.push(
+      redrawn(reworded([("legs", "Stand the [fit steel-frame] on", words)]), "unpack", :upright)
+    )
+  }
+
+  tab = open_plain()
+  tab.store(:local, "library", json.encode(Library { topics: first }))
+  expect issue(tab) == "Issued edition 1."
+  tab.click("Drawing")
+  tab.set_printing(true)
+  as_issued = layout(tab)
+  var kept = 0
+  for at, topics in variants {
+    tab.store(:local, "library", json.encode(Library { topics }))
+    is_same = layout(tab) == as_issued
+    expect (at, stamp(tab))
+      == (at, if is_same { "Revision 1, 2027-03-01" } else { "Proof, not issued" })
+    if is_same { kept += 1 }
+  }
+
+  expect kept == 5
 }
