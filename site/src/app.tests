@@ -97,7 +97,7 @@ test "every tab fits a phone" {
   set_time_limit(3m)
   tab = open_tab("/?model=WB-MT0-0000")
   tab.resize(375, 800)
-  for control in ["Drawing", "Passages", "Join the frames", "Bag", "All builds"] {
+  for control in ["Drawing", "Passages", "Join the frames", "Bag", "All builds", "Editions"] {
     tab.click(control)
     expect not tab.overflows_horizontally(css("html"))
   }

@@ -99,3 +99,28 @@ test "the passages that are issued are those that are saved at the yes" {
   tab.click("Issue")
   expect answer(tab).contains("864 builds are drafts")
 }
+
+test "an edit that the browser had no room for is still issued as it's shown" {
+  set_time_limit(2m)
+  tab = open_tab("/")
+  reword(tab, "runners", "at the back", "behind")
+  tab.set_storage_full(true)
+  reword(tab, "runners", "behind", "at the rear")
+  tab.set_storage_full(false)
+  ask_to_issue(tab)
+  tab.click("Issue")
+  wait(1s)
+  tab.click("Revision 1")
+  expect tab.has_text(css("#step-10"), "at the rear")
+}
+
+test "the note's field has its own Undo, and the focus comes back after the question" {
+  set_time_limit(2m)
+  tab = open_tab("/")
+  reword(tab, "runners", "at the back", "at the rear")
+  tab.click("Editions")
+  tab.type("Note for the next edition", "Rear")
+  tab.press("ctrl+z")
+  expect tab.has_text(css("#step-10"), "at the rear")
+  expect issue(tab) == "Issued edition 1." and tab.is_focused("Issue edition")
+}

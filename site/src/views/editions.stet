@@ -25,7 +25,7 @@ pub view Editions() {
       readonly={issuing.issue.running}
       on.input={issuing.write_note(value)}
     />
-    <button disabled={issuing.issue.running}>"Issue edition"</button>
+    <button aria-busy={issuing.issue.running}>"Issue edition"</button>
   </form>
   <EditionTable shown={edit @shown}/>
   if @shown is some(number) and number <= archive.current.issued.size {
