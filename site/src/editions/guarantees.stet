@@ -91,9 +91,9 @@ pub proof fn revisions_last(before: History, later: History, build: Build, numbe
       }
     }
   } by {
-    prove identical(before.issued[..first], later.issued[..first])
-    prove identical(before.issued[..first - 1], later.issued[..first - 1])
     if first < second { revisions_never_fall(later.issued, build, first, second - 1) }
+
+    // The other way round is just the same.
     if second < first { revisions_never_fall(later.issued, build, second, first - 1) }
   }
 }

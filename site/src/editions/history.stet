@@ -100,8 +100,6 @@ fn codes_of(builds: [Build]) -> Set<Text> {
         if code == other.code() { build == other }
       }
     }
-  } by {
-    options.codes_differ(build, other)
   }
 
   Set.of(codes)

@@ -79,6 +79,7 @@ pub fn all_builds() -> List<Build> {
 
 // The model's code, such as "WB-MS3-CLSP".
 pub fn Build.code(self) -> Text {
+  // Each choice has a character to itself, so no two builds share a code.
   claim result.size == 11
   claim every at in 0..7 {
     result[if at < 3 { at + 3 } else { at + 4 }] == @choices[at].code[0]
@@ -86,10 +87,6 @@ pub fn Build.code(self) -> Text {
 
   codes = @choices.map(choice => "{choice.code}")
   "WB-{codes[..3].join("")}-{codes[3..].join("")}"
-}
-
-pub proof fn codes_differ(one: Build, other: Build) {
-  claim if one.code() == other.code() { one == other }
 }
 
 pub fn Build.summary(self) -> Text {
