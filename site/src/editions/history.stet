@@ -132,6 +132,10 @@ pub type Addition = issue(Date, note: Text, Library) | merge(List<Edition>)
 pub fn History.after(self, addition: Addition) -> (History, Refusal?) {
   claim @issued.is_prefix_of(result.0.issued)
   claim if result.1 is not none { result.0 == self }
+  claim if result.1 is none and addition is :merge(editions) {
+    every at, edition in editions { result.0.issued.get(at)?.edition == edition }
+  }
+
   claim if guarantees.are_well_issued(@issued) { guarantees.are_well_issued(result.0.issued) }
 
   var longer = copy self
