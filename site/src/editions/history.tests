@@ -40,14 +40,19 @@ test "a revision goes up in just the manuals that differ, even back to older wor
 
 test "passages that are written otherwise, but print the same, can't be issued" {
   set_time_limit(2m)
-  rewritten = reworded([
-    ("lamp", "[4 m6-bolt]", "[2 m6-bolt per lamp-arm]"),
-    ("runners", "Their ", "Their  "),
-  ])
+  rewritten =
+    reworded([("lamp", "[4 m6-bolt]", "[4 m6-bolt per lamp]"), ("runners", "Their ", "Their  ")])
   var issued = history_of([sample.topics()])
   expect issued.try_issuing(
     Library { topics: rewritten }.after(:move("drawers", "unpack")).topics
   ) fails Refusal { edition: 2, reason: :nothing_differs }
+}
+
+test "a count for each piece revises just the manuals that print it" {
+  set_time_limit(2m)
+  per_arm = reworded([("lamp", "[4 m6-bolt]", "[2 m6-bolt per lamp-arm]")])
+  lines = history_of([sample.topics(), per_arm]).reprint_list(2).lines()
+  expect lines.size == 288 and lines.all(line => line[8] == 'L' and line.ends_with(",2"))
 }
 
 test "passages can't be issued while any build is a draft" {

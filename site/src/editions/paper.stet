@@ -26,7 +26,8 @@ pub fn Paper.of(draft: Draft) -> Paper {
     steps: List.filled_by(draft.steps.size, at => PrintedStep {
       number: at + 1,
       title: spaced(draft.steps[at].title, true, true),
-      paragraphs: draft.steps[at].paragraphs().map(spans => pieces(spans, callouts)),
+      paragraphs: draft.steps[at].paragraphs()
+        .map(spans => pieces(with_notes(spans, draft), callouts)),
       figure: figure(draft, at),
     }),
   }
@@ -41,6 +42,24 @@ fn figure(draft: Draft, at: Size) -> Figure? {
     loose: subject.loose,
     is_upside_down: subject.is_upside_down and not subject.looks_the_same_either_way_up(),
   }
+}
+
+// A count for each piece looks just as if it had been typed, so it joins the words that follow it.
+fn with_notes(spans: [Span], draft: Draft) -> List<Span> {
+  var found = List<Span>(), note = ""
+  for span in spans {
+    if span is :words(text) {
+      found.push(:words("{note}{text}"))
+    } else {
+      if not note.is_empty() { found.push(:words(note)) }
+      found.push(span)
+    }
+
+    note = draft.per_piece_note(span)
+  }
+
+  if not note.is_empty() { found.push(:words(note)) }
+  found
 }
 
 // A paragraph's first span only marks its beginning.

@@ -27,7 +27,7 @@ test "a step is printed with its number, title, pieces and figure" {
         :part(:worktop, false, "1"),
         :words(", and fix them with "),
         :fasteners(:coach_screw, 6, "A"),
-        :words("."),
+        :words(" (3 per steel leg frame)."),
       ],
     ],
     figure: Figure { number: 2, fitted: [:worktop], loose: [:steel_frame], is_upside_down: true },
@@ -42,8 +42,9 @@ test "spacing and brackets that print the same make no difference" {
     ("runners", "Fix the", " \n Fix the"),
     ("runners", "back.", "back. \u{a0}\n"),
     ("runners", " [cabinet] ", "  [ cabinet ]  "),
-    ("runners", "[3 m4-screw per runner]", "[018 m4-screw]"),
-    ("lamp", "[4 m6-bolt]", "[2 m6-bolt per lamp-arm]"),
+    ("runners", "[3 m4-screw per runner]", "[018 m4-screw] (3 per drawer runner)"),
+    ("rails", "[4 m8-washer per rail] and", "[8 m8-washer]  (4 per\u{a0}top rail)\nand"),
+    ("cabinet", "[4 m6-bolt per cabinet]", "[4 m6-bolt]"),
   )
   expect reworded([rewording]) != sample.topics() and is_as_the_sample(reworded([rewording]))
 }
@@ -67,10 +68,21 @@ test "a word, a mark, a gap or a reference that prints otherwise is a difference
     ("runners", "the [cabinet]", "the[cabinet]"),
     ("runners", "[cabinet] with", "[cabinet]with"),
     ("runners", "[cabinet]", "drawer cabinet 9"),
+    ("runners", "[3 m4-screw per runner]", "[18 m4-screw]"),
+    ("lamp", "[4 m6-bolt]", "[2 m6-bolt per lamp-arm]"),
     ("drawers", "[step runners]", "[step cabinet]"),
     ("drawers", "[step runners]", "[figure runners]"),
   )
   expect not is_as_the_sample(reworded([rewording]))
+}
+
+test "a count for each piece is the same as its words typed, whatever follows it" {
+  rest = each("", " ", "\u{a0}", ".", "  and", "[lamp-arm]", " [lamp-arm]")
+  counted = paper_of(reworded([("lamp", "[4 m6-bolt].", "[2 m6-bolt per lamp-arm]{rest}")]))
+  expect counted
+    == paper_of(reworded([("lamp", "[4 m6-bolt].", "[4 m6-bolt] (2 per lamp arm){rest}")]))
+  expect counted != paper_of(reworded([("lamp", "[4 m6-bolt].", "[4 m6-bolt]{rest}")]))
+  expect counted != paper_of(reworded([("lamp", "[4 m6-bolt].", "[2 m6-bolt per upright]{rest}")]))
 }
 
 test "it counts which mention of a part is in bold" {

@@ -142,6 +142,13 @@ pub fn Draft.fitted_in(self, part: Part) -> Int? {
   (try @steps.find_where(step => step.fits(part))) + 1
 }
 
+// The plain words that follow a span's total, such as " (3 per drawer runner)". Most have none.
+pub fn Draft.per_piece_note(self, span: Span) -> Text {
+  :fasten(_, total, some(part)) = span else return ""
+  pieces = part.quantity(@build)
+  if pieces < 2 { "" } else { " ({total / pieces} per {part.one})" }
+}
+
 // How many of a fastener the steps use, all told.
 pub fn Draft.fastens(self, fastener: Fastener) -> Int {
   claim result == promises.printed_total(@steps, fastener)

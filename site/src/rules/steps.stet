@@ -18,7 +18,7 @@ pub type Span =
   | reference(Target, number: Int?)
   | mistake(Mistake)
 
-// Counting fasteners for each piece of a part uses that part, though its name isn't printed.
+// Counting fasteners for each piece of a part uses that part, even where its name isn't printed.
 pub fn Span.used_part(self) -> Part? {
   match self {
     :part(part) | :fasten(_, _, some(part)) => part

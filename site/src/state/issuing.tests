@@ -46,6 +46,8 @@ test "drafts stop an edition straight after the keystroke, and have no revision"
   tab = open_issued()
   reword(tab, "runners", "[3 m4-screw per runner]", "[18 m4-screw]")
   expect issue(tab) == "No edition was issued, since 432 builds are drafts."
+  expect stamp(tab) == "Proof, not issued"
+  reword(tab, "runners", "[18 m4-screw]", "[18 m4-screw] (3 per drawer runner)")
   expect stamp(tab) == "Revision 1, 2027-03-01"
   tab.click("Six drawers")
   expect stamp(tab) == "" and tab.is_disabled("Print manual")

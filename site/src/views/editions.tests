@@ -70,11 +70,11 @@ test "each edition has a reprint list to download" {
 test "edits that print the same leave every manual at its revision, and drafts are marked" {
   set_time_limit(3m)
   tab = open_issued()
-  reword(tab, "lamp", "[4 m6-bolt]", "[2 m6-bolt per lamp-arm]")
+  reword(tab, "lamp", "[4 m6-bolt]", "[4 m6-bolt per lamp]")
   reword(tab, "runners", "Their ", "Their  ")
   expect differences(tab) == "Working passages: 0 manuals differ from edition 1"
   expect stamp(tab) == "Revision 1, 2027-03-01" and issue(tab).contains("no manual differs")
-  reword(tab, "runners", "[3 m4-screw per runner]", "[18 m4-screw]")
+  reword(tab, "runners", "[3 m4-screw per runner]", "[18 m4-screw] (3 per drawer runner)")
   expect differences(tab)
     == "Working passages: 432 manuals differ from edition 1, and 432 are drafts"
   expect tab.count(css(".build.failing")) == 432 and tab.count(css(".build.same")) == 432

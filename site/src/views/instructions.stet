@@ -3,7 +3,6 @@ import icons { Icon }
 import ../drawing/scene { Subject }
 import ../rules/callouts { Callouts }
 import ../rules/draft { Draft }
-import ../rules/options { Build }
 import ../rules/proofreading
 import ../rules/steps { Span }
 import ../state/model
@@ -20,9 +19,9 @@ pub view Instruction(draft: Draft, at: Size, callouts: Callouts) {
         <p>
           for index, span in paragraph key index {
             if proofreading.span_fault(draft, at, span) is none {
-              <Phrase span={span} build={draft.build} callouts={callouts}/>
+              <Phrase span={span} draft={draft} callouts={callouts}/>
             } else {
-              <mark><Phrase span={span} build={draft.build} callouts={callouts}/></mark>
+              <mark><Phrase span={span} draft={draft} callouts={callouts}/></mark>
             }
           }
         </p>
@@ -49,19 +48,19 @@ pub view Instruction(draft: Draft, at: Size, callouts: Callouts) {
   </section>
 }
 
-view Phrase(span: Span, build: Build, callouts: Callouts) {
+view Phrase(span: Span, draft: Draft, callouts: Callouts) {
   match span {
     :paragraph => {}
     :words(text) | :mistake(:unreadable(text)) => "{text}"
     :mistake(:typed_number(text)) | :mistake(:typed_count(text)) => "{text}"
     :mistake(:unopened) => "]"
     :fit(part) => {
-      <b>{part.noun(build)}</b>
+      <b>{part.noun(draft.build)}</b>
       <span class="unbroken">" "<span class="callout">{callouts.number(part)}</span></span>
     }
     // A count for each of a part that the build lacks shows that part, and not "0 bolts".
     :part(part) | :fasten(_, 0, some(part)) => {
-      "{part.noun(build)}"
+      "{part.noun(draft.build)}"
       <span class="unbroken">" "<span class="callout">{callouts.number(part)}</span></span>
     }
     :fasten(fastener, count, _) => {
@@ -70,6 +69,7 @@ view Phrase(span: Span, build: Build, callouts: Callouts) {
         " {fastener.noun(count)} "
         <span class="letter">{callouts.letter(fastener)}</span>
       </span>
+      {draft.per_piece_note(span)}
     }
     :reference(:step(_), some(number)) => <a href="#step-{number}">"step {number}"</a>
     :reference(:figure(_), some(number)) => <a href="#figure-{number}">"figure {number}"</a>

@@ -4,6 +4,7 @@ import test_tabs { BrowserTab, css, open_tab }
 import ../rules/fasteners { Fastener }
 import ../rules/parts { Part }
 import ../rules/sample
+import ../rules/options { Build }
 
 with test_tabs
 
@@ -52,7 +53,11 @@ fn Lists.printed(self, passage: Str, build: Build) -> Text {
     ["figure", name] => "figure {label_of(@figures, title_of(name))}"
     ["fit", key] | [key] => @part(key, build)
     [count, key] => @fasteners(count, key, 1, build)
-    [count, key, "per", part] => @fasteners(count, key, part_named(part).quantity(build), build)
+    [count, key, "per", part] => {
+      pieces = part_named(part).quantity(build)
+      total = @fasteners(count, key, pieces, build)
+      if pieces >= 2 { "{total} ({count} per {part_named(part).one})" } else { total }
+    }
     else => panic("[{inside}] can't be read")
   }
 

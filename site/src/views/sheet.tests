@@ -43,7 +43,7 @@ test "an option renumbers the steps, references, callouts and fasteners together
   for option in ["200 cm wide", "Lower shelf", "Timber legs"] { tab.click(option) }
   expect tab.texts(css("#step-5 p")) == [
     "Hold the stretchers 5 between the legs, front and back. They carry the shelf in step 9.",
-    "Secure the ends with 4 M8 × 90 bolts B, 4 M8 washers C and 4 M8 nuts D.",
+    "Secure the ends with 4 M8 × 90 bolts B (2 per stretcher), 4 M8 washers C (2 per stretcher) and 4 M8 nuts D (2 per stretcher).",
   ]
   expect tab.texts(css("#step-5 .balloon")) == ["5"]
   expect tab.texts(css("#step-1 a")) == ["figure 1", "step 8"]

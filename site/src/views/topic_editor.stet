@@ -85,7 +85,10 @@ view Notation(name: Str) {
     <dt>"[rail]"</dt><dd>"It uses the part, so it waits until that's fitted."</dd>
     <dt>"[4 m8-nut]"</dt><dd>"It takes four from the bag."</dd>
     <dt>"[4 m8-nut per rail]"</dt>
-    <dd>"It uses the part, takes four for each piece, and prints the total."</dd>
+    <dd>
+      "It uses the part, takes four for each piece, and prints the total. "
+      "With two or more pieces, it adds “(4 per top rail)”."
+    </dd>
     <dt>"[step {name}]"</dt><dd>"Refers to this topic's step."</dd>
     <dt>"[figure {name}]"</dt><dd>"Refers to its figure."</dd>
   </dl>

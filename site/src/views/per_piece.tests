@@ -1,0 +1,93 @@
+// The count for each piece, as it's read from the page.
+import test_tabs { BrowserTab, css, open_tab }
+import ./visits { edit_topic, reword }
+
+with test_tabs
+
+fn words(tab: BrowserTab, step: Int) -> Text { tab.texts(css("#step-{step} p")).join(" ") }
+
+test "the count for each piece follows the total in plain words, on screen and on paper" {
+  set_time_limit(2m)
+  tab = open_tab("/?model=WB-MS6-CLSP")
+  expect tab.is_enabled("Print manual")
+  for is_printing in [false, true] {
+    tab.set_printing(is_printing)
+    expect words(tab, 10)
+      == "Fix the drawer runners 9 inside the drawer cabinets 8 with 36 M4 × 10 screws H (3 per drawer runner). Their stops go at the back."
+    expect tab.texts(css("#step-10 p b")) == ["drawer runners", "36"]
+    expect tab.texts(css("#step-10 p .unbroken")) == ["9", "8", "36 M4 × 10 screws H"]
+    expect tab.texts(css("#step-10 p .callout")) == ["9", "8"]
+    expect tab.is_visible("146 fasteners, actual size when printed at 100%")
+    expect tab.texts(css(".bag li")).has("H 36 M4 × 10 screws")
+  }
+}
+
+test "each bracket gets its own, but only where the build has two or more pieces" {
+  set_time_limit(2m)
+  tab = open_tab("/")
+  endings: List<(Str, Int, Str)> = [
+    (
+      "WB-MS6-CLSP",
+      9,
+      "Bolt from inside, with 8 M6 × 16 bolts E (4 per drawer cabinet) and 8 M6 nuts G (4 per drawer cabinet).",
+    ),
+    ("WB-MS3-CLSP", 9, "Bolt from inside, with 4 M6 × 16 bolts E and 4 M6 nuts G."),
+    (
+      "WB-MS0-00S0",
+      4,
+      "Secure the ends with 4 M8 × 60 bolts B (2 per stretcher), 4 M8 washers C (2 per stretcher) and 4 M8 nuts D (2 per stretcher).",
+    ),
+    ("WB-MS0-0000", 4, "Secure the ends with 2 M8 × 60 bolts B, 2 M8 washers C and 2 M8 nuts D."),
+    ("WB-MA0-0000", 6, "and push in 4 lock pins E (1 per inner leg)."),
+  ]
+  for (code, step, ending) in endings {
+    tab.visit("/?model={code}")
+    expect words(tab, step).ends_with(ending)
+  }
+}
+
+test "no count runs off a phone's screen, or out of its column on paper" {
+  set_time_limit(2m)
+  tab = open_tab("/?model={each("WB-MA0-0000", "WB-MA6-RLSP")}")
+  for (width, is_printing) in [(375, false), (680, true)] {
+    tab.resize(width, 800)
+    tab.set_printing(is_printing)
+    expect not tab.overflows_horizontally(css("html"))
+    for step in 1..=tab.count(css(".step")) {
+      expect not tab.overflows_horizontally(css("#step-{step} .words"))
+    }
+  }
+}
+
+test "a count with no per has just its total, even if it would divide evenly" {
+  set_time_limit(2m)
+  tab = open_tab("/")
+  expect words(tab, 15).contains("with 4 M6 × 16 bolts E.")
+  reword(tab, "lamp", "[4 m6-bolt]", "[2 m6-bolt per lamp-arm]")
+  expect words(tab, 15).contains("with 4 M6 × 16 bolts E (2 per lamp arm).")
+}
+
+test "a draft shows where a wrong total came from" {
+  set_time_limit(2m)
+  tab = open_tab("/")
+  reword(tab, "runners", "[3 m4-screw per runner]", "[4 m4-screw per runner]")
+  expect tab.is_disabled("Print manual")
+  expect words(tab, 10).contains("with 24 M4 × 10 screws H (4 per drawer runner).")
+}
+
+test "a count for each of a part that the build lacks shows just that part" {
+  set_time_limit(2m)
+  tab = open_tab("/")
+  edit_topic(tab, "rails")
+  tab.type("Passage 2", tab.value("Passage 2").replace("m8-nut per rail", "m8-nut per bearer"))
+  expect tab.is_disabled("Print manual")
+  expect words(tab, 3).contains("8 M8 washers C (4 per top rail) and center bearer ?. Leave")
+}
+
+test "the help beside the passages gives what's printed" {
+  set_time_limit(2m)
+  tab = open_tab("/?model=WB-MS0-0000")
+  edit_topic(tab, "rails")
+  expect tab.has_text(css(".notation"), "(4 per top rail)")
+  expect words(tab, 3).contains("8 M8 nuts D (4 per top rail).")
+}
