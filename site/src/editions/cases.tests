@@ -1,20 +1,23 @@
 // The passages and editions that several tests use.
 import time { Date }
+import ../rules/draft { Style, current_style }
 import ../rules/helpers { reworded }
 import ../rules/library { Library, Passage, Topic }
 import ../rules/options { Build }
 import ../rules/sample
 import ./history { History }
+import ./review { Manuscript }
 
 pub fn build_of(code: Str) -> Build { Build.from_code(code) else panic("{code} isn't a build") }
 
 pub fn march(day: Int) -> Date { Date.of(2027, 3, day) else panic("March has no day {day}") }
 
 // Each list of topics is issued in turn, a day apart.
-pub fn history_of(editions: [List<Topic>]) -> History {
+pub fn history_of(editions: [List<Topic>], style: Style = current_style) -> History {
   var issued = History()
   for at, topics in editions {
-    issued.issue(march(at + 1), "Note {at + 1}", Library { topics }) catch refusal {
+    manuscript = Manuscript { passages: Library { topics }, style }
+    issued.issue(march(at + 1), "Note {at + 1}", manuscript) catch refusal {
       panic("edition {at + 1} was refused")
     }
   }

@@ -1,31 +1,36 @@
 // What the editions guarantee to those who print from them. These are stated apart from the code
 // that issues, so that one slip can't change both.
 import ../rules/draft { Draft }
-import ../rules/library { Library }
 import ../rules/options { Build }
 import ../rules/promises
 import ../rules/steps
 import ./history { History, Issued }
 import ./paper { Paper }
+import ./review { Manuscript }
 
 // To a proof, these three are none for a call that doesn't return.
-pub fn draft_of(passages: Library, build: Build) -> Draft? {
-  Draft.compose(steps.parse_library(passages), build)
+pub fn draft_of(manuscript: Manuscript, build: Build) -> Draft? {
+  Draft.compose(steps.parse_library(manuscript.passages), build, style: manuscript.style)
 }
 
 pub fn paper_of(draft: Draft) -> Paper? { Paper.of(draft) }
 
 pub fn code_of(build: Build) -> Text? { build.code() }
 
+// An edition's manuals are made in the style that it was issued in, whichever is current.
+pub spec fn manuscript_of(issued: Issued) -> Manuscript {
+  Manuscript { passages: issued.edition.passages, style: issued.edition.style }
+}
+
 pub spec fn is_listed(build: Build, codes: Set<Text>) -> Bool {
   code_of(build) is some(code) and codes.has(code)
 }
 
-pub spec fn is_finished(passages: Library, build: Build) -> Bool {
-  draft_of(passages, build) is some(made) and promises.is_sound(made.steps, build)
+pub spec fn is_finished(manuscript: Manuscript, build: Build) -> Bool {
+  draft_of(manuscript, build) is some(made) and promises.is_sound(made.steps, build)
 }
 
-pub spec fn is_same(one: Library, other: Library, build: Build) -> Bool {
+pub spec fn is_same(one: Manuscript, other: Manuscript, build: Build) -> Bool {
   draft_of(one, build) is some(first)
     and draft_of(other, build) is some(second)
     and paper_of(first) == paper_of(second)
@@ -36,10 +41,10 @@ pub spec fn is_same(one: Library, other: Library, build: Build) -> Bool {
 pub spec fn is_well_issued(issued: [Issued], at: Int, build: Build) -> Bool {
   require 0 <= at < issued.size
 
-  passages = issued[at].edition.passages
-  is_finished(passages, build)
+  manuscript = manuscript_of(issued[at])
+  is_finished(manuscript, build)
     and is_listed(build, issued[at].revised)
-      == (at == 0 or not is_same(passages, issued[at - 1].edition.passages, build))
+      == (at == 0 or not is_same(manuscript, manuscript_of(issued[at - 1]), build))
 }
 
 pub spec fn are_well_issued(issued: [Issued]) -> Bool {
@@ -71,7 +76,7 @@ pub proof fn one_revision_is_one_manual(issued: [Issued], build: Build, first: I
   require are_well_issued(issued) and options.all_builds().has(build)
   require 0 <= first <= last < issued.size
   require revision_in(issued[..first + 1], build) == revision_in(issued[..last + 1], build)
-  claim is_same(issued[last].edition.passages, issued[first].edition.passages, build)
+  claim is_same(manuscript_of(issued[last]), manuscript_of(issued[first]), build)
 
   if first < last { one_revision_is_one_manual(issued, build, first, last - 1) }
 }

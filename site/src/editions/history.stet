@@ -1,14 +1,23 @@
 // The editions that have been issued, and the revisions of each model's manual that they make.
 import json { Json }
 import time { Date }
-import ../rules/draft { Draft }
+import ../rules/draft { Draft, Style, current_style }
 import ../rules/library { Library }
 import ../rules/options { Build }
 import ../rules/steps
 import ./guarantees
-import ./review { Standing }
+import ./review { Manuscript, Standing }
 
-pub data Edition { key number: Int, date: Date, note: Text, passages: Library }
+// An edition that was saved with no style is from when there was just one.
+pub data Edition {
+  key number: Int,
+  date: Date,
+  note: Text,
+  passages: Library,
+  style: Style = :totals_only,
+}
+
+fn Edition.manuscript(self) -> Manuscript { Manuscript { passages: @passages, style: @style } }
 
 // `revised` has the code of each model whose manual differs from the edition before. It's kept so
 // that finding a model's revisions takes no manuals to be made.
@@ -23,8 +32,14 @@ pub Edition is Json
 pub Issued is Json
 pub History is Json { is_saved = true }
 
-// The last two are only for a file's editions.
-pub type Reason = drafts(builds: Int) | nothing_differs | not_ours | out_of_order(in_place_of: Int)
+// The last three are only for a file's editions.
+pub type Reason =
+  | drafts(builds: Int)
+  | nothing_differs
+  | not_ours
+  | out_of_order(in_place_of: Int)
+  | older_style
+
 pub data Refusal { edition: Int, reason: Reason }
 
 // This follows "since".
@@ -34,6 +49,7 @@ pub fn Refusal.why(self) -> Text {
     :nothing_differs => "no manual differs from edition {@edition - 1}"
     :not_ours => "it differs from this browser's edition {@edition}"
     :out_of_order(number) => "it stands where edition {number} should"
+    :older_style => "it prints in an older style than edition {@edition - 1}"
   }
 }
 
@@ -45,18 +61,23 @@ pub fn History.begins_with(self, shorter: History) -> Bool {
   shorter.issued.size <= @issued.size and @issued[..shorter.issued.size] == shorter.issued
 }
 
-// The passages of the edition before the one with this number.
-pub fn History.passages_before(self, number: Int) -> Library? {
-  @issued.get(number - 2)?.edition.passages
+// The manuscript of the edition before the one with this number.
+pub fn History.manuscript_before(self, number: Int) -> Manuscript? {
+  @issued.get(number - 2)?.edition.manuscript()
 }
 
-pub fn History.issue(edit self, date: Date, note: Str, passages: Library) {
+pub fn History.issue(edit self, date: Date, note: Str, manuscript: Manuscript) {
   claim if fails {
     identical(self, old self)
   } else {
     @issued.size == old @issued.size + 1
-      and @issued[@issued.size - 1].edition
-        == Edition { number: @issued.size, date, note, passages }
+      and @issued[@issued.size - 1].edition == Edition {
+        number: @issued.size,
+        date,
+        note,
+        passages: manuscript.passages,
+        style: manuscript.style,
+      }
   }
 
   claim if succeeds {
@@ -69,25 +90,28 @@ pub fn History.issue(edit self, date: Date, note: Str, passages: Library) {
 
   // Passages are refused only for a reason that's true.
   claim if fails {
-    latest = @issued.last()?.edition.passages
-    options.all_builds().any(build => not guarantees.is_finished(passages, build))
-      or options.all_builds()
-        .all(build => latest is some(it) and guarantees.is_same(passages, it, build))
+    latest = @issued.last()
+    options.all_builds().any(build => not guarantees.is_finished(manuscript, build))
+      or options.all_builds().all(
+        build => latest is some(it)
+          and guarantees.is_same(manuscript, guarantees.manuscript_of(it), build)
+      )
   }
 
   number = @issued.size + 1
-  before = @passages_before(number)
-  reviewed = review.of_all_builds(passages, before)
+  before = @manuscript_before(number)
+  reviewed = review.of_all_builds(manuscript, before)
   drafts = reviewed.count(((_, standing)) => standing == :draft)
   if drafts > 0 { fail Refusal { edition: number, reason: :drafts(drafts) } }
   differing = reviewed.filter(it => it.1 == :differs).map(it => it.0)
   if differing.is_empty() { fail Refusal { edition: number, reason: :nothing_differs } }
   revised = codes_of(differing)
   prove every build in options.all_builds() {
-    differing.has(build) == not (before is some(it) and guarantees.is_same(passages, it, build))
+    differing.has(build) == not (before is some(it) and guarantees.is_same(manuscript, it, build))
   }
 
-  @issued.push(Issued { edition: Edition { number, date, note, passages }, revised })
+  edition = Edition { number, date, note, passages: manuscript.passages, style: manuscript.style }
+  @issued.push(Issued { edition, revised })
 }
 
 fn codes_of(builds: [Build]) -> Set<Text> {
@@ -119,7 +143,11 @@ fn History.merge(edit self, editions: [Edition]) {
     }
 
     if at >= @issued.size {
-      @issue(edition.date, edition.note, edition.passages)
+      if @issued.last() is some(latest) and Int(edition.style) < Int(latest.edition.style) {
+        fail Refusal { edition: edition.number, reason: :older_style }
+      }
+
+      @issue(edition.date, edition.note, edition.manuscript())
     } else if edition != @issued[at].edition {
       fail Refusal { edition: edition.number, reason: :not_ours }
     }
@@ -140,7 +168,8 @@ pub fn History.after(self, addition: Addition) -> (History, Refusal?) {
 
   var longer = copy self
   match addition {
-    :issue(date, note, passages) => longer.issue(date, note, passages)
+    :issue(date, note, passages) =>
+      longer.issue(date, note, Manuscript { passages, style: current_style })
     :merge(editions) => longer.merge(editions)
   } catch refusal {
     return (self, refusal)
@@ -180,7 +209,8 @@ pub fn History.revisions(self, build: Build) -> List<Revision> {
 pub fn History.manual(self, edition: Int, build: Build) -> Draft {
   require 1 <= edition <= @issued.size
 
-  Draft.compose(steps.parse_library(@issued[edition - 1].edition.passages), build)
+  issued = @issued[edition - 1].edition
+  Draft.compose(steps.parse_library(issued.passages), build, style: issued.style)
 }
 
 // How each build's manual in the edition with this number stands to the one before.
@@ -200,7 +230,8 @@ pub fn History.printing(self, build: Build, number: Int) -> Printing? {
   claim if result is some(it) {
     it.revision.number == number
       and guarantees.begins(@issued, it.revision.edition, build, number)
-      and it.draft == guarantees.draft_of(@issued[it.revision.edition - 1].edition.passages, build)
+      and it.draft
+        == guarantees.draft_of(guarantees.manuscript_of(@issued[it.revision.edition - 1]), build)
   }
 
   revision = try @revisions(build).get(number - 1)

@@ -1,10 +1,14 @@
 import random
 import ../rules/helpers { redrawn, reworded }
-import ../rules/library { Topic }
+import ../rules/library { Passage, Topic }
+import ../rules/notation
+import ../rules/options { Choice }
 import ../rules/sample
 import ./cases { at_the_rear, build_of, history_of, march, miscounted, with_oiled_legs }
 
-fn History.try_issuing(edit self, topics: List<Topic>) { @issue(march(9), "", Library { topics }) }
+fn History.try_issuing(edit self, topics: List<Topic>) {
+  @issue(march(9), "", Manuscript { passages: Library { topics }, style: current_style })
+}
 
 test "every model is revision 1 in edition 1, and the same passages can't be issued again" {
   set_time_limit(2m)
@@ -91,6 +95,8 @@ test "a file adds nothing if an edition differs from ours, or couldn't have been
     ([Edition { ..first, note: "Other" }, second], 1, :not_ours),
     ([Edition { ..first, date: march(2) }], 1, :not_ours),
     ([Edition { ..first, passages: respaced }], 1, :not_ours),
+    ([Edition { ..first, style: :totals_only }], 1, :not_ours),
+    ([first, Edition { ..second, style: :totals_only }], 2, :older_style),
     ([first, Edition { ..second, passages: respaced }], 2, :nothing_differs),
     (
       [first, second, Edition { ..third, passages: Library { topics: miscounted() } }],
@@ -104,6 +110,68 @@ test "a file adds nothing if an edition differs from ours, or couldn't have been
   for (editions, edition, reason) in refused {
     expect ours.after(:merge(editions)) == (ours, some(Refusal { edition, reason }))
   }
+}
+
+test "a file's editions are judged in their own style" {
+  set_time_limit(2m)
+  per_arm = ("lamp", "[4 m6-bolt]", "[2 m6-bolt per lamp-arm]")
+  older = history_of(
+    [sample.topics(), reworded([per_arm, ("runners", "back", "rear")])],
+    style: :totals_only,
+  )
+  (theirs, _) = older.after(:issue(march(3), "", older.editions()[1].passages))
+  expect theirs.issued.map(it => it.revised.size) == [864, 648, 864]
+  expect History().after(:merge(theirs.editions())) == (theirs, none)
+
+  unchanged = Edition { ..older.editions()[1], passages: Library { topics: reworded([per_arm]) } }
+  expect History().after(:merge([older.editions()[0], unchanged])).1
+    == Refusal { edition: 2, reason: :nothing_differs }
+}
+
+fn with_totals(text: Str, build: Build) -> Text {
+  var written = ""
+  for phrase in notation.phrases_of(text) {
+    if phrase.token is :fasten(fastener, count, some(part)) {
+      written.add("[{count * part.quantity(build)} {fastener.key}]")
+    } else {
+      written.add(phrase.written)
+    }
+  }
+
+  written
+}
+
+// The topic with each "per" worked out by hand, in a passage for each count of shelves and drawers.
+fn without_per(topic: Topic) -> Topic {
+  var passages = List<Passage>()
+  for passage in topic.passages {
+    if not passage.text.contains(" per ") {
+      passages.push(passage)
+      continue
+    }
+
+    for shelf in [Choice.no_shelf, :shelf] {
+      for drawers in [Choice.no_drawers, :one_drawer, :three_drawers, :six_drawers] {
+        tags = passage.tags + [shelf, drawers]
+        var build = Build.showroom()
+        for choice in topic.tags + tags { build = build.choosing(choice) }
+        passages.push(Passage { tags, text: with_totals(passage.text, build) })
+      }
+    }
+  }
+
+  Topic { ..topic, passages }
+}
+
+test "the new style revises just the manuals that it prints otherwise" {
+  set_time_limit(2m)
+  topics = sample.topics().map(it => if it.name == "cabinet" { it } else { without_per(it) })
+  var issued = history_of([topics], style: :totals_only)
+  issued.try_issuing(topics)
+
+  // Only the benches with six drawers have two cabinets.
+  lines = issued.reprint_list(2).lines()
+  expect lines.size == 216 and lines.all(line => line[5] == '6' and line.ends_with(",2"))
 }
 
 // Edits that a writer can make and take back.

@@ -1,11 +1,14 @@
 // Sets every build's manual from some passages beside the one from the edition before.
-import ../rules/draft { Draft }
+import ../rules/draft { Draft, Style }
 import ../rules/library { Library }
 import ../rules/options { Build }
 import ../rules/proofreading
 import ../rules/steps { ParsedTopic }
 import ./guarantees
 import ./paper { Paper }
+
+// All that an edition's manuals are made from.
+pub data Manuscript { passages: Library, style: Style }
 
 // The two are of one build. Most edits leave most drafts alone, and those need no papers.
 pub fn prints_the_same(one: Draft, other: Draft) -> Bool {
@@ -17,15 +20,24 @@ pub fn prints_the_same(one: Draft, other: Draft) -> Bool {
 // A draft has no manual to print, so it's never the same as an issued one.
 pub type Standing = same | differs | draft
 
+// A manuscript that's parsed once for all the builds.
+type Parsed { topics: List<ParsedTopic>, style: Style }
+
+fn Parsed.of(manuscript: Manuscript) -> Parsed {
+  Parsed { topics: steps.parse_library(manuscript.passages), style: manuscript.style }
+}
+
+fn Parsed.draft(self, build: Build) -> Draft { Draft.compose(@topics, build, style: @style) }
+
 // `before` is none if there's no edition before.
-pub fn standing(build: Build, now: [ParsedTopic], before: List<ParsedTopic>?) -> Standing {
-  made = Draft.compose(now, build)
+fn standing(build: Build, now: Parsed, before: Parsed?) -> Standing {
+  made = now.draft(build)
   if not proofreading.problems(made).is_empty() { return :draft }
-  earlier = Draft.compose(before else return :differs, build)
+  earlier = (before else return :differs).draft(build)
   if prints_the_same(made, earlier) { :same } else { :differs }
 }
 
-pub fn of_all_builds(now: Library, before: Library?) -> List<(Build, Standing)> {
+pub fn of_all_builds(now: Manuscript, before: Manuscript?) -> List<(Build, Standing)> {
   claim result.map(it => it.0) == options.all_builds()
   claim every (build, standing) in result {
     (standing != :draft) == guarantees.is_finished(now, build)
@@ -37,7 +49,7 @@ pub fn of_all_builds(now: Library, before: Library?) -> List<(Build, Standing)> 
     }
   }
 
-  topics = steps.parse_library(now)
-  earlier = before.map(it => steps.parse_library(it))
-  options.all_builds().map(build => (build, standing(build, topics, earlier)))
+  parsed = Parsed.of(now)
+  earlier = before.map(it => Parsed.of(it))
+  options.all_builds().map(build => (build, standing(build, parsed, earlier)))
 }

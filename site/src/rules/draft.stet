@@ -10,12 +10,18 @@ import ./precedence
 import ./promises
 import ./steps { ParsedTopic, Span, Step }
 
-// A step's number is its position, counted from 1.
-pub data Draft { build: Build, steps: List<Step> }
+// The ways that brackets have been printed, oldest first. Issued manuals go on using theirs, so to
+// print brackets in another way, add a style.
+pub type Style = totals_only | counts_per_piece
 
-pub fn Draft.compose(topics: [ParsedTopic], build: Build) -> Draft {
+pub const current_style = Style.counts_per_piece
+
+// A step's number is its position, counted from 1.
+pub data Draft { build: Build, steps: List<Step>, style: Style = current_style }
+
+pub fn Draft.compose(topics: [ParsedTopic], build: Build, style: Style = current_style) -> Draft {
   spec listed = fidelity.chosen_names(topics, build)
-  claim result.build == build
+  claim result.build == build and result.style == style
 
   // Each of the build's topics makes one step, which says just what was written.
   claim is_permutation(result.steps.map(step => step.topic), listed)
@@ -35,7 +41,7 @@ pub fn Draft.compose(topics: [ParsedTopic], build: Build) -> Draft {
   }
 
   written = steps_for(topics, build)
-  ordered = Draft { build, steps: ordering.in_order(written) }
+  ordered = Draft { build, steps: ordering.in_order(written), style }
   draft = ordered.with_numbers()
 
   proof permutation_map(ordered.steps, written, step => step.topic)
@@ -73,7 +79,7 @@ fn steps_for(topics: [ParsedTopic], build: Build) -> List<Step> {
 }
 
 fn Draft.with_numbers(self) -> Draft {
-  claim result.build == @build and result.steps.size == @steps.size
+  claim result.build == @build and result.style == @style and result.steps.size == @steps.size
   claim every at, step in result.steps { fidelity.says_the_same(step, @steps[at]) }
   claim if promises.has_distinct_names(@steps) {
     promises.has_distinct_names(result.steps)
@@ -82,7 +88,7 @@ fn Draft.with_numbers(self) -> Draft {
 
   numbered = @steps.map(step => @numbered_step(step))
   proof numbering_moves_nothing(numbered, @steps)
-  Draft { build: @build, steps: numbered }
+  Draft { build: @build, steps: numbered, style: @style }
 }
 
 proof fn numbering_moves_nothing(numbered: [Step], plain: [Step]) {
@@ -146,7 +152,8 @@ pub fn Draft.fitted_in(self, part: Part) -> Int? {
 pub fn Draft.per_piece_note(self, span: Span) -> Text {
   :fasten(_, total, some(part)) = span else return ""
   pieces = part.quantity(@build)
-  if pieces < 2 { "" } else { " ({total / pieces} per {part.one})" }
+  if pieces < 2 or @style == :totals_only { return "" }
+  " ({total / pieces} per {part.one})"
 }
 
 // How many of a fastener the steps use, all told.

@@ -1,8 +1,8 @@
 // How the working passages, or an edition, differ from the edition before.
 import worker
-import ../editions/review { Standing }
+import ../editions/review { Manuscript, Standing }
 import ../editions/step_changes
-import ../rules/draft { Draft }
+import ../rules/draft { Draft, current_style }
 import ../rules/options { Build }
 import ../state/archive
 import ../state/model
@@ -19,7 +19,8 @@ pub view WorkingChanges() {
     restart on source.current, @number
 
     @is_busy = true
-    (now, before) = (copy source.current, archive.current.passages_before(@number))
+    now = Manuscript { passages: source.current, style: current_style }
+    before = archive.current.manuscript_before(@number)
     @standings = await worker.run(() => review.of_all_builds(now, before))
       else review.of_all_builds(now, before)
     @is_busy = false

@@ -2,9 +2,9 @@
 // without the help of the parser, the draft or the callouts.
 import test_tabs { BrowserTab, css, open_tab }
 import ../rules/fasteners { Fastener }
+import ../rules/options { Build }
 import ../rules/parts { Part }
 import ../rules/sample
-import ../rules/options { Build }
 
 with test_tabs
 
