@@ -1,5 +1,5 @@
 // Editions that were issued before the page printed a count for each piece.
-import json
+import json { Json }
 import test_tabs { BrowserTab, css, open_tab, wait }
 import ../editions/cases { at_the_rear }
 import ../rules/library { Library, Topic }
@@ -98,4 +98,16 @@ test "each edition keeps its style in a file, whether that's an old one or a new
   open_file(fresh, tab.downloads()[0].text())
   expect answer(fresh).starts_with("Opened 21 topics, and added 1 edition.")
   expect [1, 2, 3].map(it => recalled(fresh, it)) == revisions
+}
+
+// The saved editions, as the page read them when it had no styles.
+data OldHistory { issued: List<json.RawJson> }
+OldHistory is Json { is_saved = true }
+
+test "a tab that knows no styles can't read the editions once one has been added" {
+  set_time_limit(2m)
+  tab = open_old_browser()
+  expect json.try_decode<OldHistory>(tab.stored_file("editions")?.text() else "") is not none
+  expect issue(tab) == "Issued edition 3."
+  expect json.try_decode<OldHistory>(tab.stored_file("editions")?.text() else "") is none
 }
