@@ -172,6 +172,10 @@ pub type Addition = issue(Date, note: Text, Library) | merge(List<Edition>)
 pub fn History.after(self, addition: Addition) -> (History, Refusal?) {
   claim @issued.is_prefix_of(result.0.issued)
   claim if result.1 is not none { result.0 == self }
+  claim if result.1 is none and addition is :issue(_, _, _) {
+    result.0.issued.last()?.edition.style == :counts_per_piece
+  }
+
   claim if result.1 is none and addition is :merge(editions) {
     every at, edition in editions { result.0.issued.get(at)?.edition == edition }
   }

@@ -1,0 +1,95 @@
+// What the count for each piece promises its reader. This is stated apart from the code that words
+// it, so that one slip can't change both.
+import ./draft { Draft, Style }
+import ./fasteners { Fastener }
+import ./fidelity
+import ./notation { Token }
+import ./options { Build }
+import ./steps { ParsedTopic, Span, Step }
+
+// It's the writer's own count, and is there just where the build has two or more pieces.
+pub proof fn is_the_writers_count(made: Draft, token: Token) {
+  claim if made.per_piece_note(fidelity.printed(token, made.build)) returns note {
+    if made.style == :counts_per_piece
+        and token is :fasten(_, count, some(part))
+        and part.quantity(made.build) >= 2 {
+      note == " ({count} per {part.one})"
+    } else {
+      note == ""
+    }
+  }
+}
+
+spec fn adds_up(note: Str, span: Span, build: Build) -> Bool {
+  span is :fasten(_, total, some(part)) and any count in 1..=999 {
+    note == " ({count} per {part.one})" and count * part.quantity(build) == total
+  }
+}
+
+spec fn is_a_multiple(span: Span, build: Build) -> Bool {
+  if span is :fasten(_, total, some(part)) {
+    any count in 1..=999 { count * part.quantity(build) == total }
+  }
+}
+
+proof fn totals_are_multiples(
+  step: Step,
+  source: ParsedTopic,
+  topics: [ParsedTopic],
+  build: Build,
+) {
+  require fidelity.is_made_from(step, source, topics, build)
+  claim every span in step.spans { is_a_multiple(span, build) }
+
+  prove every passage in source.passages {
+    every span in fidelity.paragraph(passage, build) { is_a_multiple(span, build) }
+  }
+
+  prove every span in step.spans.map(fidelity.unnumbered) { is_a_multiple(span, build) }
+}
+
+proof fn multiples_add_up(made: Draft, span: Span) {
+  require is_a_multiple(span, made.build)
+  claim if made.per_piece_note(span) returns note { note == "" or adds_up(note, span, made.build) }
+}
+
+// Nobody who puts that many in each piece runs short of the total beside it, or has any over.
+pub proof fn makes_the_total(topics: [ParsedTopic], build: Build, style: Style) {
+  claim if Draft.compose(topics, build, style: style) returns made {
+    every step in made.steps {
+      every span in step.spans {
+        if made.per_piece_note(span) returns note { note == "" or adds_up(note, span, build) }
+      }
+    }
+  }
+
+  made = Draft.compose(topics, build, style: style)
+  prove every step in made.steps {
+    every source in topics {
+      if fidelity.is_made_from(step, source, topics, build) {
+        every span in step.spans { is_a_multiple(span, build) }
+      }
+    }
+  } by {
+    if fidelity.is_made_from(step, source, topics, build) {
+      totals_are_multiples(step, source, topics, build)
+    }
+  }
+
+  prove every step in made.steps {
+    every span in step.spans {
+      if made.per_piece_note(span) returns note { note == "" or adds_up(note, span, build) }
+    }
+  } by {
+    multiples_add_up(made, span)
+  }
+}
+
+// The steps take just what they do where only the totals are printed.
+pub proof fn takes_nothing_more(topics: [ParsedTopic], build: Build, fastener: Fastener) {
+  claim if Draft.compose(topics, build, style: :counts_per_piece) returns noted {
+    if Draft.compose(topics, build, style: :totals_only) returns plain {
+      noted.steps == plain.steps and noted.fastens(fastener) == plain.fastens(fastener)
+    }
+  }
+}
