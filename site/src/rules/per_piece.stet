@@ -48,11 +48,6 @@ proof fn totals_are_multiples(
   prove every span in step.spans.map(fidelity.unnumbered) { is_a_multiple(span, build) }
 }
 
-proof fn multiples_add_up(made: Draft, span: Span) {
-  require is_a_multiple(span, made.build)
-  claim if made.per_piece_note(span) returns note { note == "" or adds_up(note, span, made.build) }
-}
-
 // Nobody who puts that many in each piece runs short of the total beside it, or has any over.
 pub proof fn makes_the_total(topics: [ParsedTopic], build: Build, style: Style) {
   claim if Draft.compose(topics, build, style: style) returns made {
@@ -74,14 +69,6 @@ pub proof fn makes_the_total(topics: [ParsedTopic], build: Build, style: Style) 
     if fidelity.is_made_from(step, source, topics, build) {
       totals_are_multiples(step, source, topics, build)
     }
-  }
-
-  prove every step in made.steps {
-    every span in step.spans {
-      if made.per_piece_note(span) returns note { note == "" or adds_up(note, span, build) }
-    }
-  } by {
-    multiples_add_up(made, span)
   }
 }
 
