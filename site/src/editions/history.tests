@@ -175,11 +175,17 @@ test "the new style revises just the manuals that it prints otherwise" {
 }
 
 // Edits that a writer can make and take back.
-type Toggle = rear | pegboard | oil | spacing | miscount
+type Toggle = rear | pegboard | oil | per_arm | spacing | miscount
 
 fn topics_with(toggles: [Toggle]) -> List<Topic> {
   var topics = if toggles.has(:oil) { with_oiled_legs() } else { sample.topics() }
   if toggles.has(:pegboard) { topics = redrawn(topics, "pegboard", :upside_down) }
+  if toggles.has(:per_arm) {
+    edit bolts =
+      topics[topics.find_where(it => it.name == "lamp") else panic("it's there")].passages[0].text
+    bolts = bolts.replace("[4 m6-bolt]", "[2 m6-bolt per lamp-arm]")
+  }
+
   edit text =
     topics[topics.find_where(it => it.name == "runners") else panic("it's there")].passages[0].text
   if toggles.has(:rear) { text = text.replace("back", "rear") }
@@ -194,6 +200,7 @@ fn shown_in(code: Str, toggles: [Toggle]) -> List<Bool> {
     toggles.has(:rear) and code[5] != '0',
     toggles.has(:pegboard) and code[10] == 'P',
     toggles.has(:oil) and code[4] == 'T',
+    toggles.has(:per_arm) and code[8] == 'L',
   ]
 }
 

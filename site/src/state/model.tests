@@ -131,6 +131,14 @@ test "a manual keeps its revision just when the browser lays it out as it was is
     )
   }
 
+  for (name, from, to) in [
+    ("rails", "[4 m8-washer per rail]", "[8 m8-washer]  (4 per top rail)"),
+    ("rails", "[4 m8-washer per rail]", "[8 m8-washer]"),
+    ("stretchers", "[2 m8-nut per stretcher]", "[2 m8-nut]"),
+  ] {
+    variants.push(redrawn(reworded([(name, from, to)]), "unpack", :upright))
+  }
+
   tab = open_plain()
   tab.store(:local, "library", json.encode(Library { topics: first }))
   expect issue(tab) == "Issued edition 1."
@@ -146,5 +154,5 @@ test "a manual keeps its revision just when the browser lays it out as it was is
     if is_same { kept += 1 }
   }
 
-  expect kept == 5
+  expect kept == 7
 }
