@@ -3,6 +3,7 @@ import icons { Icon }
 import ../drawing/scene { Subject }
 import ../rules/callouts { Callouts }
 import ../rules/draft { Draft }
+import ../rules/options { Build }
 import ../rules/proofreading
 import ../rules/steps { Span }
 import ../state/model
@@ -18,10 +19,11 @@ pub view Instruction(draft: Draft, at: Size, callouts: Callouts) {
       for position, paragraph in step.paragraphs() key position {
         <p>
           for index, span in paragraph key index {
+            note = draft.per_piece_note(span)
             if proofreading.span_fault(draft, at, span) is none {
-              <Phrase span={span} draft={draft} callouts={callouts}/>
+              <Phrase span={span} build={draft.build} callouts={callouts} note={note}/>
             } else {
-              <mark><Phrase span={span} draft={draft} callouts={callouts}/></mark>
+              <mark><Phrase span={span} build={draft.build} callouts={callouts} note={note}/></mark>
             }
           }
         </p>
@@ -48,19 +50,19 @@ pub view Instruction(draft: Draft, at: Size, callouts: Callouts) {
   </section>
 }
 
-view Phrase(span: Span, draft: Draft, callouts: Callouts) {
+view Phrase(span: Span, build: Build, callouts: Callouts, note: Str) {
   match span {
     :paragraph => {}
     :words(text) | :mistake(:unreadable(text)) => "{text}"
     :mistake(:typed_number(text)) | :mistake(:typed_count(text)) => "{text}"
     :mistake(:unopened) => "]"
     :fit(part) => {
-      <b>{part.noun(draft.build)}</b>
+      <b>{part.noun(build)}</b>
       <span class="unbroken">" "<span class="callout">{callouts.number(part)}</span></span>
     }
     // A count for each of a part that the build lacks shows that part, and not "0 bolts".
     :part(part) | :fasten(_, 0, some(part)) => {
-      "{part.noun(draft.build)}"
+      "{part.noun(build)}"
       <span class="unbroken">" "<span class="callout">{callouts.number(part)}</span></span>
     }
     :fasten(fastener, count, _) => {
@@ -69,7 +71,7 @@ view Phrase(span: Span, draft: Draft, callouts: Callouts) {
         " {fastener.noun(count)} "
         <span class="letter">{callouts.letter(fastener)}</span>
       </span>
-      {draft.per_piece_note(span)}
+      {note}
     }
     :reference(:step(_), some(number)) => <a href="#step-{number}">"step {number}"</a>
     :reference(:figure(_), some(number)) => <a href="#figure-{number}">"figure {number}"</a>
