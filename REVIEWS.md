@@ -83,3 +83,67 @@ These break no rule in README.md, which names most of them, but each could hurt 
 9. **Two surprises in a passage's field.** Line breaks print as spaces, so a typed list of warnings
    runs together. And once a suggestion has been picked, Ctrl+Z no longer takes back what came
    before, so the writer has to use the Undo button.
+
+## 2027-01-08, of fa628b8
+
+This looked where the review above didn't. The code is the same, so its findings still stand. There
+are three more bugs. The first loses work, but only if the browser crashes, and the others are small.
+
+### What was tried
+
+All of it was in the built site, in Chromium. Other browsers still haven't been tried.
+
+- The drawings. Each of the 20,784 callouts in the sample's 864 manuals was checked against what's
+  painted under its dot, and again with every step's figure turned over. Only bug 3 turned up.
+- The page from before styles (c242695), in a tab beside this one, with both issuing and swapping
+  files. It did as README.md says, and revision 1 of WB-LA6-RLSP gave the same PDF from both.
+- A browser that's killed, storage that's denied, a server that goes away, issuing in four other
+  locales and time zones, and the table and a reprint list of 40 editions.
+- The editor: suggestions, dragging topics and text, the keys for Undo, and 1,500 random clicks and
+  keys in ten runs. After each run, Undo led back to the sample, Redo led forward again, and the
+  downloaded file opened.
+- Printing from a phone's width and with the divider at each end, every tab from 320 to 1,024 pixels
+  wide, and the fasteners' size in a PDF, which is true.
+
+### Bugs, worst first
+
+Each starts from the sample. The first two edit step 10 of WB-MS3-CLSP, "Fit the runners".
+
+1. **A crash takes back saved edits, even issued ones, and the next edition goes out without them.**
+   - *Input:* add "One.", "Two.", "Three.", "Four." and "Wear gloves.", four seconds apart, and issue
+     edition 1. Wait 20 seconds, kill the browser, and start it again.
+   - *Right:* the passage is as it was issued, as it is after an ordinary quit, since "edits are
+     saved in the browser". Failing that, the page says that it has gone back.
+   - *Seen:* in three tries of three, with waits of 1 to 20 seconds, the passage ended at "Two.".
+     Edition 1 was whole. The only signs were "Proof, not issued" and the Editions tab's differences,
+     which any edit brings. After an edit to step 1, edition 2 was issued with no "Wear gloves."
+2. **No-break spaces give one revision two printings, and words that they cut in two can't be mended.**
+   - *Input:* add " Never load a drawer beyond the weight on its label, and never open several
+     together.", with U+00A0 for each space, as text from a web page can have. Issue it. Then write
+     it with plain spaces, and issue again.
+   - *Right:* 648 manuals get revision 2, since "spacing differs where it prints otherwise".
+   - *Seen:* in the print layout at A4's width, one line of revision 1 ends "its label, a" and the
+     next begins "nd never". The mended manual breaks between words, but it also says "Revision 1".
+     "0 manuals differ from edition 1", and issuing is refused.
+3. **In 18 of the sample's manuals, one callout points at another.**
+   - *Input:* figure 1 of WB-LS1-R000. It's the same in each 200 cm bench with one drawer,
+     retractable casters and no shelf.
+   - *Right:* the runners' callout, 10, points at a runner.
+   - *Seen:* the cabinet's balloon, 9, covers the end of that runner, and 10's dot is on the balloon.
+
+### For the owner to decide
+
+These break no rule in README.md, but each could hurt someone.
+
+1. **An edition's passages can't be brought back to edit.** Download a file, add a warning, issue it,
+   and open that older file. The page says just "Opened 21 topics", though it has an edition that
+   the file lacks. After a reload, the warning can be read in the revision, but has to be typed
+   again, or copied out of a downloaded file by hand. The same goes for what bug 1 loses.
+2. **A typed count for each piece looks just like the proved one, and isn't checked.** In "Fit the
+   runners", `[18 m4-screw] (5 per drawer runner)` is finished in WB-MS3-CLSP. And
+   `[3 m4-screw per runner] (4 per runner)` is finished in all 864 builds, and prints both counts. A
+   writer who had typed the count before the page printed it now gets it twice, with no warning.
+3. **A count of parts isn't checked.** "Use 8 [runner]" is finished in all 864 builds, though a bench
+   has 2, 6 or 12 runners.
+4. **A double click on a passage's × can remove the next one too,** as it does on passage 1 of "Join
+   the frames". There's no notice, as there is for a topic, and it takes two Undos to get both back.
