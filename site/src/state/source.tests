@@ -1,0 +1,95 @@
+import json
+import random
+import test_tabs { BrowserTab, css, open_tab, wait }
+import ../rules/helpers { reworded }
+import ../views/visits {
+  answer, edit_topic, from_menu, issue, open_file, open_plain, reword, stamp,
+}
+
+with test_tabs
+
+type Texts = Map<Text, Text>
+
+fn texts_in(tab: BrowserTab) -> Texts {
+  Map.of(tab.stored_keys(:local), key => (key, tab.stored(:local, key) else panic("it's listed")))
+}
+
+// A browser that's killed keeps its files, but its texts go back to what they were at some time.
+fn crash(tab: BrowserTab, back_to: Texts) {
+  for key in tab.stored_keys(:local) { tab.store(:local, key, none, is_heard: false) }
+  for key, text in back_to { tab.store(:local, key, text, is_heard: false) }
+  tab.reload()
+  wait(1s)
+}
+
+fn manual(tab: BrowserTab) -> List<Text> { tab.texts(css(".step .words")) }
+
+fn saying(words: Str) -> Text {
+  json.encode(Library { topics: reworded([("square", "Nudge", words)]) })
+}
+
+// Each way that the passages can change.
+type Edit = typing | undo | redo | deleting | opening | restoring | in_another_tab
+
+fn carry_out(tab: BrowserTab, kind: Edit) {
+  if kind != :typing {
+    edit_topic(tab, "square")
+    tab.type("Title", "Before {kind.name}")
+    wait(2s)
+  }
+
+  match kind {
+    :typing => reword(tab, "turn-over", "First", "Now")
+    :undo => tab.click("Undo")
+    :redo => for control in ["Undo", "Redo"] { tab.click(control) }
+    :deleting => tab.click("Delete topic")
+    :opening => open_file(tab, saying("Push"))
+    :restoring => for control in ["File", "Restore the sample", "Restore"] { tab.click(control) }
+    :in_another_tab => {
+      other = open_plain()
+      reword(other, "square", "the frame", "it")
+      wait(2s)
+      other.close()
+    }
+  }
+}
+
+test "a crash takes back no change that's two seconds old, however far back the texts go" {
+  set_time_limit(5m)
+  tab = open_tab("/?model=WB-MS0-C000")
+  var rng = random.new(1), on_disk = texts_in(tab)
+  for kind in [Edit.typing, :undo, :redo, :in_another_tab, :deleting, :opening, :restoring] {
+    before = texts_in(tab)
+    carry_out(tab, kind)
+    wait(2s)
+    shown = manual(tab)
+    if rng.below(2) == 0 { on_disk = before }
+    crash(tab, on_disk)
+    expect (kind, manual(tab)) == (kind, shown)
+  }
+}
+
+test "a crash takes back nothing that's been issued, even if there was no room for it at first" {
+  set_time_limit(3m)
+  tab = open_plain()
+  tab.set_storage_full(each(false, true))
+  reword(tab, "square", "Nudge", "Push")
+  tab.set_storage_full(false)
+  expect issue(tab).contains("Issued edition 1.")
+  crash(tab, Map())
+  expect tab.has_text(css("#step-5"), "Push") and stamp(tab) == "Revision 1, 2027-03-01"
+}
+
+test "passages that an older page saved are opened, and then outlast a crash too" {
+  set_time_limit(3m)
+  tab = open_plain()
+
+  // The older page may still be running in another tab, after this one has saved.
+  if each(false, true) { reword(tab, "square", "Nudge", "Push") }
+  tab.store(:local, "library", saying("Tap"), is_heard: false)
+  tab.reload()
+  wait(2s)
+  expect tab.has_text(css("#step-5"), "Tap the frame")
+  crash(tab, Map())
+  expect tab.has_text(css("#step-5"), "Tap the frame")
+}
