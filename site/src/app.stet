@@ -11,6 +11,7 @@ import ./state/checking
 import ./state/model
 import ./state/sharing
 import ./state/source
+import ./state/spare
 import ./state/workspace { Tab }
 import ./views/all_builds { AllBuilds }
 import ./views/bag_check { BagCheck }
@@ -27,8 +28,9 @@ claim before source.make(change, _) {
   change is not :replace_all(_) or Files.read_text called or dialog.confirm returned true
 }
 
-// The editions are saved in just one place, which claims that none is changed or lost.
-claim never uses Storage.set_file except [archive.save, archive.take_turn]
+// The editions are saved in just one place, which claims that none is changed or lost. The spare
+// passages are saved in a file of their own.
+claim never uses Storage.set_file except [archive.save, archive.take_turn, spare.save]
 claim never uses archive.save except [archive.check_and_save]
 
 const layout = [Pane { label: "Workspace", least: 360 }, Pane { label: "Manual", least: 380 }]
@@ -99,6 +101,12 @@ view Workspace() {
           <button class="small" on.click={sharing.download_unreadable()}>
             "Download what was saved"
           </button>
+        </p>
+      }
+      if source.is_at_risk {
+        <p class="alert warning" role="alert">
+          "This browser couldn't put the passages on disk, so a crash could take back your latest changes. "
+          "Download the passages to keep them."
         </p>
       }
       if sharing.open_file.running {

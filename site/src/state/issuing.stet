@@ -22,7 +22,11 @@ pub action issue() {
   if not is_wanted { return }
   now = Clock.now()
   today = locale.local_date(now) else time.date(now)
-  match await archive.add(:issue(today, @note.trim(), source.freshest())) {
+
+  // Passages are issued only once a crash can't take them back.
+  passages = await source.secure()
+    else return refuse("this browser couldn't save the passages, and its storage may be full")
+  match await archive.add(:issue(today, @note.trim(), passages)) {
     :added(_, number) => {
       @note = ""
       toasts.show("Issued edition {number}.", kind: :success)

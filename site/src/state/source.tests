@@ -15,9 +15,13 @@ fn texts_in(tab: BrowserTab) -> Texts {
 }
 
 // A browser that's killed keeps its files, but its texts go back to what they were at some time.
-fn crash(tab: BrowserTab, back_to: Texts) {
+fn roll_back(tab: BrowserTab, texts: Texts) {
   for key in tab.stored_keys(:local) { tab.store(:local, key, none, is_heard: false) }
-  for key, text in back_to { tab.store(:local, key, text, is_heard: false) }
+  for key, text in texts { tab.store(:local, key, text, is_heard: false) }
+}
+
+fn crash(tab: BrowserTab, back_to: Texts) {
+  roll_back(tab, back_to)
   tab.reload()
   wait(1s)
 }
@@ -42,7 +46,10 @@ fn carry_out(tab: BrowserTab, kind: Edit) {
     :typing => reword(tab, "turn-over", "First", "Now")
     :undo => tab.click("Undo")
     :redo => for control in ["Undo", "Redo"] { tab.click(control) }
-    :deleting => tab.click("Delete topic")
+    :deleting => {
+      edit_topic(tab, "casters")
+      tab.click("Delete topic")
+    }
     :opening => open_file(tab, saying("Push"))
     :restoring => for control in ["File", "Restore the sample", "Restore"] { tab.click(control) }
     :in_another_tab => {
@@ -92,4 +99,34 @@ test "passages that an older page saved are opened, and then outlast a crash too
   expect tab.has_text(css("#step-5"), "Tap the frame")
   crash(tab, Map())
   expect tab.has_text(css("#step-5"), "Tap the frame")
+}
+
+test "the writer is warned for as long as the passages can't be put on disk" {
+  set_time_limit(2m)
+  tab = open_plain()
+  tab.set_storage_full(true)
+  reword(tab, "square", "Nudge", "Push")
+  wait(1s)
+  expect tab.count(css(".alert", showing: "a crash could take back")) == 1
+  expect issue(tab).contains("couldn't save the passages")
+  tab.set_storage_full(false)
+  reword(tab, "square", "Push", "Tap")
+  wait(1s)
+  expect tab.count(css(".alert")) == 0
+}
+
+test "two tabs that take turns, and open together after a crash, keep both their changes" {
+  set_time_limit(3m)
+  (first, second) = (open_plain(), open_plain())
+  reword(first, "square", "Nudge", "Push")
+  on_disk = texts_in(first)
+  reword(second, "square", "the frame", "it")
+  reword(first, "square", "until", "till")
+  wait(2s)
+  second.close()
+  roll_back(first, on_disk)
+  first.reload()
+  third = open_plain()
+  wait(1s)
+  expect [first, third].all(tab => tab.has_text(css("#step-5"), "Push it till"))
 }
