@@ -1,0 +1,60 @@
+// Editions that were issued when titles and passages were printed as they were typed.
+import ../rules/helpers { reworded }
+import ../rules/library { Library, Topic }
+import ../rules/options
+import ./cases { build_of, history_of, march }
+import ./history { History }
+
+// The runners' step has this after "Their", and the lamp's begins with this verb.
+fn written(gap: Str, verb: Str) -> List<Topic> {
+  reworded([("runners", "Their ", "Their{gap}"), ("lamp", "Hang", verb)])
+}
+
+// All the words of the model's latest revision, as a browser runs their spaces together.
+fn latest_words(issued: History, code: Str) -> Text {
+  build = build_of(code)
+  latest = issued.printing(build, issued.revisions(build).size) else panic("it's been issued")
+  var words = latest.draft.steps
+    .flat_map(step => step.spans)
+    .filter_map(span => if span is :words(text) { some(text) } else { none })
+    .join("|")
+  for gap in ["\t", "\n", "\r", "  "] { words = words.replace(gap, " ") }
+  words
+}
+
+test "older editions keep their revisions, in a file too" {
+  set_time_limit(2m)
+  older = history_of(
+    [
+      written("\u{c}", "Hang"),
+      written("\u{a0}", "Fix"),
+      written(" \u{200b}", "Fix"),
+      written("\u{a0} ", "Fix"),
+    ],
+    style: :counts_per_piece,
+  )
+  expect older.issued.map(it => it.revised.size) == [864, 288, 648, 648]
+  expect History().after(:merge(older.editions())) == (older, none)
+  expect latest_words(older, "WB-MS3-0000").contains("Their\u{a0} stops")
+}
+
+test "a new edition revises just the models whose latest revision prints otherwise" {
+  set_time_limit(5m)
+  (first, second) = each(
+    (" ", "\t\n"),
+    ("\u{c}", "\u{c}"),
+    ("\u{a0}", "\u{a0}"),
+    ("\u{2003}", "\u{ad} "),
+    // The older page took these for the same, so it revised only the benches with a lamp.
+    ("\u{c}", " "),
+    (" ", "\u{a0}"),
+  )
+  older = history_of([written(first, "Hang"), written(second, "Fix")], style: :counts_per_piece)
+  (newer, _) = older.after(:issue(march(3), "", Library { topics: written(second, "Fix") }))
+  plain = history_of([written(" ", "Fix")])
+  for code in ["WB-MS0-0000", "WB-MS0-0L00", "WB-MS3-0000", "WB-MS3-0L00"] {
+    expect (code, latest_words(newer, code)) == (code, latest_words(plain, code))
+    expect newer.revisions(build_of(code)).size - older.revisions(build_of(code)).size
+      == if latest_words(older, code) == latest_words(plain, code) { 0 } else { 1 }
+  }
+}
