@@ -10,10 +10,11 @@ import ./review { Manuscript }
 
 // To a proof, these three are none for a call that doesn't return.
 pub fn draft_of(manuscript: Manuscript, build: Build) -> Draft? {
-  Draft.compose(steps.parse_library(manuscript.passages), build, style: manuscript.style)
+  style = manuscript.style
+  Draft.compose(steps.parse_library(manuscript.passages, style: style), build, style: style)
 }
 
-pub fn paper_of(draft: Draft) -> Paper? { Paper.of(draft) }
+pub fn paper_of(draft: Draft, is_strict: Bool) -> Paper? { Paper.of(draft, is_strict: is_strict) }
 
 pub fn code_of(build: Build) -> Text? { build.code() }
 
@@ -30,10 +31,15 @@ pub spec fn is_finished(manuscript: Manuscript, build: Build) -> Bool {
   draft_of(manuscript, build) is some(made) and promises.is_sound(made.steps, build)
 }
 
-pub spec fn is_same(one: Manuscript, other: Manuscript, build: Build) -> Bool {
-  draft_of(one, build) is some(first)
-    and draft_of(other, build) is some(second)
-    and paper_of(first) == paper_of(second)
+// Two manuals are compared as the later one's style compares them.
+pub spec fn is_same_on_paper(now: Draft, before: Draft) -> Bool {
+  paper_of(now, now.style.is_strict()) == paper_of(before, now.style.is_strict())
+}
+
+pub spec fn is_same(now: Manuscript, before: Manuscript, build: Build) -> Bool {
+  draft_of(now, build) is some(later)
+    and draft_of(before, build) is some(earlier)
+    and is_same_on_paper(later, earlier)
 }
 
 // The build's manual in the edition at this position is finished, and has a new revision just if

@@ -173,7 +173,7 @@ pub fn History.after(self, addition: Addition) -> (History, Refusal?) {
   claim @issued.is_prefix_of(result.0.issued)
   claim if result.1 is not none { result.0 == self }
   claim if result.1 is none and addition is :issue(_, _, _) {
-    result.0.issued.last()?.edition.style == :counts_per_piece
+    result.0.issued.last()?.edition.style == :strict
   }
 
   claim if result.1 is none and addition is :merge(editions) {
@@ -226,7 +226,11 @@ pub fn History.manual(self, edition: Int, build: Build) -> Draft {
   require 1 <= edition <= @issued.size
 
   issued = @issued[edition - 1].edition
-  Draft.compose(steps.parse_library(issued.passages), build, style: issued.style)
+  Draft.compose(
+    steps.parse_library(issued.passages, style: issued.style),
+    build,
+    style: issued.style,
+  )
 }
 
 // How each build's manual in the edition with this number stands to the one before.
@@ -259,7 +263,7 @@ pub type Stamp = issued(Revision) | proof
 
 pub fn stamp(finished: Draft, latest: Printing?) -> Stamp {
   claim (result is :issued(_))
-    == (latest is some(it) and guarantees.paper_of(finished) == guarantees.paper_of(it.draft))
+    == (latest is some(it) and guarantees.is_same_on_paper(finished, it.draft))
   claim if result is :issued(revision) { revision == latest?.revision }
 
   if latest is some(it) and review.prints_the_same(finished, it.draft) {

@@ -20,14 +20,15 @@ pub data Figure { number: Int, fitted: List<Part>, loose: List<Part>, is_upside_
 pub data PrintedStep { number: Int, title: Text, paragraphs: List<List<Piece>>, figure: Figure? }
 pub data Paper { steps: List<PrintedStep> }
 
-pub fn Paper.of(draft: Draft) -> Paper {
+// `is_strict` goes by the style of the later of the two manuals that are being compared.
+pub fn Paper.of(draft: Draft, is_strict: Bool = true) -> Paper {
   callouts = Callouts(draft)
   Paper {
     steps: List.filled_by(draft.steps.size, at => PrintedStep {
       number: at + 1,
-      title: spaced(draft.steps[at].title, true, true),
+      title: spaced(draft.steps[at].title, true, true, is_strict),
       paragraphs: draft.steps[at].paragraphs()
-        .map(spans => pieces(with_notes(spans, draft), callouts)),
+        .map(spans => pieces(with_notes(spans, draft), callouts, is_strict)),
       figure: figure(draft, at),
     }),
   }
@@ -63,12 +64,12 @@ fn with_notes(spans: [Span], draft: Draft) -> List<Span> {
 }
 
 // A paragraph's first span only marks its beginning.
-fn pieces(spans: [Span], callouts: Callouts) -> List<Piece> {
+fn pieces(spans: [Span], callouts: Callouts, is_strict: Bool) -> List<Piece> {
   var found = List<Piece>()
   for at, span in spans {
     piece: Piece = match span {
       :paragraph => continue
-      :words(text) => :words(spaced(text, at == 1, at == spans.size - 1))
+      :words(text) => :words(spaced(text, at == 1, at == spans.size - 1, is_strict))
       :fit(part) => :part(part, true, callouts.number(part))
       :part(part) => :part(part, false, callouts.number(part))
       :fasten(fastener, count, _) => :fasteners(fastener, count, callouts.letter(fastener))
@@ -83,11 +84,22 @@ fn pieces(spans: [Span], callouts: Callouts) -> List<Piece> {
   found
 }
 
+// A browser prints a run of spaces, tabs and line breaks as one space, and none at either end of a
+// line. Any other character may show, as a box or in where a line breaks.
+fn spaced(text: Str, starts_line: Bool, ends_line: Bool, is_strict: Bool) -> Text {
+  if not is_strict { return loosely_spaced(text, starts_line, ends_line) }
+  var printed = text.replace("\t", " ").replace("\n", " ").replace("\r", " ")
+  while printed.contains("  ") { printed = printed.replace("  ", " ") }
+  if starts_line and printed.starts_with(" ") { printed = "{printed[1..]}" }
+  if ends_line and printed.ends_with(" ") { printed.truncate(printed.size - 1) }
+  printed
+}
+
 const no_break_space = "\u{a0}"
 
-// A browser prints a run of spaces, tabs and line breaks as one space, and none at either end of a
-// line. A no-break space looks like a space too, but is never run together with another.
-fn spaced(text: Str, starts_line: Bool, ends_line: Bool) -> Text {
+// The older styles also take a page break or a no-break space for a space. A file's editions are
+// compared again when it's opened, and have to get the revisions that they were issued with.
+fn loosely_spaced(text: Str, starts_line: Bool, ends_line: Bool) -> Text {
   var printed = text.words().list().join(" ")
   if not starts_line and text.trim_start().size < text.size { printed = " {printed}" }
   if text.trim_end().size < text.size and not text.trim().is_empty() { printed.add(" ") }

@@ -1,7 +1,9 @@
 import ../rules/helpers { draft_of, redrawn, reworded }
 import ../rules/library { Library, Passage, Topic }
 import ../rules/proofreading
+import ../rules/options { Build }
 import ../rules/sample
+import ../rules/steps
 
 fn paper_of(topics: [Topic]) -> Paper {
   draft = draft_of(topics)
@@ -39,6 +41,7 @@ test "spacing and brackets that print the same make no difference" {
     ("runners", "Their ", "Their  "),
     ("runners", "Their ", "Their\n\t"),
     ("runners", "Their ", "Their\u{a0}"),
+    ("runners", "Their ", "Their\u{a0}\u{a0}"),
     ("runners", "Fix the", " \n Fix the"),
     ("runners", "back.", "back. \u{a0}\n"),
     ("runners", " [cabinet] ", "  [ cabinet ]  "),
@@ -64,7 +67,6 @@ test "a word, a mark, a gap or a reference that prints otherwise is a difference
     ("runners", "back", "Back"),
     ("runners", "back.", "back"),
     ("runners", "Their ", "Their"),
-    ("runners", "Their ", "Their\u{a0}\u{a0}"),
     ("runners", "the [cabinet]", "the[cabinet]"),
     ("runners", "[cabinet] with", "[cabinet]with"),
     ("runners", "[cabinet]", "drawer cabinet 9"),
@@ -74,6 +76,34 @@ test "a word, a mark, a gap or a reference that prints otherwise is a difference
     ("drawers", "[step runners]", "[figure runners]"),
   )
   expect not is_as_the_sample(reworded([rewording]))
+}
+
+fn older_paper(topics: List<Topic>, is_strict: Bool) -> Paper {
+  parsed = steps.parse_library(Library { topics }, style: :counts_per_piece)
+  Paper.of(Draft.compose(parsed, Build.showroom(), style: :counts_per_piece), is_strict: is_strict)
+}
+
+test "a manual that was printed as it was typed differs from a new one by all but plain spacing" {
+  (added, is_same) = each(
+    (" \t\r\n ", true),
+    ("\u{c}", false),
+    ("\u{a0}", false),
+    ("\u{ad}", false),
+    ("\u{200b}", false),
+  )
+  topics = each(
+    reworded([("runners", "Fix", "{added}Fix")]),
+    reworded([("runners", " inside", "{added} inside")]),
+    reworded([("runners", "back.", "back.{added}")]),
+    with_runners(it => Topic { ..it, title: "{added}{it.title}" }),
+  )
+  expect (older_paper(topics, true) == paper_of(topics)) == is_same
+}
+
+test "between two older manuals, only a gap that's widened with no-break spaces counts" {
+  (gap, is_same) = each(("\u{c}", true), ("\u{a0}", true), ("\u{a0}\u{a0}", false))
+  paper = older_paper(reworded([("runners", "Their ", "Their{gap}")]), false)
+  expect (paper == older_paper(sample.topics(), false)) == is_same
 }
 
 test "a count for each piece is the same as its words typed, whatever follows it" {

@@ -11,10 +11,11 @@ import ./paper { Paper }
 pub data Manuscript { passages: Library, style: Style }
 
 // The two are of one build. Most edits leave most drafts alone, and those need no papers.
-pub fn prints_the_same(one: Draft, other: Draft) -> Bool {
-  claim result == (guarantees.paper_of(one) == guarantees.paper_of(other))
+pub fn prints_the_same(now: Draft, before: Draft) -> Bool {
+  claim result == guarantees.is_same_on_paper(now, before)
 
-  one == other or Paper.of(one) == Paper.of(other)
+  is_strict = now.style.is_strict()
+  now == before or Paper.of(now, is_strict: is_strict) == Paper.of(before, is_strict: is_strict)
 }
 
 // A draft has no manual to print, so it's never the same as an issued one.
@@ -24,7 +25,8 @@ pub type Standing = same | differs | draft
 type Parsed { topics: List<ParsedTopic>, style: Style }
 
 fn Parsed.of(manuscript: Manuscript) -> Parsed {
-  Parsed { topics: steps.parse_library(manuscript.passages), style: manuscript.style }
+  style = manuscript.style
+  Parsed { topics: steps.parse_library(manuscript.passages, style: style), style }
 }
 
 fn Parsed.draft(self, build: Build) -> Draft { Draft.compose(@topics, build, style: @style) }

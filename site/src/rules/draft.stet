@@ -10,11 +10,14 @@ import ./precedence
 import ./promises
 import ./steps { ParsedTopic, Span, Step }
 
-// The ways that brackets have been printed, oldest first. Issued manuals go on using theirs, so to
-// print brackets in another way, add a style.
-pub type Style = totals_only | counts_per_piece
+// The ways that passages have been printed and proofread, oldest first. Issued manuals go on using
+// theirs, so to do either in another way, add a style.
+pub type Style = totals_only | counts_per_piece | strict
 
-pub const current_style = Style.counts_per_piece
+pub const current_style = Style.strict
+
+// A strict style prints nothing that can't be seen.
+pub fn Style.is_strict(self) -> Bool { self is not :totals_only | :counts_per_piece }
 
 // A step's number is its position, counted from 1.
 pub data Draft { build: Build, steps: List<Step>, style: Style = current_style }

@@ -1,10 +1,23 @@
 // What it means for a step to say just what its writer wrote. This is stated apart from the code
 // that makes steps, so that one slip can't change both.
+import ./draft { Style }
 import ./library { Passage, Topic }
 import ./notation { Token }
 import ./options { Build }
 import ./precedence
+import ./spacing
 import ./steps { ParsedPassage, ParsedTopic, Span, Step }
+
+// The older styles print a topic as it was typed. Later ones change nothing but its spacing.
+pub spec fn is_printed_from(topic: Topic, written: Topic, style: Style) -> Bool {
+  if style is :totals_only | :counts_per_piece { return topic == written }
+  Topic { ..topic, title: written.title, passages: written.passages } == written
+    and topic.title == spacing.tidied(written.title)
+    and topic.passages.size == written.passages.size
+    and every at, it in written.passages {
+      topic.passages[at].tags == it.tags and topic.passages[at].text == spacing.tidied(it.text)
+    }
+}
 
 // The topics that make steps in this build, in the writer's order.
 pub spec fn chosen_names(topics: [ParsedTopic], build: Build) -> [Text] {

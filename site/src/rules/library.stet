@@ -1,6 +1,7 @@
 // What the writers maintain: one library of topics, from which every build's manual is made.
 import json { Json }
 import ./options { Choice }
+import ./spacing
 
 pub table Picture | label: Str {
   upright         | "The bench, upright"
@@ -23,7 +24,16 @@ pub data Topic {
 
 // What to call a topic, even while its title is blank.
 pub fn Topic.heading(self) -> Text {
-  if @title.is_blank() { @name } else { @title }
+  title = spacing.tidied(@title)
+  if title.is_empty() { @name } else { title }
+}
+
+pub fn Topic.tidied(self) -> Topic {
+  Topic {
+    ..self,
+    title: spacing.tidied(@title),
+    passages: @passages.map(it => Passage { ..it, text: spacing.tidied(it.text) }),
+  }
 }
 
 // What a reference calls the exploded drawing, which is figure 1 of every manual.

@@ -10,7 +10,7 @@ import ./steps { ParsedTopic, Span, Step }
 // It's the writer's own count, and is there just where the build has two or more pieces.
 pub proof fn is_the_writers_count(made: Draft, token: Token) {
   claim if made.per_piece_note(fidelity.printed(token, made.build)) returns note {
-    if made.style == :counts_per_piece
+    if made.style != :totals_only
         and token is :fasten(_, count, some(part))
         and part.quantity(made.build) >= 2 {
       note == " ({count} per {part.one})"
@@ -73,8 +73,13 @@ pub proof fn makes_the_total(topics: [ParsedTopic], build: Build, style: Style) 
 }
 
 // The steps take just what they do where only the totals are printed.
-pub proof fn takes_nothing_more(topics: [ParsedTopic], build: Build, fastener: Fastener) {
-  claim if Draft.compose(topics, build, style: :counts_per_piece) returns noted {
+pub proof fn takes_nothing_more(
+  topics: [ParsedTopic],
+  build: Build,
+  style: Style,
+  fastener: Fastener,
+) {
+  claim if Draft.compose(topics, build, style: style) returns noted {
     if Draft.compose(topics, build, style: :totals_only) returns plain {
       noted.steps == plain.steps and noted.fastens(fastener) == plain.fastens(fastener)
     }

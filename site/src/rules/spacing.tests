@@ -56,3 +56,12 @@ test "a title and a passage make the step that they would if they were typed as 
   expect manual_of(text) == manual_of(slowly_printed(text))
   expect manual_of(text).steps.all(step => step.title == slowly_printed(text))
 }
+
+test "every other character is printed as it's typed" {
+  set_time_limit(2m)
+  expect letters().all(it => is_a_space(it) or is_left_out(it) or tidied("a{it}b") == "a{it}b")
+}
+
+test "a topic whose title can't be seen goes by its name" {
+  expect Topic { ..topic("oil", ""), title: "\u{ad}" }.heading() == "oil"
+}

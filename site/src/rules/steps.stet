@@ -1,4 +1,5 @@
 // Chooses the topics and passages for one build, and makes a step of each topic.
+import ./draft { Style, current_style }
 import ./fasteners { Fastener }
 import ./fidelity
 import ./library { Library, Passage, Picture, Topic }
@@ -75,13 +76,15 @@ pub fn Step.fastens(self, fastener: Fastener) -> Int {
 pub type ParsedPassage { pub readonly passage: Passage, pub readonly phrases: List<Phrase> }
   claim notation.spelling(@phrases) == @passage.text
 
-// A topic with the phrases of each passage, so that it's parsed once for any number of builds.
+// A topic as it prints, with the phrases of each passage, so that it's parsed once for any number
+// of builds.
 pub type ParsedTopic { pub readonly topic: Topic, pub readonly passages: List<ParsedPassage> }
   claim @passages.map(it => it.passage) == @topic.passages
 
-pub fn ParsedTopic.new(topic: Topic) -> ParsedTopic {
-  claim result.topic == topic
+pub fn ParsedTopic.new(written: Topic, style: Style = current_style) -> ParsedTopic {
+  claim fidelity.is_printed_from(result.topic, written, style)
 
+  topic = if style.is_strict() { written.tidied() } else { written }
   passages = topic.passages.map(passage => ParsedPassage {
     passage,
     phrases: notation.phrases_of(passage.text),
@@ -90,11 +93,12 @@ pub fn ParsedTopic.new(topic: Topic) -> ParsedTopic {
   ParsedTopic { topic, passages }
 }
 
-pub fn parse_library(source: Library) -> List<ParsedTopic> {
-  claim result.map(it => it.topic) == source.topics
+pub fn parse_library(source: Library, style: Style = current_style) -> List<ParsedTopic> {
+  claim result.size == source.topics.size
+  claim every at, it in result { fidelity.is_printed_from(it.topic, source.topics[at], style) }
   claim result.all_distinct(it => it.topic.name)
 
-  source.topics.map(topic => ParsedTopic(topic))
+  source.topics.map(topic => ParsedTopic(topic, style: style))
 }
 
 fn is_included(passage: Passage, build: Build) -> Bool {

@@ -154,5 +154,5 @@ test "a manual keeps its revision just when the browser lays it out as it was is
     if is_same { kept += 1 }
   }
 
-  expect kept == 7
+  expect kept == 9
 }

@@ -111,3 +111,24 @@ test "a tab that knows no styles can't read the editions once one has been added
   expect issue(tab) == "Issued edition 3."
   expect json.try_decode<OldHistory>(tab.stored_file("editions")?.text() else "") is none
 }
+
+// The saved editions, as the page read them when it had two styles.
+type TwoStyles = totals_only | counts_per_piece
+data StyledEdition { style: TwoStyles }
+data StyledIssued { edition: StyledEdition }
+data StyledHistory { issued: List<StyledIssued> }
+
+StyledHistory is Json {
+  is_saved = true
+  version = 2
+  fn upgrade(take old: OldHistory) -> StyledHistory { StyledHistory { issued: [] } }
+}
+
+test "a tab that knows no strict style can't read the editions once one has been added" {
+  set_time_limit(2m)
+  tab = open_old_browser()
+  expect issue(tab) == "Issued edition 3."
+  saved = tab.stored_file("editions")?.text() else ""
+  expect json.try_decode<StyledHistory>(saved) is none
+  expect json.try_decode<StyledHistory>(saved.replace("strict", "counts_per_piece")) is not none
+}
