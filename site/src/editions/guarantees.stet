@@ -42,15 +42,20 @@ pub spec fn is_same(now: Manuscript, before: Manuscript, build: Build) -> Bool {
     and is_same_on_paper(later, earlier)
 }
 
+// The build has a revision in these editions, and its latest is the same as this manual.
+pub spec fn is_as_issued(manuscript: Manuscript, issued: [Issued], build: Build) -> Bool {
+  issued.find_last_where(it => is_listed(build, it.revised)) is some(began)
+    and is_same(manuscript, manuscript_of(issued[began]), build)
+}
+
 // The build's manual in the edition at this position is finished, and has a new revision just if
-// it's the first, or differs from the one before.
+// it's the first, or differs from the revision before.
 pub spec fn is_well_issued(issued: [Issued], at: Int, build: Build) -> Bool {
   require 0 <= at < issued.size
 
   manuscript = manuscript_of(issued[at])
   is_finished(manuscript, build)
-    and is_listed(build, issued[at].revised)
-      == (at == 0 or not is_same(manuscript, manuscript_of(issued[at - 1]), build))
+    and is_listed(build, issued[at].revised) != is_as_issued(manuscript, issued[..at], build)
 }
 
 pub spec fn are_well_issued(issued: [Issued]) -> Bool {
@@ -82,9 +87,14 @@ pub proof fn one_revision_is_one_manual(issued: [Issued], build: Build, first: I
   require are_well_issued(issued) and options.all_builds().has(build)
   require 0 <= first <= last < issued.size
   require revision_in(issued[..first + 1], build) == revision_in(issued[..last + 1], build)
-  claim is_same(manuscript_of(issued[last]), manuscript_of(issued[first]), build)
 
-  if first < last { one_revision_is_one_manual(issued, build, first, last - 1) }
+  spec are_alike = is_same(manuscript_of(issued[last]), manuscript_of(issued[first]), build)
+
+  // This is the edition that the revision is printed from.
+  claim if is_listed(build, issued[first].revised) { are_alike }
+  claim if issued[first].edition.style.is_strict() == issued[last].edition.style.is_strict() {
+    are_alike
+  }
 }
 
 // Nobody who rings about a revision is shown anything but what it was when it was first shown.

@@ -6,6 +6,7 @@ import ../rules/library { Library }
 import ../rules/options { Build }
 import ../rules/steps
 import ./guarantees
+import ./paper { Paper }
 import ./review { Manuscript, Standing }
 
 // An edition that was saved with no style is from when there was just one.
@@ -17,9 +18,9 @@ pub data Edition {
   style: Style = :totals_only,
 }
 
-fn Edition.manuscript(self) -> Manuscript { Manuscript { passages: @passages, style: @style } }
+pub fn Edition.manuscript(self) -> Manuscript { Manuscript { passages: @passages, style: @style } }
 
-// `revised` has the code of each model whose manual differs from the edition before. It's kept so
+// `revised` has the code of each model whose manual differs from its last revision. It's kept so
 // that finding a model's revisions takes no manuals to be made.
 pub type Issued { pub readonly edition: Edition, pub readonly revised: Set<Text> }
 
@@ -73,11 +74,6 @@ pub fn History.begins_with(self, shorter: History) -> Bool {
   shorter.issued.size <= @issued.size and @issued[..shorter.issued.size] == shorter.issued
 }
 
-// The manuscript of the edition before the one with this number.
-pub fn History.manuscript_before(self, number: Int) -> Manuscript? {
-  @issued.get(number - 2)?.edition.manuscript()
-}
-
 pub fn History.issue(edit self, date: Date, note: Str, manuscript: Manuscript) {
   claim if fails {
     identical(self, old self)
@@ -102,24 +98,19 @@ pub fn History.issue(edit self, date: Date, note: Str, manuscript: Manuscript) {
 
   // Passages are refused only for a reason that's true.
   claim if fails {
-    latest = @issued.last()
     options.all_builds().any(build => not guarantees.is_finished(manuscript, build))
-      or options.all_builds().all(
-        build => latest is some(it)
-          and guarantees.is_same(manuscript, guarantees.manuscript_of(it), build)
-      )
+      or options.all_builds().all(build => guarantees.is_as_issued(manuscript, @issued, build))
   }
 
   number = @issued.size + 1
-  before = @manuscript_before(number)
-  reviewed = review.of_all_builds(manuscript, before)
+  reviewed = review.of_all_builds(manuscript, @issued)
   drafts = reviewed.count(((_, standing)) => standing == :draft)
   if drafts > 0 { fail Refusal { edition: number, reason: :drafts(drafts) } }
   differing = reviewed.filter(it => it.1 == :differs).map(it => it.0)
   if differing.is_empty() { fail Refusal { edition: number, reason: :nothing_differs } }
   revised = codes_of(differing)
   prove every build in options.all_builds() {
-    differing.has(build) == not (before is some(it) and guarantees.is_same(manuscript, it, build))
+    differing.has(build) == not guarantees.is_as_issued(manuscript, @issued, build)
   }
 
   edition = Edition { number, date, note, passages: manuscript.passages, style: manuscript.style }
@@ -231,6 +222,16 @@ pub fn History.manual(self, edition: Int, build: Build) -> Draft {
     build,
     style: issued.style,
   )
+}
+
+// What a manual's steps are named against, in the edition with this number. That's the edition
+// before, whose topics' names are the nearest, unless it prints otherwise than its revision does.
+pub fn History.manual_before(self, edition: Int, now: Draft) -> Draft {
+  revision = @revisions(now.build).last_where(it => it.edition < edition)
+    else return Draft { build: now.build, steps: [] }
+  (nearest, printed) = (@manual(edition - 1, now.build), @manual(revision.edition, now.build))
+  is_alike = Paper.of(nearest) == Paper.of(printed)
+  if is_alike or not now.style.is_strict() { nearest } else { printed }
 }
 
 // How each build's manual in the edition with this number stands to the one before.

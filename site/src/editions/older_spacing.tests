@@ -4,6 +4,7 @@ import ../rules/library { Library, Topic }
 import ../rules/options
 import ./cases { build_of, history_of, march }
 import ./history { History }
+import ./step_changes
 
 // The runners' step has this after "Their", and the lamp's begins with this verb.
 fn written(gap: Str, verb: Str) -> List<Topic> {
@@ -57,4 +58,21 @@ test "a new edition revises just the models whose latest revision prints otherwi
     expect newer.revisions(build_of(code)).size - older.revisions(build_of(code)).size
       == if latest_words(older, code) == latest_words(plain, code) { 0 } else { 1 }
   }
+}
+
+fn changed_steps(issued: History, edition: Int, code: Str) -> List<Text> {
+  now = issued.manual(edition, build_of(code))
+  step_changes.between(issued.manual_before(edition, now), now)
+    .map(it => "{it.kind.label}: {it.title}")
+}
+
+test "the steps that are named are those that made the revision" {
+  set_time_limit(2m)
+  older = history_of([written("\u{c}", "Hang"), written(" ", "Fix")], style: :counts_per_piece)
+  (newer, _) = older.after(:issue(march(3), "", Library { topics: written(" ", "Fix") }))
+  expect newer.issued.map(it => it.revised.size) == [864, 288, 432]
+  expect changed_steps(newer, 2, "WB-MS3-0L00") == ["Changed: Put up the lamp"]
+  expect changed_steps(newer, 2, "WB-MS3-0000") == []
+  expect changed_steps(newer, 3, "WB-MS3-0L00") == []
+  expect changed_steps(newer, 3, "WB-MS3-0000") == ["Changed: Fit the runners"]
 }

@@ -1,10 +1,11 @@
-// Sets every build's manual from some passages beside the one from the edition before.
+// Sets every build's manual from some passages beside its latest revision.
 import ../rules/draft { Draft, Style }
 import ../rules/library { Library }
 import ../rules/options { Build }
 import ../rules/proofreading
 import ../rules/steps { ParsedTopic }
 import ./guarantees
+import ./history { Issued }
 import ./paper { Paper }
 
 // All that an edition's manuals are made from.
@@ -31,7 +32,7 @@ fn Parsed.of(manuscript: Manuscript) -> Parsed {
 
 fn Parsed.draft(self, build: Build) -> Draft { Draft.compose(@topics, build, style: @style) }
 
-// `before` is none if there's no edition before.
+// `before` is none if the build has no revision.
 fn standing(build: Build, now: Parsed, before: Parsed?) -> Standing {
   made = now.draft(build)
   if not proofreading.problems(made).is_empty() { return :draft }
@@ -39,7 +40,9 @@ fn standing(build: Build, now: Parsed, before: Parsed?) -> Standing {
   if prints_the_same(made, earlier) { :same } else { :differs }
 }
 
-pub fn of_all_builds(now: Manuscript, before: Manuscript?) -> List<(Build, Standing)> {
+// A revision is printed from the edition that began it. A later one that left it alone may still
+// differ from that, by a character that the older styles overlooked.
+pub fn of_all_builds(now: Manuscript, before: [Issued]) -> List<(Build, Standing)> {
   claim result.map(it => it.0) == options.all_builds()
   claim every (build, standing) in result {
     (standing != :draft) == guarantees.is_finished(now, build)
@@ -47,11 +50,32 @@ pub fn of_all_builds(now: Manuscript, before: Manuscript?) -> List<(Build, Stand
 
   claim every (build, standing) in result {
     if standing != :draft {
-      (standing == :same) == (before is some(earlier) and guarantees.is_same(now, earlier, build))
+      (standing == :same) == guarantees.is_as_issued(now, before, build)
     }
   }
 
   parsed = Parsed.of(now)
-  earlier = before.map(it => Parsed.of(it))
-  options.all_builds().map(build => (build, standing(build, parsed, earlier)))
+  began = options.all_builds().map(build => (build, last_revising(before, build)))
+
+  // Of many editions, few still have a latest revision.
+  earlier = List.filled_by(before.size, at => if began.any(it => it.1 == at) {
+    some(Parsed.of(before[at].edition.manuscript()))
+  } else {
+    none
+  })
+
+  began.map(
+    ((build, at)) => (
+      build,
+      match at {
+        some(position) => standing(build, parsed, earlier[position])
+        none => standing(build, parsed, none)
+      },
+    )
+  )
+}
+
+fn last_revising(issued: [Issued], build: Build) -> Size? {
+  code = build.code()
+  issued.find_last_where(it => it.revised.has(code))
 }

@@ -20,7 +20,7 @@ pub view WorkingChanges() {
 
     @is_busy = true
     now = Manuscript { passages: source.current, style: current_style }
-    before = archive.current.manuscript_before(@number)
+    before = archive.current.issued
     @standings = await worker.run(() => review.of_all_builds(now, before))
       else review.of_all_builds(now, before)
     @is_busy = false
@@ -85,13 +85,7 @@ view Changes(
 }
 
 view Steps(number: Int, now: Draft) {
-  live before = if number == 1 {
-    Draft { build: now.build, steps: [] }
-  } else {
-    archive.current.manual(number - 1, now.build)
-  }
-
-  live changes = step_changes.between(@before, now)
+  live changes = step_changes.between(archive.current.manual_before(number, now), now)
 
   <h3>"Steps of {now.build.code()}"</h3>
   if @changes.is_empty() { <p class="lead">"No step differs."</p> }
