@@ -127,3 +127,27 @@ test "every build's steps are in the order of the list" {
     expect names == parsed.map(it => it.topic.name).filter(name => names.has(name))
   }
 }
+
+fn drafts(topics: List<Topic>) -> Int {
+  parsed = topics.map(topic => ParsedTopic(topic))
+  options.all_builds()
+    .count(build => not proofreading.problems(Draft.compose(parsed, build)).is_empty())
+}
+
+test "a count for each piece can't be more than the factory packs for one" {
+  set_time_limit(120s)
+  (name, from, to, expected) = each(
+    ("casters", "[16 m6-bolt]", "[8 m6-bolt per brake-caster]", 192),
+    (
+      "casters",
+      "[16 m6-bolt]",
+      "[4 m6-bolt per brake-caster] and [4 m6-bolt per brake-caster]",
+      192,
+    ),
+    ("casters", "[16 m6-bolt]", "[4 m6-bolt per brake-caster] and [4 m6-bolt per plain-caster]", 0),
+    ("lamp", "[4 m6-bolt]", "[2 m6-bolt per upright]", 288),
+    ("lamp", "[4 m6-bolt]", "[4 m6-bolt per lamp]", 288),
+    ("lamp", "[4 m6-bolt]", "[2 m6-bolt per lamp-arm]", 0),
+  )
+  expect drafts(reworded([(name, from, to)])) == expected
+}

@@ -91,3 +91,15 @@ test "the help beside the passages gives what's printed" {
   expect tab.has_text(css(".notation"), "(4 per top rail)")
   expect words(tab, 3).contains("8 M8 nuts D (4 per top rail).")
 }
+
+test "a count for each piece that's more than the factory packs is marked, and stops the printing" {
+  set_time_limit(2m)
+  tab = open_tab("/")
+  edit_topic(tab, "casters")
+  tab.type("Passage 2", "Fix their plates with [8 m6-bolt per brake-caster].")
+  expect tab.is_disabled("Print manual")
+  expect tab.texts(css(".problems p")) == [
+    "“Fit the casters” counts M6 × 16 bolts per piece. The manual gives 8 for each braked caster, where the factory packs 4.",
+  ]
+  expect tab.texts(css("mark")) == ["16 M6 × 16 bolts E (8 per braked caster)"]
+}
