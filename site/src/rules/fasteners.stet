@@ -33,7 +33,11 @@ pub fn Fastener.packed(self, build: Build) -> Int { Part.all.sum(part => @packed
 
 // How many of those are for this part, with all of its pieces.
 pub fn Fastener.packed_for(self, part: Part, build: Build) -> Int {
-  Int(part.quantity(build)) * needed(part, self, build.has(:timber))
+  Int(part.quantity(build)) * @packed_for_one(part, build)
+}
+
+pub fn Fastener.packed_for_one(self, part: Part, build: Build) -> u8 {
+  needed(part, self, build.has(:timber))
 }
 
 // How many of a fastener it takes to fit one piece of a part.

@@ -11,6 +11,9 @@ pub type Manual { pub readonly pages: Draft }
   claim every step in @pages.steps { promises.references_are_present(@pages.steps, step) }
   claim promises.empties_the_bag(@pages.steps, @pages.build)
   claim every step in @pages.steps { promises.takes_its_own_fasteners(step, @pages.build) }
+  claim if @pages.style.is_strict() {
+    promises.counts_per_piece_are_packed(@pages.steps, @pages.build)
+  }
   // Nobody is told to drive in a screw that has nowhere to go yet.
   claim every at in 0..@pages.steps.size {
     promises.has_a_place_for_each_fastener(@pages.steps, at, @pages.build)

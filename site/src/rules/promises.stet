@@ -79,6 +79,24 @@ pub spec fn takes_no_more_than_its_own(step: Step, fastener: Fastener, build: Bu
   step.spans.sum(span => printed_count(span, fastener)) <= packed
 }
 
+// Over the whole manual, the counts that are written "per" a part add up to no more than is packed
+// for one piece of it. A span has the total, which is its count times the pieces.
+pub spec fn counts_per_piece_are_packed(steps: [Step], build: Build) -> Bool {
+  every fastener: Fastener {
+    every part: Part {
+      total_per(steps, fastener, part)
+        <= part.quantity(build) * fastener.packed_for_one(part, build)
+    }
+  }
+}
+
+pub spec fn total_per(steps: [Step], fastener: Fastener, part: Part) -> Int {
+  steps.flat_map(step => step.spans).sum(span => match span {
+    :fasten(printed, total, some(per)) if printed == fastener and per == part => Int(total)
+    else => 0
+  })
+}
+
 // Whatever the step at this position takes from the bag is for some part that's on the bench by
 // then.
 pub spec fn has_a_place_for_each_fastener(steps: [Step], at: Int, build: Build) -> Bool {
