@@ -28,7 +28,7 @@ pub spec fn is_listed(build: Build, codes: Set<Text>) -> Bool {
 }
 
 pub spec fn is_finished(manuscript: Manuscript, build: Build) -> Bool {
-  draft_of(manuscript, build) is some(made) and promises.is_sound(made.steps, build)
+  draft_of(manuscript, build) is some(made) and promises.is_sound(made.steps, build, made.style)
 }
 
 // Two manuals are compared as the later one's style compares them.

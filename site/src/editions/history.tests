@@ -45,7 +45,7 @@ test "a revision goes up in just the manuals that differ, even back to older wor
 test "passages that are written otherwise, but print the same, can't be issued" {
   set_time_limit(2m)
   rewritten =
-    reworded([("lamp", "[4 m6-bolt]", "[4 m6-bolt per lamp]"), ("runners", "Their ", "Their  ")])
+    reworded([("lamp", "[4 m5-screw]", "[4 m5-screw per lamp]"), ("runners", "Their ", "Their  ")])
   var issued = history_of([sample.topics()])
   expect issued.try_issuing(
     Library { topics: rewritten }.after(:move("drawers", "unpack")).topics

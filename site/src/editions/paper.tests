@@ -112,7 +112,8 @@ test "a count for each piece is the same as its words typed, whatever follows it
   expect counted
     == paper_of(reworded([("lamp", "[4 m6-bolt].", "[4 m6-bolt] (2 per lamp arm){rest}")]))
   expect counted != paper_of(reworded([("lamp", "[4 m6-bolt].", "[4 m6-bolt]{rest}")]))
-  expect counted != paper_of(reworded([("lamp", "[4 m6-bolt].", "[2 m6-bolt per upright]{rest}")]))
+  expect counted
+    != Paper.of(draft_of(reworded([("lamp", "[4 m6-bolt].", "[2 m6-bolt per upright]{rest}")])))
 }
 
 test "it counts which mention of a part is in bold" {

@@ -22,7 +22,7 @@ pub fn Audit.check(edit self, build: Build, topics: [ParsedTopic], library: Libr
     @outcomes.last() is some(outcome)
       and outcome.build == build
       and if promises.has_distinct_names(made.steps) {
-        outcome.is_finished == promises.is_sound(made.steps, build)
+        outcome.is_finished == promises.is_sound(made.steps, build, made.style)
       }
   }
 

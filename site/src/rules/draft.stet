@@ -16,7 +16,7 @@ pub type Style = totals_only | counts_per_piece | strict
 
 pub const current_style = Style.strict
 
-// A strict style prints nothing that can't be seen.
+// A strict style prints nothing that can't be seen, and checks the counts for each piece.
 pub fn Style.is_strict(self) -> Bool { self is not :totals_only | :counts_per_piece }
 
 // A step's number is its position, counted from 1.
@@ -165,6 +165,16 @@ pub fn Draft.fastens(self, fastener: Fastener) -> Int {
 
   var total = 0
   for step in @steps { total += step.fastens(fastener) }
+
+  total
+}
+
+// How many of those are counted "per" this part, with all of its pieces.
+pub fn Draft.fastens_per(self, fastener: Fastener, part: Part) -> Int {
+  claim result == promises.total_per(@steps, fastener, part)
+
+  var total = 0
+  for step in @steps { total += step.fastens_per(fastener, part) }
 
   total
 }

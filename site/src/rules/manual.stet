@@ -27,11 +27,11 @@ pub type Manual { pub readonly pages: Draft }
 
 pub fn finish(draft: Draft) -> Manual? {
   claim if result is some(manual) {
-    manual.pages == draft and promises.is_sound(draft.steps, draft.build)
+    manual.pages == draft and promises.is_sound(draft.steps, draft.build, draft.style)
   }
 
   // A writer who has done nothing wrong can always print.
-  claim if promises.is_sound(draft.steps, draft.build)
+  claim if promises.is_sound(draft.steps, draft.build, draft.style)
       and promises.has_distinct_names(draft.steps) {
     result is not none
   }
@@ -51,7 +51,7 @@ pub fn finish(draft: Draft) -> Manual? {
 pub proof fn keeps_the_writers_order(topics: [ParsedTopic], build: Build, run: Int) {
   require topics.all_distinct(it => it.topic.name)
   claim if Draft.compose(topics, build) returns made {
-    if promises.is_sound(made.steps, build) {
+    if promises.is_sound(made.steps, build, made.style) {
       every at in 0..made.steps.size {
         precedence.is_behind_all(made.steps, at, topics, build, run)
       }

@@ -1,5 +1,6 @@
 // What a finished manual promises its reader. These are stated apart from the proofreader that
 // enforces them, so that one slip can't change both.
+import ./draft { Style }
 import ./fasteners { Fastener }
 import ./notation { Target }
 import ./options { Build }
@@ -79,14 +80,22 @@ pub spec fn takes_no_more_than_its_own(step: Step, fastener: Fastener, build: Bu
   step.spans.sum(span => printed_count(span, fastener)) <= packed
 }
 
-// Over the whole manual, the counts that are written "per" a part add up to no more than is packed
-// for one piece of it. A span has the total, which is its count times the pieces.
+// Over the whole manual, the counts that are written "per" this part add up to no more than is
+// packed for one piece of it. A span has the total, which is its count times the pieces.
+pub spec fn is_packed_per(steps: [Step], fastener: Fastener, part: Part, build: Build) -> Bool {
+  total_per(steps, fastener, part) <= part.quantity(build) * fastener.packed_for_one(part, build)
+}
+
 pub spec fn counts_per_piece_are_packed(steps: [Step], build: Build) -> Bool {
   every fastener: Fastener {
-    every part: Part {
-      total_per(steps, fastener, part)
-        <= part.quantity(build) * fastener.packed_for_one(part, build)
-    }
+    every part: Part { is_packed_per(steps, fastener, part, build) }
+  }
+}
+
+// The same, for just the fasteners and parts that one step counts in that way.
+pub spec fn keeps_to_each_piece(steps: [Step], step: Step, build: Build) -> Bool {
+  every span in step.spans {
+    if span is :fasten(fastener, _, some(part)) { is_packed_per(steps, fastener, part, build) }
   }
 }
 
@@ -180,19 +189,20 @@ pub spec fn keeps_its_turn(steps: [Step], at: Int) -> Bool {
 pub spec fn has_distinct_names(steps: [Step]) -> Bool { steps.all_distinct(step => step.topic) }
 
 // All that's asked of a draft before it's called finished.
-pub spec fn is_sound(steps: [Step], build: Build) -> Bool {
+pub spec fn is_sound(steps: [Step], build: Build, style: Style) -> Bool {
   empties_the_bag(steps, build)
     and leaves_no_part_over(steps, build)
-    and every at in 0..steps.size { is_sound_step(steps, at, build) }
+    and every at in 0..steps.size { is_sound_step(steps, at, build, style) }
 }
 
-pub spec fn is_sound_step(steps: [Step], at: Int, build: Build) -> Bool {
+pub spec fn is_sound_step(steps: [Step], at: Int, build: Build, style: Style) -> Bool {
   require 0 <= at < steps.size
 
   references_are_present(steps, steps[at])
     and has_no_blank_figure(steps, at)
     and keeps_numbers_apart(steps[at])
     and takes_its_own_fasteners(steps[at], build)
+    and (not style.is_strict() or keeps_to_each_piece(steps, steps[at], build))
     and fits_before_use(steps, at)
     and fits_loose_parts(steps, at, build)
     and keeps_its_turn(steps, at)

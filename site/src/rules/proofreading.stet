@@ -17,6 +17,7 @@ pub type Fault =
   | fitted_twice(Part)  // Within one step.
   | miscounted(Fastener, used: Int, packed: Int)
   | overdrawn(Fastener, taken: Int, packed: Int)  // By one step, against what its own parts have.
+  | too_many_per(Fastener, Part, counted: Int, packed: Int)  // For one piece, by all the steps.
   | out_of_turn(after: Text)
   | bad_title
   | blank_figure
@@ -26,14 +27,16 @@ pub type Fault =
 pub data Problem { topic: Text?, fault: Fault }
 
 pub fn problems(draft: Draft) -> List<Problem> {
-  spec is_sound = promises.is_sound(draft.steps, draft.build)
+  spec is_sound = promises.is_sound(draft.steps, draft.build, draft.style)
   claim if result.is_empty() { is_sound }
   claim if is_sound and promises.has_distinct_names(draft.steps) { result.is_empty() }
 
   var found = List<Problem>()
   for at, step in draft.steps {
     invariant if found.is_empty() {
-      every earlier in 0..at { promises.is_sound_step(draft.steps, earlier, draft.build) }
+      every earlier in 0..at {
+        promises.is_sound_step(draft.steps, earlier, draft.build, draft.style)
+      }
     }
 
     found += without_repeats(step_faults(draft, at))
@@ -56,15 +59,18 @@ fn without_repeats(faults: [Fault]) -> List<Fault> {
 
 fn step_faults(draft: Draft, at: Size) -> List<Fault> {
   require at < draft.steps.size
-  claim if result.is_empty() { promises.is_sound_step(draft.steps, at, draft.build) }
-  claim if promises.is_sound(draft.steps, draft.build)
+  claim if result.is_empty() {
+    promises.is_sound_step(draft.steps, at, draft.build, draft.style)
+  }
+
+  claim if promises.is_sound(draft.steps, draft.build, draft.style)
       and promises.has_distinct_names(draft.steps) {
     result.is_empty()
   }
 
   step = draft.steps[at]
-  prove if promises.is_sound(draft.steps, draft.build) {
-    promises.is_sound_step(draft.steps, at, draft.build)
+  prove if promises.is_sound(draft.steps, draft.build, draft.style) {
+    promises.is_sound_step(draft.steps, at, draft.build, draft.style)
   }
 
   var faults = step.spans.filter_map(span => span_fault(draft, at, span)) + missed_turns(draft, at)
@@ -137,7 +143,7 @@ fn missed_turns(draft: Draft, at: Size) -> List<Fault> {
 
 // What's wrong with one span of the step at this position, if anything.
 pub fn span_fault(draft: Draft, at: Size, span: Span) -> Fault? {
-  claim if promises.is_sound(draft.steps, draft.build)
+  claim if promises.is_sound(draft.steps, draft.build, draft.style)
       and promises.has_distinct_names(draft.steps) {
     if at < draft.steps.size and draft.steps[at].spans.has(span) { result is none }
   }
@@ -153,8 +159,19 @@ pub fn span_fault(draft: Draft, at: Size, span: Span) -> Fault? {
       Fault.fitted_twice(part)
     :part(part) | :fasten(_, _, some(part)) if not draft.steps[..at + 1].any(it => it.fits(part)) =>
       Fault.used_too_soon(part)
+    :fasten(fastener, _, some(part)) if draft.style.is_strict() => excess_per(draft, fastener, part)
     else => none
   }
+}
+
+fn excess_per(draft: Draft, fastener: Fastener, part: Part) -> Fault? {
+  proved require part.is_in(draft.build)
+  claim (result is none) == promises.is_packed_per(draft.steps, fastener, part, draft.build)
+
+  total = draft.fastens_per(fastener, part)
+  if total <= fastener.packed_for(part, draft.build) { return none }
+  counted = total / part.quantity(draft.build)
+  Fault.too_many_per(fastener, part, counted, fastener.packed_for_one(part, draft.build))
 }
 
 fn unfitted_parts(draft: Draft) -> List<Fault> {

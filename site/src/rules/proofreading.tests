@@ -74,11 +74,46 @@ test "a step's counts together are held to the parts that it names, each counted
     each(
       "[shelf] [7 wood-screw]",
       "[shelf] [4 wood-screw] [3 wood-screw]",
-      "[shelf] [shelf] [7 wood-screw per shelf]",
+      "[shelf] [shelf] [6 wood-screw per shelf] [1 wood-screw]",
       "[shelf] [worktop] and the power strip, with [7 wood-screw]",
     ),
     7,
   ) == [:overdrawn(:wood_screw, 7, 6)]
+  expect with_wood_screws("[shelf] [shelf] [7 wood-screw per shelf]", 7)
+    == [:too_many_per(:wood_screw, :shelf, 7, 6), :overdrawn(:wood_screw, 7, 6)]
+}
+
+type Pick = Int where 0 <= it < 4
+type Counts = List<(Pick, Pick, Pick)> where it.size <= 6
+
+// What the factory packs for one piece. The bench has two of each caster, six runners and one lamp.
+const packings: List<(Fastener, Part, Int)> = [
+  (:m6_bolt, :brake_caster, 4),
+  (:m6_bolt, :plain_caster, 4),
+  (:m4_screw, :runner, 3),
+  (:m6_bolt, :lamp, 0),
+]
+
+test "each step that counts per a part is blamed if the manual's counts come to too many" (
+  counts: Counts,
+) {
+  var topics = List.filled_by(4, at => topic("{at}", "Then"))
+  var expected = List<Problem>()
+  for (step, packing, more) in counts {
+    (fastener, part, packed) = packings[packing]
+    topics[step].passages[0].text += " [{1 + more} {fastener.key} per {part.key}] [1 m6-bolt]"
+    counted = counts.filter(it => it.1 == packing).sum(it => 1 + it.2)
+    if counted > packed {
+      expected.push(Problem {
+        topic: "{step}",
+        fault: :too_many_per(fastener, part, counted, packed),
+      })
+    }
+  }
+
+  found =
+    problems(draft_of([everything()] + topics)).filter(it => it.fault is :too_many_per(_, _, _, _))
+  expect found.all(it => expected.has(it)) and expected.all(it => found.has(it))
 }
 
 test "a part that's missing, left over or fitted twice is caught" {
@@ -144,5 +179,11 @@ test "a library is finished just when some order of its steps works" (links: Lin
   topics.push(topic("runner", "[fit runner] [{spare_screws} m4-screw]"))
   var rest = everything_but("[18 m4-screw]").passages[0].text
   for key in keys + ["runner"] { rest = rest.replace("[fit {key}]", "[{key}]") }
-  expect faults(topics + [topic("rest", rest)]).is_empty() == can_be_ordered(links)
+
+  // The factory packs none of those screws for these parts, which only the older styles allow.
+  draft = draft_of(topics + [topic("rest", rest)])
+  expect (manual.finish(Draft { ..draft, style: :counts_per_piece }) is not none)
+    == can_be_ordered(links)
+  expect faults(topics + [topic("rest", rest)]).all(it => it is :too_many_per(_, _, _, _))
+    == can_be_ordered(links)
 }

@@ -73,6 +73,14 @@ pub fn Step.fastens(self, fastener: Fastener) -> Int {
   })
 }
 
+pub fn Step.fastens_per(self, fastener: Fastener, part: Part) -> Int {
+  @spans.sum(span => if span is :fasten(used, count, per) and used == fastener and per == part {
+    Int(count)
+  } else {
+    0
+  })
+}
+
 pub type ParsedPassage { pub readonly passage: Passage, pub readonly phrases: List<Phrase> }
   claim notation.spelling(@phrases) == @passage.text
 

@@ -1,11 +1,12 @@
-// Editions that were issued before the page printed a count for each piece.
+// Editions that were issued in the older styles.
 import json { Json }
 import test_tabs { BrowserTab, css, open_tab, wait }
 import ../editions/cases { at_the_rear }
+import ../rules/helpers { reworded }
 import ../rules/library { Library, Topic }
 import ../rules/options
 import ../rules/sample
-import ../views/visits { answer, from_menu, issue, open_file, stamp }
+import ../views/visits { answer, edit_topic, from_menu, issue, open_file, stamp }
 
 with test_tabs
 
@@ -15,10 +16,13 @@ fn old_edition(number: Int, topics: List<Topic>) -> Text {
   "\{\"number\":{number},\"date\":\"2027-01-0{number}\",\"note\":\"\",\"passages\":{passages}}"
 }
 
+fn file_of(topics: List<Topic>, editions: [Text]) -> Text {
+  passages = json.encode(Library { topics }).strip_suffix("}") else panic("it's JSON")
+  passages + `,"editions":[` + editions.join(",") + "]}"
+}
+
 fn old_file() -> Text {
-  topics = json.encode(Library { topics: at_the_rear() }).strip_suffix("}") else panic("it's JSON")
-  editions = [old_edition(1, sample.topics()), old_edition(2, at_the_rear())]
-  topics + `,"editions":[` + editions.join(",") + "]}"
+  file_of(at_the_rear(), [old_edition(1, sample.topics()), old_edition(2, at_the_rear())])
 }
 
 fn old_issued(edition: Str, revised: List<Text>) -> Text {
@@ -98,6 +102,43 @@ test "each edition keeps its style in a file, whether that's an old one or a new
   open_file(fresh, tab.downloads()[0].text())
   expect answer(fresh).starts_with("Opened 21 topics, and added 1 edition.")
   expect [1, 2, 3].map(it => recalled(fresh, it)) == revisions
+}
+
+// Edition 1 has a page break, and too many bolts for each braked caster.
+fn open_misprinted(is_from_file: Bool) -> BrowserTab {
+  topics = reworded([
+    ("runners", "Their ", "Their\u{c}"),
+    ("casters", "[16 m6-bolt]", "[8 m6-bolt per brake-caster]"),
+  ])
+  edition = old_edition(1, topics).replace(`"note":""`, `"note":"","style":"counts_per_piece"`)
+  tab = open_tab("/")
+  if is_from_file {
+    open_file(tab, file_of(topics, [edition]))
+    expect answer(tab).starts_with("Opened 21 topics, and added 1 edition.")
+  } else {
+    issued = old_issued(edition, options.all_builds().map(build => build.code()))
+    tab.store(:local, "library", json.encode(Library { topics }))
+    tab.store_file("editions", (`{"issued":[` + issued + "]}").bytes)
+  }
+
+  tab
+}
+
+test "a misprinted revision stays finished, and its correction is the next" {
+  set_time_limit(3m)
+  tab = open_misprinted(each(false, true))
+  tab.visit("/?model=WB-MS3-CLSP&revision=1")
+  expect stamp(tab) == "Revision 1, 2027-01-01" and tab.is_enabled("Print manual")
+  expect tab.has_text(css("#step-6"), "(8 per braked caster)") and tab.count(css("mark")) == 0
+  tab.click("Back to the working manual")
+  expect tab.is_disabled("Print manual")
+  edit_topic(tab, "casters")
+  tab.type("Passage 2", "Fix their plates with [16 m6-bolt].")
+  expect issue(tab) == "Issued edition 2." and stamp(tab) == "Revision 2, 2027-03-01"
+  tab.click("Download the reprint list of edition 2")
+  lines = tab.downloads()[0].text().lines()
+  expect lines.size == 696
+    and lines.all(line => line[5] != '0' or (line[7] == 'C' and line[4] != 'T'))
 }
 
 // The saved editions, as the page read them when it had no styles.

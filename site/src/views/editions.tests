@@ -70,7 +70,7 @@ test "each edition has a reprint list to download" {
 test "edits that print the same leave every manual at its revision, and drafts are marked" {
   set_time_limit(3m)
   tab = open_issued()
-  reword(tab, "lamp", "[4 m6-bolt]", "[4 m6-bolt per lamp]")
+  reword(tab, "shelf", "[6 wood-screw]", "[6 wood-screw per shelf]")
   reword(tab, "runners", "Their ", "Their  ")
   expect differences(tab) == "Working passages: 0 manuals differ from edition 1"
   expect stamp(tab) == "Revision 1, 2027-03-01" and issue(tab).contains("no manual differs")
