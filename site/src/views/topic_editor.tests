@@ -2,7 +2,7 @@ import json
 import test_tabs { css, open_tab }
 import ../rules/library { Library, Topic }
 import ../rules/sample
-import ./visits { edit_topic, open_plain, pick }
+import ./visits { answer, edit_topic, open_plain, pick }
 
 with test_tabs
 
@@ -102,4 +102,16 @@ test "an edit that can't be saved still shows, and the writer is told" {
   tab.type("Title", "Legs")
   expect tab.texts(css("#step-2 h4")) == ["2 Legs"]
   expect tab.has_text(css("body"), "save")
+}
+
+test "a double click removes one passage, with a notice, and one Undo brings it back" {
+  set_time_limit(2m)
+  tab = open_tab("/")
+  edit_topic(tab, "rails")
+  tab.double_click("Remove passage 1")
+  expect tab.count(css(".passage")) == 3
+  expect tab.value("Passage 1").starts_with("Bolt through the legs with [4 m8-bolt per rail]")
+  expect answer(tab) == "Removed passage 1. Undo brings it back."
+  tab.click("Undo")
+  expect tab.count(css(".passage")) == 4 and tab.is_disabled("Undo")
 }
