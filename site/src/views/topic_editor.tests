@@ -1,5 +1,5 @@
 import json
-import test_tabs { css, open_tab }
+import test_tabs { BrowserTab, css, open_tab, wait }
 import ../rules/library { Library, Topic }
 import ../rules/sample
 import ./visits { answer, edit_topic, open_plain, pick }
@@ -114,4 +114,50 @@ test "a double click removes one passage, with a notice, and one Undo brings it 
   expect answer(tab) == "Removed passage 1. Undo brings it back."
   tab.click("Undo")
   expect tab.count(css(".passage")) == 4 and tab.is_disabled("Undo")
+}
+
+// All that the editor has to remove, of passages, tags and topics to come after.
+fn contents(tab: BrowserTab) -> List<Text> {
+  tab.texts(css(".editor :is(.multi-select, .passage small)"))
+    + List.filled_by(tab.count(css(".passage")), at => tab.value("Passage {at + 1}"))
+}
+
+test "a double click on anything that removes does just what one click does" {
+  set_time_limit(4m)
+  tab = open_plain()
+  controls = List.filled_by(5, at => "Remove passage {at + 1}")
+    + ["Remove: Turn the bench over", "Remove: One drawer", "Remove: Sockets only", "Delete topic"]
+  edit_topic(tab, "final-check")
+  whole = contents(tab)
+  for control in controls {
+    var outcomes = List<List<Text>>()
+    for is_double in [false, true] {
+      wait(1s)
+      if is_double { tab.double_click(control) } else { tab.click(control) }
+      outcomes.push(contents(tab))
+      wait(10s)
+      tab.click("Undo")
+      edit_topic(tab, "final-check")
+      expect (control, contents(tab), tab.is_disabled("Undo")) == (control, whole, true)
+    }
+
+    expect outcomes[0] != whole and outcomes[1] == outcomes[0]
+  }
+}
+
+test "two separate clicks or keys remove two passages, each with its notice" {
+  set_time_limit(2m)
+  tab = open_plain()
+  edit_topic(tab, "rails")
+  is_by_key = each(false, true)
+  for _ in 0..2 {
+    if is_by_key {
+      tab.press_in("Remove passage 1", "enter")
+    } else {
+      tab.click("Remove passage 1")
+    }
+  }
+
+  expect tab.count(css(".passage")) == 2
+  expect tab.count(css(".toast", showing: "Undo brings it back.")) == 2
 }
