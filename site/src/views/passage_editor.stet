@@ -1,5 +1,6 @@
 // One passage of a topic, with its tags.
 import icons { Icon }
+import widgets/toasts
 import ../rules/library { Passage, Topic }
 import ../state/model
 import ../state/source
@@ -17,6 +18,7 @@ pub view PassageEditor(topic: Topic, at: Size) {
     var revised = copy topic
     _ = revised.passages.remove(at)
     source.make(:revise(revised))
+    toasts.show("Removed passage {at + 1}. Undo brings it back.")
   }
 
   passage = topic.passages.get(at) else return
@@ -29,7 +31,12 @@ pub view PassageEditor(topic: Topic, at: Size) {
       <small>
         if is_included { "In this build" } else if model.build is not none { "Not in this build" }
       </small>
-      <button class="ghost icon small" aria-label="Remove passage {at + 1}" on.click={remove()}>
+      // After the first half of a double click, this same button is the next passage's.
+      <button
+        class="ghost icon small"
+        aria-label="Remove passage {at + 1}"
+        on.click={if event.click_count < 2 { remove() }}
+      >
         <Icon name={icons.x}/>
       </button>
     </div>
