@@ -1,3 +1,4 @@
+import json
 import test_tabs { BrowserTab, css, open_tab, wait }
 import ../editions/cases { at_the_rear, history_of }
 import ../rules/library { Topic }
@@ -88,4 +89,27 @@ test "a file that's opened while another tab issues takes nothing from that tab"
   expect answer(issuer) == "Issued edition 1."
   expect answer(opener).starts_with("The file's edition 1 is refused")
   expect editions(opener) == ["Edition 1 2027-03-01 Ours 864"]
+}
+
+test "passages that come after a topic that isn't there can be downloaded and opened again" {
+  set_time_limit(3m)
+  haunted = Library {
+    topics: sample.topics()
+      .map(it => if it.name == "bearer" { Topic { ..it, after: ["ghost"] } } else { it }),
+  }
+
+  tab = open_tab("/")
+  tab.store(:local, "library", json.encode(haunted))
+  expect issue(tab) == "Issued edition 1."
+  file = download_from(tab)
+  fresh = open_tab("/?model=WB-LS3-CLSP", browser: "fresh")
+  expect opening(fresh, file).starts_with("Opened 21 topics, and added 1 edition.")
+  expect stamp(fresh) == "Revision 1, 2027-03-01"
+  expect fresh.texts(css("#step-4 h4")) == ["4 Brace the middle"]
+
+  // The edition is still the one that was issued, and the name can't be put back by hand.
+  expect opening(tab, download_from(fresh)) == "Opened 21 topics. Undo brings back what was here."
+  (before, some(after)) = file.cut_text(`"after": []`) else panic("a topic comes after none")
+  expect opening(fresh, before + `"after": ["ghost"]` + after)
+    == "A topic comes after “ghost”, which isn't in the file, so nothing has changed."
 }
