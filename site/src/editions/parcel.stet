@@ -4,14 +4,23 @@ import json { Json }
 import ../rules/library { Library }
 import ./history { Edition }
 
-pub data Parcel { passages: Library, editions: List<Edition> }
+pub type Parcel { pub readonly passages: Library, pub readonly editions: List<Edition> }
+  // No file is written that would be refused for this.
+  claim @passages.unknown_predecessor() is none
+
+pub fn Parcel.new(passages: Library, editions: List<Edition>) -> Parcel {
+  Parcel { passages, editions }
+}
 
 // Each edition is read by itself, so that a damaged one can be named. Its revisions aren't in the
 // file, since whoever opens it has to work those out to be sure of them.
 data Written { passages: format.Flat<Library>, editions: List<json.RawJson> = [] }
 Written is Json { is_saved = true }
 
-pub type Damage = in_passages(why: Text) | in_edition(number: Int, why: Text)
+pub type Damage =
+  | in_passages(why: Text)
+  | in_edition(number: Int, why: Text)
+  | unknown_predecessor(name: Text)
 
 pub fn Parcel.write(self) -> Text {
   json.pretty(json.encode(Written {
@@ -29,5 +38,7 @@ pub fn Parcel.read(text: Str) -> Parcel {
     })
   }
 
-  Parcel { passages: written.passages.value, editions }
+  passages = written.passages.value
+  if passages.unknown_predecessor() is some(name) { fail Damage.unknown_predecessor(name) }
+  Parcel { passages, editions }
 }

@@ -1,5 +1,8 @@
-import ../rules/helpers { topic }
+import ../rules/helpers { draft_of, topic }
+import ../rules/library { Topic }
+import ../rules/options { Choice }
 import ./cases { march }
+import ./paper { Paper }
 
 fn small() -> Parcel {
   passages = Library { topics: [topic("a", "Say “hi”, {"\""} and\n[rail].", tags: [:wide])] }
@@ -36,4 +39,28 @@ test "a damaged edition is named" {
 test "topics whose names clash aren't read" {
   twin = `{"name": "a", "title": "A", "passages": []}`
   expect Parcel.read(`{"topics": [` + twin + "," + twin + "]}") fails :in_passages(_)
+}
+
+// There are at most four topics, so some of these are no topic's name.
+type Name = Int where 0 <= it < 6
+data Drawn { title: Text, text: Text, tags: List<Choice>, after: List<Name> }
+type Topics = List<Drawn> where it.size <= 4
+
+test "whatever is downloaded opens, with the same manuals and editions" (
+  drawn: Topics,
+  note: Text,
+) {
+  passages = Library {
+    topics: List.filled_by(drawn.size, at => Topic {
+      ..topic("{at}", drawn[at].text, tags: drawn[at].tags),
+      title: drawn[at].title,
+      after: drawn[at].after.map(name => "{name}"),
+    }),
+  }
+
+  editions: List<Edition> = [Edition { number: 1, date: march(1), note, passages, style: :strict }]
+  opened = Parcel.read(Parcel(passages, editions).write())
+  expect opened.editions == editions
+  expect Paper.of(draft_of(opened.passages.topics)) == Paper.of(draft_of(passages.topics))
+  if passages.unknown_predecessor() is none { expect opened.passages == passages }
 }

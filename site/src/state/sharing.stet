@@ -16,7 +16,7 @@ pub action download() {
     toasts.show("The saved editions can't be read, so the file may lack some.", kind: :warning)
   }
 
-  packed = Parcel { passages: source.current, editions: archive.current.editions() }
+  packed = Parcel(source.current, archive.current.editions())
   Files.download(File([packed.write()], "workbench-passages.json"))
 }
 
@@ -34,11 +34,9 @@ pub action open_file(file: File) {
       :in_passages(why) => "That isn't a file of passages, so nothing has changed ({why})."
       :in_edition(number, why) =>
         "The file's edition {number} can't be read, so nothing has changed ({why})."
+      :unknown_predecessor(name) =>
+        "A topic comes after “{name}”, which isn't in the file, so nothing has changed."
     })
-  }
-
-  if opened.passages.unknown_predecessor() is some(name) {
-    return refuse("A topic comes after “{name}”, which isn't in the file, so nothing has changed.")
   }
 
   // The editions go first, since the passages are replaced only if those are accepted.

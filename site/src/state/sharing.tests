@@ -26,10 +26,7 @@ fn editions(tab: BrowserTab) -> List<Text> {
 
 // The sample is its edition 1, and these are its passages and its edition 2.
 fn file_with(topics: List<Topic>) -> Text {
-  Parcel {
-    passages: Library { topics },
-    editions: history_of([sample.topics(), topics]).editions(),
-  }.write()
+  Parcel(Library { topics }, history_of([sample.topics(), topics]).editions()).write()
 }
 
 test "editions go to other browsers in the file, unless those have issued their own" {
