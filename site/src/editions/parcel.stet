@@ -8,8 +8,9 @@ pub type Parcel { pub readonly passages: Library, pub readonly editions: List<Ed
   // No file is written that would be refused for this.
   claim @passages.unknown_predecessor() is none
 
+// An edition's passages stay as they were issued, or it would no longer be the same edition.
 pub fn Parcel.new(passages: Library, editions: List<Edition>) -> Parcel {
-  Parcel { passages, editions }
+  Parcel { passages: passages.without_unknown_predecessors(), editions }
 }
 
 // Each edition is read by itself, so that a damaged one can be named. Its revisions aren't in the

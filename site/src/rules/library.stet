@@ -67,6 +67,13 @@ pub fn Library.unknown_predecessor(self) -> Text? {
   @topics.flat_map(topic => topic.after).first_where(name => @topic(name) is none)
 }
 
+// No step waits for such a name, so these give the same manuals.
+pub fn Library.without_unknown_predecessors(self) -> Library {
+  Library {
+    topics: @topics.map(it => Topic { ..it, after: it.after.filter(name => @topic(name) is not none) }),
+  }
+}
+
 // A name for a new topic with this title.
 pub fn Library.free_name(self, title: Str) -> Text {
   var name = slug(title), suffix = 1
