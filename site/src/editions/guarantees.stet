@@ -44,8 +44,16 @@ pub spec fn is_same(now: Manuscript, before: Manuscript, build: Build) -> Bool {
 
 // The build has a revision in these editions, and its latest is the same as this manual.
 pub spec fn is_as_issued(manuscript: Manuscript, issued: [Issued], build: Build) -> Bool {
-  issued.find_last_where(it => is_listed(build, it.revised)) is some(began)
-    and is_same(manuscript, manuscript_of(issued[began]), build)
+  any began in 0..issued.size {
+    begins_the_latest(issued, began, build)
+      and is_same(manuscript, manuscript_of(issued[began]), build)
+  }
+}
+
+pub spec fn begins_the_latest(issued: [Issued], at: Int, build: Build) -> Bool {
+  0 <= at < issued.size
+    and is_listed(build, issued[at].revised)
+    and every later in at + 1..issued.size { not is_listed(build, issued[later].revised) }
 }
 
 // The build's manual in the edition at this position is finished, and has a new revision just if
@@ -95,6 +103,13 @@ pub proof fn one_revision_is_one_manual(issued: [Issued], build: Build, first: I
   claim if issued[first].edition.style.is_strict() == issued[last].edition.style.is_strict() {
     are_alike
   }
+
+  prove every at in first + 1..=last { not is_listed(build, issued[at].revised) } by {
+    revisions_never_fall(issued, build, first + 1, at)
+    revisions_never_fall(issued, build, at + 1, last + 1)
+  }
+
+  prove is_well_issued(issued, first, build) and is_well_issued(issued, last, build)
 }
 
 // Nobody who rings about a revision is shown anything but what it was when it was first shown.

@@ -115,6 +115,7 @@ pub fn History.issue(edit self, date: Date, note: Str, manuscript: Manuscript) {
 
   edition = Edition { number, date, note, passages: manuscript.passages, style: manuscript.style }
   @issued.push(Issued { edition, revised })
+  prove identical(@issued[..number - 1], old @issued[..])
 }
 
 fn codes_of(builds: [Build]) -> Set<Text> {

@@ -55,27 +55,35 @@ pub fn of_all_builds(now: Manuscript, before: [Issued]) -> List<(Build, Standing
   }
 
   parsed = Parsed.of(now)
-  began = options.all_builds().map(build => (build, last_revising(before, build)))
 
-  // Of many editions, few still have a latest revision.
-  earlier = List.filled_by(before.size, at => if began.any(it => it.1 == at) {
+  // Of many editions, few still have a latest revision, and only those are parsed.
+  needed = Set.of(options.all_builds().filter_map(build => last_revising(before, build)))
+  earlier = List.filled_by(before.size, at => if needed.has(at) {
     some(Parsed.of(before[at].edition.manuscript()))
   } else {
     none
   })
 
-  began.map(
-    ((build, at)) => (
-      build,
-      match at {
-        some(position) => standing(build, parsed, earlier[position])
-        none => standing(build, parsed, none)
-      },
-    )
-  )
+  options.all_builds().map(build => {
+    at = last_revising(before, build) else return (build, standing(build, parsed, none))
+    prove needed.has(at)
+    found = standing(build, parsed, earlier[at])
+    prove if found != :draft {
+      (found == :same) == guarantees.is_same(now, guarantees.manuscript_of(before[at]), build)
+    }
+
+    (build, found)
+  })
 }
 
+// The position of the edition that began the build's latest revision.
 fn last_revising(issued: [Issued], build: Build) -> Size? {
+  claim every at in 0..issued.size {
+    (result == at) == guarantees.begins_the_latest(issued, at, build)
+  }
+
+  claim if result is some(at) { at < issued.size }
+
   code = build.code()
   issued.find_last_where(it => it.revised.has(code))
 }

@@ -64,13 +64,22 @@ pub fn Library.topic(self, name: Str) -> Topic? { @topics.first_where(topic => t
 
 // A name that some topic "comes after", but that no topic has.
 pub fn Library.unknown_predecessor(self) -> Text? {
+  claim (result is none) == every topic in @topics {
+    every name in topic.after { @topics.any(it => it.name == name) }
+  }
+
   @topics.flat_map(topic => topic.after).first_where(name => @topic(name) is none)
 }
 
 // No step waits for such a name, so these give the same manuals.
 pub fn Library.without_unknown_predecessors(self) -> Library {
+  claim result.unknown_predecessor() is none
+
   Library {
-    topics: @topics.map(it => Topic { ..it, after: it.after.filter(name => @topic(name) is not none) }),
+    topics: @topics.map(it => Topic {
+      ..it,
+      after: it.after.filter(name => @topic(name) is not none),
+    }),
   }
 }
 

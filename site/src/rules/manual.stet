@@ -43,6 +43,10 @@ pub fn finish(draft: Draft) -> Manual? {
     promises.own_fasteners_have_places(draft.steps, at, draft.build)
   }
 
+  if draft.style.is_strict() {
+    proof promises.each_piece_is_kept_to(draft.steps, draft.build)
+  }
+
   Manual { pages: draft }
 }
 

@@ -3,8 +3,10 @@
 import ./draft { Draft, Style }
 import ./fasteners { Fastener }
 import ./fidelity
+import ./manual { Manual }
 import ./notation { Token }
 import ./options { Build }
+import ./promises
 import ./steps { ParsedTopic, Span, Step }
 
 // It's the writer's own count, and is there just where the build has two or more pieces.
@@ -69,6 +71,23 @@ pub proof fn makes_the_total(topics: [ParsedTopic], build: Build, style: Style) 
     if fidelity.is_made_from(step, source, topics, build) {
       totals_are_multiples(step, source, topics, build)
     }
+  }
+}
+
+// Nobody is told to put more in one piece than the factory packs for it.
+pub proof fn is_no_more_than_is_packed(finished: Manual, step: Step, span: Span) {
+  require finished.pages.style == :strict
+    and finished.pages.steps.has(step)
+    and step.spans.has(span)
+
+  spec build = finished.pages.build
+  claim if span is :fasten(fastener, total, some(part)) and part.quantity(build) > 0 {
+    total / part.quantity(build) <= fastener.packed_for_one(part, build)
+  }
+
+  if span is :fasten(fastener, total, some(part)) {
+    prove finished.pages.steps.flat_map(it => it.spans).has(span)
+    prove total <= promises.total_per(finished.pages.steps, fastener, part)
   }
 }
 

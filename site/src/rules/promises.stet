@@ -99,11 +99,27 @@ pub spec fn keeps_to_each_piece(steps: [Step], step: Step, build: Build) -> Bool
   }
 }
 
+pub proof fn each_piece_is_kept_to(steps: [Step], build: Build) {
+  require every step in steps { keeps_to_each_piece(steps, step, build) }
+  claim counts_per_piece_are_packed(steps, build)
+
+  prove every fastener: Fastener {
+    every part: Part { is_packed_per(steps, fastener, part, build) }
+  } by {
+    if not is_packed_per(steps, fastener, part, build) {
+      prove every span in steps.flat_map(step => step.spans) {
+        count_per(span, fastener, part) == 0
+      }
+    }
+  }
+}
+
 pub spec fn total_per(steps: [Step], fastener: Fastener, part: Part) -> Int {
-  steps.flat_map(step => step.spans).sum(span => match span {
-    :fasten(printed, total, some(per)) if printed == fastener and per == part => Int(total)
-    else => 0
-  })
+  steps.flat_map(step => step.spans).sum(span => count_per(span, fastener, part))
+}
+
+spec fn count_per(span: Span, fastener: Fastener, part: Part) -> Int {
+  if span is :fasten(_, _, per) and per == part { printed_count(span, fastener) } else { 0 }
 }
 
 // Whatever the step at this position takes from the bag is for some part that's on the bench by

@@ -24,10 +24,21 @@ fn kind_of(letter: Char) -> Kind {
   }
 }
 
+spec fn is_ink(code: Int) -> Bool {
+  0 <= code < 0x110000 and Char.of(u32(code)) is some(letter) and kind_of(letter) == :ink
+}
+
+spec fn ink_of(text: [u8]) -> [Int] { utf8_chars(text).filter(is_ink) }
+
 // The text's ink, with one ordinary space wherever it has spaces of any kind between.
 pub fn tidied(text: Str) -> Text {
+  claim ink_of(result) == ink_of(text)
+  claim every code in utf8_chars(result) { code == 32 or is_ink(code) }
+
   var printed = "", has_gap = false
   for letter in text.chars {
+    invariant ink_of(printed) + ink_of(_rest) == ink_of(text)
+
     match kind_of(letter) {
       :nothing => {}
       :space => has_gap = not printed.is_empty()
