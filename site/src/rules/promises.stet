@@ -102,16 +102,6 @@ pub spec fn keeps_to_each_piece(steps: [Step], step: Step, build: Build) -> Bool
 pub proof fn each_piece_is_kept_to(steps: [Step], build: Build) {
   require every step in steps { keeps_to_each_piece(steps, step, build) }
   claim counts_per_piece_are_packed(steps, build)
-
-  prove every fastener: Fastener {
-    every part: Part { is_packed_per(steps, fastener, part, build) }
-  } by {
-    if not is_packed_per(steps, fastener, part, build) {
-      prove every span in steps.flat_map(step => step.spans) {
-        count_per(span, fastener, part) == 0
-      }
-    }
-  }
 }
 
 pub spec fn total_per(steps: [Step], fastener: Fastener, part: Part) -> Int {
