@@ -38,7 +38,8 @@ task secure_at_first { secure_soon() }
 action secure_soon() {
   queue if running
 
-  _ = await secure()
+  // The writer has been told of a save that failed, and a copy could come back over another tab's.
+  if not @saved.has_failed { _ = await secure() }
 }
 
 // Gives the passages that are saved at this moment, even if this tab has missed another's change,

@@ -106,9 +106,8 @@ test "the writer is warned for as long as the passages can't be put on disk" {
   tab = open_plain()
   tab.set_storage_full(true)
   reword(tab, "square", "Nudge", "Push")
-  wait(1s)
+  expect tab.has_text(css("body"), "save") and issue(tab).contains("couldn't save the passages")
   expect tab.count(css(".alert", showing: "a crash could take back")) == 1
-  expect issue(tab).contains("couldn't save the passages")
   tab.set_storage_full(false)
   reword(tab, "square", "Push", "Tap")
   wait(1s)
@@ -129,4 +128,18 @@ test "two tabs that take turns, and open together after a crash, keep both their
   third = open_plain()
   wait(1s)
   expect [first, third].all(tab => tab.has_text(css("#step-5"), "Push it till"))
+}
+
+test "an edit that couldn't be saved doesn't come back over another tab's" {
+  set_time_limit(3m)
+  (first, second) = (open_plain(), open_plain())
+  first.set_storage_full(true)
+  reword(first, "square", "Nudge", "Push")
+  first.set_storage_full(false)
+  reword(second, "square", "Nudge", "Tap")
+  reword(first, "square", "the frame", "it")
+  wait(2s)
+  second.reload()
+  wait(1s)
+  expect second.has_text(css("#step-5"), "Tap the frame")
 }
