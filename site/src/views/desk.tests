@@ -1,5 +1,5 @@
 import test_tabs { BrowserTab, css, open_tab, wait }
-import ./visits { edit_topic, open_plain }
+import ./visits { edit_topic, open_plain, reword }
 
 with test_tabs
 
@@ -118,6 +118,15 @@ test "each other slip is explained" {
     ("See [figure unpack].", "refers to the figure of “Unpack and count”, which has none."),
   )
   expect problems(with_step_five(text)) == ["“Square and tighten” {complaint}"]
+}
+
+test "the typed counts that README.md gives as limits are printed unchecked" {
+  set_time_limit(2m)
+  tab = open_tab("/")
+  reword(tab, "runners", "back.", "back. Each end × 4 screws. Use 8 [runner] (4 per runner).")
+  expect problems(tab) == [] and tab.is_enabled("Print manual")
+  expect tab.texts(css("#step-10 p"))[0]
+    .ends_with("Each end × 4 screws. Use 8 drawer runners 9 (4 per runner).")
 }
 
 test "paper gets the finished manual alone, and never a draft" {

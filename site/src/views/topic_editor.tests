@@ -2,7 +2,7 @@ import json
 import test_tabs { BrowserTab, css, open_tab, wait }
 import ../rules/library { Library, Topic }
 import ../rules/sample
-import ./visits { answer, edit_topic, open_plain, pick }
+import ./visits { answer, edit_topic, move_up, open_plain, pick }
 
 with test_tabs
 
@@ -92,6 +92,29 @@ test "deleting a topic keeps the order that ran through it, and one Undo puts it
   tab.click("Undo")
   expect tab.has_text(css(".settings"), "Lay the shelf")
   expect json.try_decode<Library>(tab.stored(:local, "library") else "") == moved
+}
+
+test "a step that's deleted and written again goes last, until it's put back" {
+  set_time_limit(3m)
+  tab = open_tab("/")
+  edit_topic(tab, "square")
+  passage = tab.value("Passage 1")
+  tab.click("Delete topic")
+  tab.type("New topic's title", "Square")
+  tab.click("Add topic")
+  tab.type("Passage 1", passage)
+  expect tab.texts(css("#step-17 h4")) == ["17 Square"]
+  expect tab.texts(css("#step-3 p")).last() == "Leave them finger tight until step 17."
+  tab.click("All builds")
+  wait(1s)
+  expect tab.texts(css("#audit")) == ["All 864 builds have a finished manual"]
+
+  edit_topic(tab, "turn-over")
+  pick(tab, "Comes after", "Square")
+  tab.click("All topics")
+  move_up(tab, 21, 15)
+  expect tab.texts(css("#step-5 h4")) == ["5 Square"]
+  expect tab.texts(css("#step-3 p")).last() == "Leave them finger tight until step 5."
 }
 
 test "an edit that can't be saved still shows, and the writer is told" {

@@ -2,6 +2,7 @@ import json
 import test_tabs { BrowserTab, css, open_tab }
 import ../rules/library { Library }
 import ../rules/sample
+import ./visits { move_up }
 
 with test_tabs
 
@@ -9,13 +10,6 @@ fn open_topics() -> BrowserTab {
   tab = open_tab("/?model=WB-MS0-0000")
   tab.click("Passages")
   tab
-}
-
-fn move_up(tab: BrowserTab, row: Int, places: Int) {
-  tab.focus(css(".topics > li:nth-child({row}) > button"))
-  tab.press("space")
-  for _ in 0..places { tab.press("up") }
-  tab.press("space")
 }
 
 test "each topic shows its step in this build, and its tags" {

@@ -15,6 +15,14 @@ pub fn pick(tab: BrowserTab, field: Str, option: Str) {
   tab.press("escape")
 }
 
+// Moves a row of the list of topics, by the keyboard.
+pub fn move_up(tab: BrowserTab, row: Int, places: Int) {
+  tab.focus(css(".topics > li:nth-child({row}) > button"))
+  tab.press("space")
+  for _ in 0..places { tab.press("up") }
+  tab.press("space")
+}
+
 pub fn from_menu(tab: BrowserTab, item: Str) {
   tab.click("File")
   tab.click(item)
