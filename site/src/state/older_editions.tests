@@ -16,6 +16,10 @@ fn old_edition(number: Int, topics: List<Topic>) -> Text {
   "\{\"number\":{number},\"date\":\"2027-01-0{number}\",\"note\":\"\",\"passages\":{passages}}"
 }
 
+fn styled_edition(number: Int, topics: List<Topic>, style: Str) -> Text {
+  old_edition(number, topics).replace(`"note":""`, "\"note\":\"\",\"style\":\"{style}\"")
+}
+
 fn file_of(topics: List<Topic>, editions: [Text]) -> Text {
   passages = json.encode(Library { topics }).strip_suffix("}") else panic("it's JSON")
   passages + `,"editions":[` + editions.join(",") + "]}"
@@ -104,13 +108,56 @@ test "each edition keeps its style in a file, whether that's an old one or a new
   expect [1, 2, 3].map(it => recalled(fresh, it)) == revisions
 }
 
+test "a file with an edition in each style gives each its reprints and its own manuals" {
+  set_time_limit(4m)
+  tab = open_tab("/")
+  open_file(tab, file_of(at_the_rear(), [
+    old_edition(1, sample.topics()),
+    styled_edition(2, sample.topics(), "counts_per_piece"),
+    styled_edition(3, at_the_rear(), "strict"),
+  ]))
+  expect answer(tab).starts_with("Opened 21 topics, and added 3 editions.")
+  tab.click("Editions")
+  expect tab.texts(css("tbody tr"))
+    == ["Edition 3 2027-01-03 648", "Edition 2 2027-01-02 864", "Edition 1 2027-01-01 864"]
+  endings: List<Text> = [
+    "18 M4 × 10 screws H. Their stops go at the back.",
+    "18 M4 × 10 screws H (3 per drawer runner). Their stops go at the back.",
+    "18 M4 × 10 screws H (3 per drawer runner). Their stops go at the rear.",
+  ]
+  for at, ending in endings {
+    tab.visit("/?model=WB-MS3-CLSP&revision={at + 1}")
+    expect tab.texts(css("#step-10 p"))[0].ends_with(ending)
+  }
+
+  tab.visit("/?model=WB-MS3-CLSP&revision=")
+  expect tab.texts(css(".verdict b")) == ["Finished."] and stamp(tab) == "Revision 3, 2027-01-03"
+  tab.visit("/?model=WB-MS0-0000")
+  expect stamp(tab) == "Revision 2, 2027-01-02"
+  tab.visit("/?model=WB-MS0-0000&revision=3")
+  expect tab.texts(css(".verdict b")) == ["Unknown revision."]
+}
+
+test "a file is refused if it goes back to an older style, or lacks edition 1" {
+  set_time_limit(3m)
+  tab = open_tab("/")
+  second = styled_edition(2, at_the_rear(), "counts_per_piece")
+  open_file(tab, file_of(at_the_rear(), [styled_edition(1, sample.topics(), "strict"), second]))
+  expect answer(tab)
+    == "The file's edition 2 is refused, since it prints in an older style than edition 1, so nothing has changed."
+  open_file(tab, file_of(at_the_rear(), [second]))
+  expect answer(tab)
+    == "The file's edition 2 is refused, since it stands where edition 1 should, so nothing has changed."
+  expect stamp(tab) == "Proof, not issued" and tab.has_text(css("#step-10"), "at the back")
+}
+
 // Edition 1 has a page break, and too many bolts for each braked caster.
 fn open_misprinted(is_from_file: Bool) -> BrowserTab {
   topics = reworded([
     ("runners", "Their ", "Their\u{c}"),
     ("casters", "[16 m6-bolt]", "[8 m6-bolt per brake-caster]"),
   ])
-  edition = old_edition(1, topics).replace(`"note":""`, `"note":"","style":"counts_per_piece"`)
+  edition = styled_edition(1, topics, "counts_per_piece")
   tab = open_tab("/")
   if is_from_file {
     open_file(tab, file_of(topics, [edition]))

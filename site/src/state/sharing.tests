@@ -75,6 +75,16 @@ test "a file is refused whole if an edition has drafts, is damaged or can't be s
   expect tab.is_disabled("Undo") and tab.has_text(css("#step-10"), "at the back")
 }
 
+test "a download warns of saved editions that can't be read, and leaves them as they are" {
+  set_time_limit(2m)
+  tab = open_tab("/")
+  tab.store_file("editions", "damaged".bytes)
+  downloaded = Parcel.read(download_from(tab))
+  expect answer(tab) == "The saved editions can't be read, so the file may lack some."
+  expect downloaded.passages.topics.size == 21 and downloaded.editions == []
+  expect tab.stored_file("editions")?.text() == "damaged"
+}
+
 test "a file that's opened while another tab issues takes nothing from that tab" {
   set_time_limit(3m)
   (issuer, opener) = (open_tab("/"), open_tab("/"))

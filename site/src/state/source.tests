@@ -101,6 +101,24 @@ test "passages that an older page saved are opened, and then outlast a crash too
   expect tab.has_text(css("#step-5"), "Tap the frame")
 }
 
+test "a damaged spare copy is passed over, and the next one takes its place" {
+  set_time_limit(3m)
+  tab = open_tab("/")
+  reword(tab, "runners", "at the back", "at the rear")
+  wait(2s)
+  tab.store_file("spare", "damaged".bytes)
+  tab.reload()
+  wait(1s)
+  expect tab.has_text(css("#step-10"), "at the rear") and tab.count(css(".alert, .toast")) == 0
+  on_disk = texts_in(tab)
+  edit_topic(tab, "runners")
+  tab.type("Title", "Runners")
+  wait(2s)
+  crash(tab, on_disk)
+  expect tab.texts(css("#step-10 h4")) == ["10 Runners"]
+  expect tab.has_text(css("#step-10"), "at the rear")
+}
+
 test "the writer is warned for as long as the passages can't be put on disk" {
   set_time_limit(2m)
   tab = open_plain()

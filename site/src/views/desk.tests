@@ -1,5 +1,5 @@
 import test_tabs { BrowserTab, css, open_tab, wait }
-import ./visits { edit_topic, open_plain, reword }
+import ./visits { edit_topic, open_plain, pick, reword }
 
 with test_tabs
 
@@ -118,6 +118,36 @@ test "each other slip is explained" {
     ("See [figure unpack].", "refers to the figure of “Unpack and count”, which has none."),
   )
   expect problems(with_step_five(text)) == ["“Square and tighten” {complaint}"]
+}
+
+type Slip = touching_digit | typed_count | unseen_title | circle
+
+table complaint_about(slip: Slip) -> Str {
+  :touching_digit => "“Fit the runners” has a number that touches a bracket's, so the two would read as one."
+  :typed_count    => "“Fit the runners” says “4 screws”, which can't be checked against the bag. Use brackets, or drop the count."
+  :unseen_title   => "“runners” needs a title in plain words, with no references or counts."
+  :circle         => "“Mount the leg frames” can't come after “Join the frames”, because steps wait for each other in a circle."
+}
+
+test "a slip in a number, a title or the order is a draft's only problem" {
+  set_time_limit(3m)
+  slip = each(Slip.all)
+  tab = open_tab("/")
+  match slip {
+    :touching_digit => reword(tab, "runners", "[3 m4-screw", "1[3 m4-screw")
+    :typed_count => reword(tab, "runners", "back.", "back. Add 4 screws.")
+    :unseen_title => {
+      edit_topic(tab, "runners")
+      tab.type("Title", "\u{200b}")
+    }
+    :circle => {
+      edit_topic(tab, "legs")
+      pick(tab, "Comes after", "Join the frames")
+    }
+  }
+
+  expect problems(tab) == [complaint_about(slip)] and tab.is_disabled("Print manual")
+  expect tab.texts(css(".verdict p")) == ["Draft. 1 problem to mend before printing."]
 }
 
 test "the typed counts that README.md gives as limits are printed unchecked" {

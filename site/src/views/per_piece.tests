@@ -1,5 +1,5 @@
 // The count for each piece, as it's read from the page.
-import test_tabs { BrowserTab, css, open_tab }
+import test_tabs { BrowserTab, css, open_tab, wait }
 import ./visits { edit_topic, reword }
 
 with test_tabs
@@ -102,4 +102,20 @@ test "a count for each piece that's more than the factory packs is marked, and s
     "“Fit the casters” counts M6 × 16 bolts per piece. The manual gives 8 for each braked caster, where the factory packs 4.",
   ]
   expect tab.texts(css("mark")) == ["16 M6 × 16 bolts E (8 per braked caster)"]
+}
+
+test "a count for each piece may be split, and another count may take the rest" {
+  set_time_limit(3m)
+  tab = open_tab("/")
+  split = "[1 m4-screw per runner] and then [2 m4-screw per runner]"
+  reword(tab, "runners", "[3 m4-screw per runner]", split)
+  expect tab.is_enabled("Print manual")
+  expect words(tab, 10).contains(
+    "6 M4 × 10 screws H (1 per drawer runner) and then 12 M4 × 10 screws H (2 per drawer runner)"
+  )
+  reword(tab, "runners", split, "[2 m4-screw per runner] and [6 m4-screw]")
+  expect tab.is_enabled("Print manual")
+  tab.click("All builds")
+  wait(1s)
+  expect tab.texts(css("#audit")) == ["432 of 864 builds can't be printed"]
 }
