@@ -1,10 +1,10 @@
 // The passages and editions that several tests use.
 import time { Date }
-import ../rules/draft { Style, current_style }
 import ../rules/helpers { reworded }
 import ../rules/library { Library, Passage, Topic }
 import ../rules/options { Build }
 import ../rules/sample
+import ../rules/style { Style, current_style }
 import ./history { History }
 import ./review { Manuscript }
 

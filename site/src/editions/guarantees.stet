@@ -4,6 +4,7 @@ import ../rules/draft { Draft }
 import ../rules/options { Build }
 import ../rules/promises
 import ../rules/steps
+import ../rules/style { Matching }
 import ./history { History, Issued }
 import ./paper { Paper }
 import ./review { Manuscript }
@@ -14,7 +15,7 @@ pub fn draft_of(manuscript: Manuscript, build: Build) -> Draft? {
   Draft.compose(steps.parse_library(manuscript.passages, style: style), build, style: style)
 }
 
-pub fn paper_of(draft: Draft, is_strict: Bool) -> Paper? { Paper.of(draft, is_strict: is_strict) }
+pub fn paper_of(draft: Draft, matching: Matching) -> Paper? { Paper.of(draft, matching: matching) }
 
 pub fn code_of(build: Build) -> Text? { build.code() }
 
@@ -33,7 +34,7 @@ pub spec fn is_finished(manuscript: Manuscript, build: Build) -> Bool {
 
 // Two manuals are compared as the later one's style compares them.
 pub spec fn is_same_on_paper(now: Draft, before: Draft) -> Bool {
-  paper_of(now, now.style.is_strict()) == paper_of(before, now.style.is_strict())
+  paper_of(now, now.style.matching) == paper_of(before, now.style.matching)
 }
 
 pub spec fn is_same(now: Manuscript, before: Manuscript, build: Build) -> Bool {
@@ -100,9 +101,7 @@ pub proof fn one_revision_is_one_manual(issued: [Issued], build: Build, first: I
 
   // This is the edition that the revision is printed from.
   claim if is_listed(build, issued[first].revised) { are_alike }
-  claim if issued[first].edition.style.is_strict() == issued[last].edition.style.is_strict() {
-    are_alike
-  }
+  claim if issued[first].edition.style.matching == issued[last].edition.style.matching { are_alike }
 
   prove every at in first + 1..=last { not is_listed(build, issued[at].revised) } by {
     revisions_never_fall(issued, build, first + 1, at)

@@ -1,10 +1,11 @@
 // The editions that have been issued, and the revisions of each model's manual that they make.
 import json { Json }
 import time { Date }
-import ../rules/draft { Draft, Style, current_style }
+import ../rules/draft { Draft }
 import ../rules/library { Library }
 import ../rules/options { Build }
 import ../rules/steps
+import ../rules/style { Style, current_style }
 import ./guarantees
 import ./paper { Paper }
 import ./review { Manuscript, Standing }
@@ -147,7 +148,7 @@ fn History.merge(edit self, editions: [Edition]) {
     }
 
     if at >= @issued.size {
-      if @issued.last() is some(latest) and Int(edition.style) < Int(latest.edition.style) {
+      if @issued.last() is some(latest) and edition.style.is_older_than(latest.edition.style) {
         fail Refusal { edition: edition.number, reason: :older_style }
       }
 
@@ -232,7 +233,7 @@ pub fn History.manual_before(self, edition: Int, now: Draft) -> Draft {
     else return Draft { build: now.build, steps: [] }
   (nearest, printed) = (@manual(edition - 1, now.build), @manual(revision.edition, now.build))
   is_alike = Paper.of(nearest) == Paper.of(printed)
-  if is_alike or not now.style.is_strict() { nearest } else { printed }
+  if is_alike or now.style.matching == :loose { nearest } else { printed }
 }
 
 // How each build's manual in the edition with this number stands to the one before.

@@ -7,6 +7,7 @@ import ../rules/fasteners { Fastener }
 import ../rules/notation { Mistake }
 import ../rules/parts { Part }
 import ../rules/steps { Span }
+import ../rules/style { Matching }
 
 pub type Piece =
   | words(Text)
@@ -20,15 +21,15 @@ pub data Figure { number: Int, fitted: List<Part>, loose: List<Part>, is_upside_
 pub data PrintedStep { number: Int, title: Text, paragraphs: List<List<Piece>>, figure: Figure? }
 pub data Paper { steps: List<PrintedStep> }
 
-// `is_strict` goes by the style of the later of the two manuals that are being compared.
-pub fn Paper.of(draft: Draft, is_strict: Bool = true) -> Paper {
+// `matching` goes by the style of the later of the two manuals that are being compared.
+pub fn Paper.of(draft: Draft, matching: Matching = :exact) -> Paper {
   callouts = Callouts(draft)
   Paper {
     steps: List.filled_by(draft.steps.size, at => PrintedStep {
       number: at + 1,
-      title: spaced(draft.steps[at].title, true, true, is_strict),
+      title: spaced(draft.steps[at].title, true, true, matching),
       paragraphs: draft.steps[at].paragraphs()
-        .map(spans => pieces(with_notes(spans, draft), callouts, is_strict)),
+        .map(spans => pieces(with_notes(spans, draft), callouts, matching)),
       figure: figure(draft, at),
     }),
   }
@@ -64,12 +65,12 @@ fn with_notes(spans: [Span], draft: Draft) -> List<Span> {
 }
 
 // A paragraph's first span only marks its beginning.
-fn pieces(spans: [Span], callouts: Callouts, is_strict: Bool) -> List<Piece> {
+fn pieces(spans: [Span], callouts: Callouts, matching: Matching) -> List<Piece> {
   var found = List<Piece>()
   for at, span in spans {
     piece: Piece = match span {
       :paragraph => continue
-      :words(text) => :words(spaced(text, at == 1, at == spans.size - 1, is_strict))
+      :words(text) => :words(spaced(text, at == 1, at == spans.size - 1, matching))
       :fit(part) => :part(part, true, callouts.number(part))
       :part(part) => :part(part, false, callouts.number(part))
       :fasten(fastener, count, _) => :fasteners(fastener, count, callouts.letter(fastener))
@@ -86,8 +87,8 @@ fn pieces(spans: [Span], callouts: Callouts, is_strict: Bool) -> List<Piece> {
 
 // A browser prints a run of spaces, tabs and line breaks as one space, and none at either end of a
 // line. Any other character may show, as a box or in where a line breaks.
-fn spaced(text: Str, starts_line: Bool, ends_line: Bool, is_strict: Bool) -> Text {
-  if not is_strict { return loosely_spaced(text, starts_line, ends_line) }
+fn spaced(text: Str, starts_line: Bool, ends_line: Bool, matching: Matching) -> Text {
+  if matching == :loose { return loosely_spaced(text, starts_line, ends_line) }
   var printed = text.replace("\t", " ").replace("\n", " ").replace("\r", " ")
   while printed.contains("  ") { printed = printed.replace("  ", " ") }
   if starts_line and printed.starts_with(" ") { printed = "{printed[1..]}" }

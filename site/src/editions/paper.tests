@@ -78,9 +78,9 @@ test "a word, a mark, a gap or a reference that prints otherwise is a difference
   expect not is_as_the_sample(reworded([rewording]))
 }
 
-fn older_paper(topics: List<Topic>, is_strict: Bool) -> Paper {
+fn older_paper(topics: List<Topic>, matching: Matching) -> Paper {
   parsed = steps.parse_library(Library { topics }, style: :counts_per_piece)
-  Paper.of(Draft.compose(parsed, Build.showroom(), style: :counts_per_piece), is_strict: is_strict)
+  Paper.of(Draft.compose(parsed, Build.showroom(), style: :counts_per_piece), matching: matching)
 }
 
 test "a manual that was printed as it was typed differs from a new one by all but plain spacing" {
@@ -97,13 +97,13 @@ test "a manual that was printed as it was typed differs from a new one by all bu
     reworded([("runners", "back.", "back.{added}")]),
     with_runners(it => Topic { ..it, title: "{added}{it.title}" }),
   )
-  expect (older_paper(topics, true) == paper_of(topics)) == is_same
+  expect (older_paper(topics, :exact) == paper_of(topics)) == is_same
 }
 
 test "between two older manuals, only a gap that's widened with no-break spaces counts" {
   (gap, is_same) = each(("\u{c}", true), ("\u{a0}", true), ("\u{a0}\u{a0}", false))
-  paper = older_paper(reworded([("runners", "Their ", "Their{gap}")]), false)
-  expect (paper == older_paper(sample.topics(), false)) == is_same
+  paper = older_paper(reworded([("runners", "Their ", "Their{gap}")]), :loose)
+  expect (paper == older_paper(sample.topics(), :loose)) == is_same
 }
 
 test "a count for each piece is the same as its words typed, whatever follows it" {

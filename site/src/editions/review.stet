@@ -1,9 +1,10 @@
 // Sets every build's manual from some passages beside its latest revision.
-import ../rules/draft { Draft, Style }
+import ../rules/draft { Draft }
 import ../rules/library { Library }
 import ../rules/options { Build }
 import ../rules/proofreading
 import ../rules/steps { ParsedTopic }
+import ../rules/style { Style }
 import ./guarantees
 import ./history { Issued }
 import ./paper { Paper }
@@ -15,8 +16,8 @@ pub data Manuscript { passages: Library, style: Style }
 pub fn prints_the_same(now: Draft, before: Draft) -> Bool {
   claim result == guarantees.is_same_on_paper(now, before)
 
-  is_strict = now.style.is_strict()
-  now == before or Paper.of(now, is_strict: is_strict) == Paper.of(before, is_strict: is_strict)
+  matching = now.style.matching
+  now == before or Paper.of(now, matching: matching) == Paper.of(before, matching: matching)
 }
 
 // A draft has no manual to print, so it's never the same as an issued one.

@@ -52,8 +52,8 @@ type Pairing { before: Paper, now: Paper, partners: List<Int?>, callouts: Callou
 type Likeness = same_print | same_topic | same_title
 
 fn Pairing.new(before: Draft, now: Draft) -> Pairing {
-  old_paper = Paper.of(before, is_strict: now.style.is_strict())
-  new_paper = Paper.of(now, is_strict: now.style.is_strict())
+  old_paper = Paper.of(before, matching: now.style.matching)
+  new_paper = Paper.of(now, matching: now.style.matching)
   var partners = List<Int?>.filled(now.steps.size, none)
   for likeness in Likeness.all {
     for at, step in new_paper.steps {

@@ -9,15 +9,7 @@ import ./parts { Part }
 import ./precedence
 import ./promises
 import ./steps { ParsedTopic, Span, Step }
-
-// The ways that passages have been printed and proofread, oldest first. Issued manuals go on using
-// theirs, so to do either in another way, add a style.
-pub type Style = totals_only | counts_per_piece | strict
-
-pub const current_style = Style.strict
-
-// A strict style prints nothing that can't be seen, and checks the counts for each piece.
-pub fn Style.is_strict(self) -> Bool { self is not :totals_only | :counts_per_piece }
+import ./style { Style, current_style }
 
 // A step's number is its position, counted from 1.
 pub data Draft { build: Build, steps: List<Step>, style: Style = current_style }
@@ -155,7 +147,7 @@ pub fn Draft.fitted_in(self, part: Part) -> Int? {
 pub fn Draft.per_piece_note(self, span: Span) -> Text {
   :fasten(_, total, some(part)) = span else return ""
   pieces = part.quantity(@build)
-  if pieces < 2 or @style == :totals_only { return "" }
+  if pieces < 2 or not @style.prints_per_piece { return "" }
   " ({total / pieces} per {part.one})"
 }
 

@@ -1,12 +1,12 @@
 // What it means for a step to say just what its writer wrote. This is stated apart from the code
 // that makes steps, so that one slip can't change both.
-import ./draft { Style }
 import ./library { Passage, Topic }
 import ./notation { Token }
 import ./options { Build }
 import ./precedence
 import ./spacing
 import ./steps { ParsedPassage, ParsedTopic, Span, Step }
+import ./style { Style }
 
 // The older styles print a topic as it was typed. Later ones change nothing but its spacing.
 pub spec fn is_printed_from(topic: Topic, written: Topic, style: Style) -> Bool {

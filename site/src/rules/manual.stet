@@ -11,7 +11,7 @@ pub type Manual { pub readonly pages: Draft }
   claim every step in @pages.steps { promises.references_are_present(@pages.steps, step) }
   claim promises.empties_the_bag(@pages.steps, @pages.build)
   claim every step in @pages.steps { promises.takes_its_own_fasteners(step, @pages.build) }
-  claim if @pages.style.is_strict() {
+  claim if @pages.style is not :totals_only | :counts_per_piece {
     promises.counts_per_piece_are_packed(@pages.steps, @pages.build)
   }
   // Nobody is told to drive in a screw that has nowhere to go yet.
@@ -43,7 +43,7 @@ pub fn finish(draft: Draft) -> Manual? {
     promises.own_fasteners_have_places(draft.steps, at, draft.build)
   }
 
-  if draft.style.is_strict() {
+  if draft.style.has_piece_limits {
     proof promises.each_piece_is_kept_to(draft.steps, draft.build)
   }
 

@@ -1,6 +1,6 @@
 // What the count for each piece promises its reader. This is stated apart from the code that words
 // it, so that one slip can't change both.
-import ./draft { Draft, Style }
+import ./draft { Draft }
 import ./fasteners { Fastener }
 import ./fidelity
 import ./manual { Manual }
@@ -8,6 +8,7 @@ import ./notation { Token }
 import ./options { Build }
 import ./promises
 import ./steps { ParsedTopic, Span, Step }
+import ./style { Style }
 
 // It's the writer's own count, and is there just where the build has two or more pieces.
 pub proof fn is_the_writers_count(made: Draft, token: Token) {

@@ -1,11 +1,11 @@
 // What a finished manual promises its reader. These are stated apart from the proofreader that
 // enforces them, so that one slip can't change both.
-import ./draft { Style }
 import ./fasteners { Fastener }
 import ./notation { Target }
 import ./options { Build }
 import ./parts { Part }
 import ./steps { Span, Step }
+import ./style { Style }
 
 // Each reference in the step has a number, which is that of the step or figure that it names.
 pub spec fn references_are_present(steps: [Step], step: Step) -> Bool {
@@ -208,7 +208,7 @@ pub spec fn is_sound_step(steps: [Step], at: Int, build: Build, style: Style) ->
     and has_no_blank_figure(steps, at)
     and keeps_numbers_apart(steps[at])
     and takes_its_own_fasteners(steps[at], build)
-    and (not style.is_strict() or keeps_to_each_piece(steps, steps[at], build))
+    and (style is :totals_only | :counts_per_piece or keeps_to_each_piece(steps, steps[at], build))
     and fits_before_use(steps, at)
     and fits_loose_parts(steps, at, build)
     and keeps_its_turn(steps, at)

@@ -159,7 +159,8 @@ pub fn span_fault(draft: Draft, at: Size, span: Span) -> Fault? {
       Fault.fitted_twice(part)
     :part(part) | :fasten(_, _, some(part)) if not draft.steps[..at + 1].any(it => it.fits(part)) =>
       Fault.used_too_soon(part)
-    :fasten(fastener, _, some(part)) if draft.style.is_strict() => excess_per(draft, fastener, part)
+    :fasten(fastener, _, some(part)) if draft.style.has_piece_limits =>
+      excess_per(draft, fastener, part)
     else => none
   }
 }

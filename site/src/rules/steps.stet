@@ -1,5 +1,4 @@
 // Chooses the topics and passages for one build, and makes a step of each topic.
-import ./draft { Style, current_style }
 import ./fasteners { Fastener }
 import ./fidelity
 import ./library { Library, Passage, Picture, Topic }
@@ -8,6 +7,7 @@ import ./options { Build }
 import ./parts { Part }
 import ./precedence
 import ./promises
+import ./style { Style, current_style }
 
 // A piece of a step's text, just as it's printed.
 pub type Span =
@@ -92,7 +92,11 @@ pub type ParsedTopic { pub readonly topic: Topic, pub readonly passages: List<Pa
 pub fn ParsedTopic.new(written: Topic, style: Style = current_style) -> ParsedTopic {
   claim fidelity.is_printed_from(result.topic, written, style)
 
-  topic = if style.is_strict() { written.tidied() } else { written }
+  topic = match style.spacing {
+    :as_typed => written
+    :tidied => written.tidied()
+  }
+
   passages = topic.passages.map(passage => ParsedPassage {
     passage,
     phrases: notation.phrases_of(passage.text),

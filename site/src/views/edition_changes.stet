@@ -2,8 +2,9 @@
 import worker
 import ../editions/review { Manuscript, Standing }
 import ../editions/step_changes
-import ../rules/draft { Draft, current_style }
+import ../rules/draft { Draft }
 import ../rules/options { Build }
+import ../rules/style { current_style }
 import ../state/archive
 import ../state/model
 import ../state/source
