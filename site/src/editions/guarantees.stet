@@ -3,7 +3,7 @@
 import ../rules/draft { Draft }
 import ../rules/options { Build }
 import ../rules/promises
-import ../rules/steps
+import ../rules/steps { ParsedLibrary }
 import ../rules/style { Matching }
 import ./history { History, Issued }
 import ./paper { Paper }
@@ -11,8 +11,7 @@ import ./review { Manuscript }
 
 // To a proof, these three are none for a call that doesn't return.
 pub fn draft_of(manuscript: Manuscript, build: Build) -> Draft? {
-  style = manuscript.style
-  Draft.compose(steps.parse_library(manuscript.passages, style: style), build, style: style)
+  Draft.compose(ParsedLibrary(manuscript.passages, manuscript.style), build)
 }
 
 pub fn paper_of(draft: Draft, matching: Matching) -> Paper? { Paper.of(draft, matching: matching) }

@@ -4,8 +4,7 @@ import time { Date }
 import ../rules/draft { Draft }
 import ../rules/library { Library }
 import ../rules/options { Build }
-import ../rules/steps
-import ../rules/style { Style, current_style }
+import ../rules/style { Style }
 import ./guarantees
 import ./paper { Paper }
 import ./review { Manuscript, Standing }
@@ -177,8 +176,7 @@ pub fn History.after(self, addition: Addition) -> (History, Refusal?) {
 
   var longer = copy self
   match addition {
-    :issue(date, note, passages) =>
-      longer.issue(date, note, Manuscript { passages, style: current_style })
+    :issue(date, note, passages) => longer.issue(date, note, Manuscript.working(passages))
     :merge(editions) => longer.merge(editions)
   } catch refusal {
     return (self, refusal)
@@ -218,19 +216,14 @@ pub fn History.revisions(self, build: Build) -> List<Revision> {
 pub fn History.manual(self, edition: Int, build: Build) -> Draft {
   require 1 <= edition <= @issued.size
 
-  issued = @issued[edition - 1].edition
-  Draft.compose(
-    steps.parse_library(issued.passages, style: issued.style),
-    build,
-    style: issued.style,
-  )
+  Draft.compose(@issued[edition - 1].edition.manuscript().parsed(), build)
 }
 
 // What a manual's steps are named against, in the edition with this number. That's the edition
 // before, whose topics' names are the nearest, unless it prints otherwise than its revision does.
 pub fn History.manual_before(self, edition: Int, now: Draft) -> Draft {
   revision = @revisions(now.build).last_where(it => it.edition < edition)
-    else return Draft { build: now.build, steps: [] }
+    else return Draft { build: now.build, steps: [], style: now.style }
   (nearest, printed) = (@manual(edition - 1, now.build), @manual(revision.edition, now.build))
   is_alike = Paper.of(nearest) == Paper.of(printed)
   if is_alike or now.style.matching == :loose { nearest } else { printed }

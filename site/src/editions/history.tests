@@ -7,7 +7,7 @@ import ../rules/sample
 import ./cases { at_the_rear, build_of, history_of, march, miscounted, with_oiled_legs }
 
 fn History.try_issuing(edit self, topics: List<Topic>) {
-  @issue(march(9), "", Manuscript { passages: Library { topics }, style: current_style })
+  @issue(march(9), "", Manuscript.working(Library { topics }))
 }
 
 test "every model is revision 1 in edition 1, and the same passages can't be issued again" {

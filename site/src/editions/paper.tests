@@ -1,9 +1,7 @@
 import ../rules/helpers { draft_of, redrawn, reworded }
 import ../rules/library { Library, Passage, Topic }
 import ../rules/proofreading
-import ../rules/options { Build }
 import ../rules/sample
-import ../rules/steps
 
 fn paper_of(topics: [Topic]) -> Paper {
   draft = draft_of(topics)
@@ -79,8 +77,7 @@ test "a word, a mark, a gap or a reference that prints otherwise is a difference
 }
 
 fn older_paper(topics: List<Topic>, matching: Matching) -> Paper {
-  parsed = steps.parse_library(Library { topics }, style: :counts_per_piece)
-  Paper.of(Draft.compose(parsed, Build.showroom(), style: :counts_per_piece), matching: matching)
+  Paper.of(draft_of(topics, style: :counts_per_piece), matching: matching)
 }
 
 test "a manual that was printed as it was typed differs from a new one by all but plain spacing" {

@@ -3,14 +3,21 @@ import ../rules/draft { Draft }
 import ../rules/library { Library }
 import ../rules/options { Build }
 import ../rules/proofreading
-import ../rules/steps { ParsedTopic }
-import ../rules/style { Style }
+import ../rules/steps { ParsedLibrary }
+import ../rules/style { Style, current_style }
 import ./guarantees
 import ./history { Issued }
 import ./paper { Paper }
 
 // All that an edition's manuals are made from.
 pub data Manuscript { passages: Library, style: Style }
+
+// The working passages, as they would be issued now.
+pub fn Manuscript.working(passages: Library) -> Manuscript {
+  Manuscript { passages, style: current_style }
+}
+
+pub fn Manuscript.parsed(self) -> ParsedLibrary { ParsedLibrary(@passages, @style) }
 
 // The two are of one build. Most edits leave most drafts alone, and those need no papers.
 pub fn prints_the_same(now: Draft, before: Draft) -> Bool {
@@ -23,21 +30,11 @@ pub fn prints_the_same(now: Draft, before: Draft) -> Bool {
 // A draft has no manual to print, so it's never the same as an issued one.
 pub type Standing = same | differs | draft
 
-// A manuscript that's parsed once for all the builds.
-type Parsed { topics: List<ParsedTopic>, style: Style }
-
-fn Parsed.of(manuscript: Manuscript) -> Parsed {
-  style = manuscript.style
-  Parsed { topics: steps.parse_library(manuscript.passages, style: style), style }
-}
-
-fn Parsed.draft(self, build: Build) -> Draft { Draft.compose(@topics, build, style: @style) }
-
 // `before` is none if the build has no revision.
-fn standing(build: Build, now: Parsed, before: Parsed?) -> Standing {
-  made = now.draft(build)
+fn standing(build: Build, now: ParsedLibrary, before: ParsedLibrary?) -> Standing {
+  made = Draft.compose(now, build)
   if not proofreading.problems(made).is_empty() { return :draft }
-  earlier = (before else return :differs).draft(build)
+  earlier = Draft.compose(before else return :differs, build)
   if prints_the_same(made, earlier) { :same } else { :differs }
 }
 
@@ -55,12 +52,12 @@ pub fn of_all_builds(now: Manuscript, before: [Issued]) -> List<(Build, Standing
     }
   }
 
-  parsed = Parsed.of(now)
+  parsed = now.parsed()
 
   // Of many editions, few still have a latest revision, and only those are parsed.
   needed = Set.of(options.all_builds().filter_map(build => last_revising(before, build)))
   earlier = List.filled_by(before.size, at => if needed.has(at) {
-    some(Parsed.of(before[at].edition.manuscript()))
+    some(before[at].edition.manuscript().parsed())
   } else {
     none
   })

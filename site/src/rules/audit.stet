@@ -4,7 +4,7 @@ import ./library { Library }
 import ./options { Build, Choice }
 import ./promises
 import ./proofreading
-import ./steps { ParsedTopic }
+import ./steps { ParsedLibrary }
 import ./wording
 
 pub data Outcome { build: Build, steps: Size, is_finished: Bool }
@@ -15,10 +15,10 @@ pub data Finding { message: Text, topic: Text?, builds: List<Build> }
 
 pub data Audit { outcomes: List<Outcome> = [], findings: Map<(Text?, Text), Finding> = Map() }
 
-pub fn Audit.check(edit self, build: Build, topics: [ParsedTopic], library: Library) {
+pub fn Audit.check(edit self, build: Build, parsed: ParsedLibrary, library: Library) {
   // The map of all builds judges a build by the same rules as the manual beside it.
   claim @outcomes.size == old @outcomes.size + 1 and (old @outcomes).is_prefix_of(@outcomes)
-  claim if Draft.compose(topics, build) returns made {
+  claim if Draft.compose(parsed, build) returns made {
     @outcomes.last() is some(outcome)
       and outcome.build == build
       and if promises.has_distinct_names(made.steps) {
@@ -26,7 +26,7 @@ pub fn Audit.check(edit self, build: Build, topics: [ParsedTopic], library: Libr
       }
   }
 
-  draft = Draft.compose(topics, build)
+  draft = Draft.compose(parsed, build)
   problems = proofreading.problems(draft)
   @outcomes.push(Outcome { build, steps: draft.steps.size, is_finished: problems.is_empty() })
   for problem in problems {

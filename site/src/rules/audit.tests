@@ -1,13 +1,13 @@
-import ./helpers { topic }
+import ./helpers { parsed_of, topic }
 import ./library { Change, Topic }
 import ./sample
 import ./slips { Slip }
 
 fn audit_after(change: Change) -> Audit {
   changed = Library { topics: sample.topics() }.after(change)
-  topics = changed.topics.map(it => ParsedTopic(it))
+  parsed = parsed_of(changed.topics)
   var audit = Audit {}
-  for build in options.all_builds() { audit.check(build, topics, changed) }
+  for build in options.all_builds() { audit.check(build, parsed, changed) }
   audit
 }
 
@@ -73,12 +73,12 @@ test "a finding names a topic and a build just when that topic has a problem the
     }),
   }
 
-  topics = steps.parse_library(drawn)
+  parsed = parsed_of(drawn.topics)
   builds = Choice.all.map(choice => Build.showroom().choosing(choice))
   var audit = Audit {}
-  for build in builds { audit.check(build, topics, drawn) }
+  for build in builds { audit.check(build, parsed, drawn) }
   for build in builds {
-    problems = proofreading.problems(Draft.compose(topics, build))
+    problems = proofreading.problems(Draft.compose(parsed, build))
     for it in drawn.topics {
       expect audit.findings.any((_, found) => found.topic == it.name and found.builds.has(build))
         == problems.any(problem => problem.topic == it.name)

@@ -8,15 +8,16 @@ import ./ordering
 import ./parts { Part }
 import ./precedence
 import ./promises
-import ./steps { ParsedTopic, Span, Step }
-import ./style { Style, current_style }
+import ./steps { ParsedLibrary, ParsedTopic, Span, Step }
+import ./style { Style }
 
 // A step's number is its position, counted from 1.
-pub data Draft { build: Build, steps: List<Step>, style: Style = current_style }
+pub data Draft { build: Build, steps: List<Step>, style: Style }
 
-pub fn Draft.compose(topics: [ParsedTopic], build: Build, style: Style = current_style) -> Draft {
+pub fn Draft.compose(parsed: ParsedLibrary, build: Build) -> Draft {
+  spec topics = parsed.topics
   spec listed = fidelity.chosen_names(topics, build)
-  claim result.build == build and result.style == style
+  claim result.build == build and result.style == parsed.style
 
   // Each of the build's topics makes one step, which says just what was written.
   claim is_permutation(result.steps.map(step => step.topic), listed)
@@ -35,8 +36,8 @@ pub fn Draft.compose(topics: [ParsedTopic], build: Build, style: Style = current
       and every step in result.steps { promises.references_are_numbered(result.steps, step) }
   }
 
-  written = steps_for(topics, build)
-  ordered = Draft { build, steps: ordering.in_order(written), style }
+  written = steps_for(parsed.topics, build)
+  ordered = Draft { build, steps: ordering.in_order(written), style: parsed.style }
   draft = ordered.with_numbers()
 
   proof permutation_map(ordered.steps, written, step => step.topic)

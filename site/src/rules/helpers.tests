@@ -1,15 +1,24 @@
 import ./draft { Draft }
-import ./library { Passage, Picture, Topic }
+import ./library { Library, Passage, Picture, Topic }
 import ./options { Build, Choice }
 import ./sample
-import ./steps { ParsedTopic }
+import ./steps { ParsedLibrary }
+import ./style { Style, current_style }
 
 pub fn topic(name: Str, text: Str, tags: List<Choice> = [], picture: Picture = :upright) -> Topic {
   Topic { name, title: name, tags, picture, passages: [Passage { text }] }
 }
 
-pub fn draft_of(topics: [Topic], build: Build = Build.showroom()) -> Draft {
-  Draft.compose(topics.map(it => ParsedTopic(it)), build)
+pub fn parsed_of(topics: [Topic], style: Style = current_style) -> ParsedLibrary {
+  ParsedLibrary(Library { topics }, style)
+}
+
+pub fn draft_of(
+  topics: [Topic],
+  build: Build = Build.showroom(),
+  style: Style = current_style,
+) -> Draft {
+  Draft.compose(parsed_of(topics, style: style), build)
 }
 
 // The sample's topics, with each (topic, words, other words) put into that topic's passages.

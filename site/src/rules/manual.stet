@@ -4,7 +4,7 @@ import ./options { Build }
 import ./precedence
 import ./promises
 import ./proofreading
-import ./steps { ParsedTopic }
+import ./steps { ParsedLibrary }
 
 // `finish` is the only way to get one of these.
 pub type Manual { pub readonly pages: Draft }
@@ -52,9 +52,11 @@ pub fn finish(draft: Draft) -> Manual? {
 
 // Nobody is told to do a step ahead of one that its writer said it comes after, however many of the
 // topics between them the build lacks.
-pub proof fn keeps_the_writers_order(topics: [ParsedTopic], build: Build, run: Int) {
-  require topics.all_distinct(it => it.topic.name)
-  claim if Draft.compose(topics, build) returns made {
+pub proof fn keeps_the_writers_order(parsed: ParsedLibrary, build: Build, run: Int) {
+  require parsed.topics.all_distinct(it => it.topic.name)
+
+  spec topics = parsed.topics
+  claim if Draft.compose(parsed, build) returns made {
     if promises.is_sound(made.steps, build, made.style) {
       every at in 0..made.steps.size {
         precedence.is_behind_all(made.steps, at, topics, build, run)
@@ -62,7 +64,7 @@ pub proof fn keeps_the_writers_order(topics: [ParsedTopic], build: Build, run: I
     }
   }
 
-  made = Draft.compose(topics, build)
+  made = Draft.compose(parsed, build)
   prove every at in 0..made.steps.size {
     if promises.keeps_its_turn(made.steps, at) {
       precedence.is_behind_all(made.steps, at, topics, build, run)

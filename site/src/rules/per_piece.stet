@@ -7,8 +7,7 @@ import ./manual { Manual }
 import ./notation { Token }
 import ./options { Build }
 import ./promises
-import ./steps { ParsedTopic, Span, Step }
-import ./style { Style }
+import ./steps { ParsedLibrary, ParsedTopic, Span, Step }
 
 // It's the writer's own count, and is there just where the build has two or more pieces.
 pub proof fn is_the_writers_count(made: Draft, token: Token) {
@@ -52,8 +51,8 @@ proof fn totals_are_multiples(
 }
 
 // Nobody who puts that many in each piece runs short of the total beside it, or has any over.
-pub proof fn makes_the_total(topics: [ParsedTopic], build: Build, style: Style) {
-  claim if Draft.compose(topics, build, style: style) returns made {
+pub proof fn makes_the_total(parsed: ParsedLibrary, build: Build) {
+  claim if Draft.compose(parsed, build) returns made {
     every step in made.steps {
       every span in step.spans {
         if made.per_piece_note(span) returns note { note == "" or adds_up(note, span, build) }
@@ -61,7 +60,7 @@ pub proof fn makes_the_total(topics: [ParsedTopic], build: Build, style: Style) 
     }
   }
 
-  made = Draft.compose(topics, build, style: style)
+  (made, topics) = (Draft.compose(parsed, build), parsed.topics)
   prove every step in made.steps {
     every source in topics {
       if fidelity.is_made_from(step, source, topics, build) {
@@ -94,13 +93,14 @@ pub proof fn is_no_more_than_is_packed(finished: Manual, step: Step, span: Span)
 
 // The steps take just what they do where only the totals are printed.
 pub proof fn takes_nothing_more(
-  topics: [ParsedTopic],
+  parsed: ParsedLibrary,
+  with_totals: ParsedLibrary,
   build: Build,
-  style: Style,
   fastener: Fastener,
 ) {
-  claim if Draft.compose(topics, build, style: style) returns noted {
-    if Draft.compose(topics, build, style: :totals_only) returns plain {
+  require identical(with_totals.topics, parsed.topics) and with_totals.style == :totals_only
+  claim if Draft.compose(parsed, build) returns noted {
+    if Draft.compose(with_totals, build) returns plain {
       noted.steps == plain.steps and noted.fastens(fastener) == plain.fastens(fastener)
     }
   }

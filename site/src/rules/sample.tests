@@ -1,15 +1,14 @@
 import ./draft { Draft }
-import ./helpers { draft_of, reworded }
+import ./helpers { draft_of, parsed_of, reworded }
 import ./library { Library, Topic }
 import ./options { Build }
 import ./proofreading { Problem }
 import ./slips { Slip }
-import ./steps { ParsedTopic }
 import ./wording
 
 test "every build gets a finished manual" {
   set_time_limit(120s)
-  parsed = topics().map(topic => ParsedTopic(topic))
+  parsed = parsed_of(topics())
   for build in options.all_builds() {
     expect proofreading.problems(Draft.compose(parsed, build)) == []
   }
@@ -93,7 +92,7 @@ test "a part can be fitted in one step, and screwed down in a later one that nam
   finish = helpers.topic("finish", "Fix the [shelf] with [4 wood-screw].", tags: [:shelf])
   split = [finish] + reworded([("shelf", "[6 wood-screw]", "[2 wood-screw]")])
   expect draft_of(split).number_of(:step("finish")) == 9 and draft_of(split).steps.size == 18
-  parsed = split.map(topic => ParsedTopic(topic))
+  parsed = parsed_of(split)
   for build in options.all_builds() {
     expect proofreading.problems(Draft.compose(parsed, build)) == []
   }
@@ -121,15 +120,15 @@ test "a topic that comes after the casters takes their place in a build with non
 
 test "every build's steps are in the order of the list" {
   set_time_limit(120s)
-  parsed = topics().map(topic => ParsedTopic(topic))
+  parsed = parsed_of(topics())
   for build in options.all_builds() {
     names = Draft.compose(parsed, build).steps.map(step => step.topic)
-    expect names == parsed.map(it => it.topic.name).filter(name => names.has(name))
+    expect names == parsed.topics.map(it => it.topic.name).filter(name => names.has(name))
   }
 }
 
 fn drafts(topics: List<Topic>) -> Int {
-  parsed = topics.map(topic => ParsedTopic(topic))
+  parsed = parsed_of(topics)
   options.all_builds()
     .count(build => not proofreading.problems(Draft.compose(parsed, build)).is_empty())
 }

@@ -7,7 +7,7 @@ import ./options { Build }
 import ./parts { Part }
 import ./precedence
 import ./promises
-import ./style { Style, current_style }
+import ./style { Style }
 
 // A piece of a step's text, just as it's printed.
 pub type Span =
@@ -84,12 +84,11 @@ pub fn Step.fastens_per(self, fastener: Fastener, part: Part) -> Int {
 pub type ParsedPassage { pub readonly passage: Passage, pub readonly phrases: List<Phrase> }
   claim notation.spelling(@phrases) == @passage.text
 
-// A topic as it prints, with the phrases of each passage, so that it's parsed once for any number
-// of builds.
+// A topic as it prints, with the phrases of each passage.
 pub type ParsedTopic { pub readonly topic: Topic, pub readonly passages: List<ParsedPassage> }
   claim @passages.map(it => it.passage) == @topic.passages
 
-pub fn ParsedTopic.new(written: Topic, style: Style = current_style) -> ParsedTopic {
+fn ParsedTopic.new(written: Topic, style: Style) -> ParsedTopic {
   claim fidelity.is_printed_from(result.topic, written, style)
 
   topic = match style.spacing {
@@ -105,12 +104,19 @@ pub fn ParsedTopic.new(written: Topic, style: Style = current_style) -> ParsedTo
   ParsedTopic { topic, passages }
 }
 
-pub fn parse_library(source: Library, style: Style = current_style) -> List<ParsedTopic> {
-  claim result.size == source.topics.size
-  claim every at, it in result { fidelity.is_printed_from(it.topic, source.topics[at], style) }
-  claim result.all_distinct(it => it.topic.name)
+// A library that's parsed once for any number of builds. It keeps the style that it was read in,
+// which is then that of its manuals.
+pub type ParsedLibrary { pub readonly topics: List<ParsedTopic>, pub readonly style: Style }
 
-  source.topics.map(topic => ParsedTopic(topic, style: style))
+pub fn ParsedLibrary.new(source: Library, style: Style) -> ParsedLibrary {
+  claim result.style == style and result.topics.size == source.topics.size
+  claim every at, it in result.topics {
+    fidelity.is_printed_from(it.topic, source.topics[at], style)
+  }
+
+  claim result.topics.all_distinct(it => it.topic.name)
+
+  ParsedLibrary { topics: source.topics.map(topic => ParsedTopic(topic, style)), style }
 }
 
 fn is_included(passage: Passage, build: Build) -> Bool {

@@ -1,7 +1,9 @@
 import ./library { Passage }
+import ./style { current_style }
 
 fn spans_of(passages: List<Passage>) -> List<Span>? {
-  ParsedTopic(Topic { name: "a", title: "A", passages }).step_for([], Build.showroom())?.spans
+  ParsedTopic(Topic { name: "a", title: "A", passages }, current_style)
+    .step_for([], Build.showroom())?.spans
 }
 
 test "a step has only the passages whose tags match" {
@@ -15,7 +17,7 @@ test "a step has only the passages whose tags match" {
 
 test "a topic makes no step if its tags don't match, or it has nothing to say" {
   timber = Topic { name: "a", title: "A", tags: [:timber], passages: [Passage { text: "Oil it." }] }
-  expect ParsedTopic(timber).step_for([], Build.showroom()) is none
+  expect ParsedTopic(timber, current_style).step_for([], Build.showroom()) is none
   expect spans_of([Passage { tags: [:timber], text: "Oil it." }, Passage { text: " " }]) is none
 }
 

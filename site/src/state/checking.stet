@@ -18,7 +18,7 @@ task check_all_builds {
   await sleep(pause_in_typing)
   var fresh = Audit {}
   for at, build in options.all_builds() {
-    fresh.check(build, model.parsed_topics, source.current)
+    fresh.check(build, model.parsed, source.current)
 
     // This lets the browser handle keys and clicks.
     if at % builds_at_a_time == 0 { await sleep(1ms) }

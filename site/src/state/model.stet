@@ -6,7 +6,8 @@ import ../rules/draft { Draft }
 import ../rules/manual
 import ../rules/options { Build, Choice }
 import ../rules/proofreading
-import ../rules/steps
+import ../rules/steps { ParsedLibrary }
+import ../rules/style { current_style }
 import ./archive
 import ./source
 
@@ -29,8 +30,8 @@ live latest = printing(@revisions.size)
 
 fn printing(number: Int?) -> Printing? { archive.current.printing(try @build, try number) }
 
-pub live parsed_topics = steps.parse_library(source.current)
-pub live working_draft = @build.map(chosen => Draft.compose(@parsed_topics, chosen))
+pub live parsed = ParsedLibrary(source.current, current_style)
+pub live working_draft = @build.map(chosen => Draft.compose(@parsed, chosen))
 pub live draft = if @is_working { @working_draft } else { @recalled?.draft }
 pub live problems = @draft.map(made => proofreading.problems(made)) else []
 pub live is_finished = @draft is some(made) and manual.finish(made) is not none
@@ -53,7 +54,7 @@ var showing: Build? = none
 var previous: Build? = none
 
 pub live previous_draft = if @is_working {
-  @previous.map(build => Draft.compose(@parsed_topics, build))
+  @previous.map(build => Draft.compose(@parsed, build))
 } else {
   none
 }

@@ -4,7 +4,6 @@ import ../editions/review { Manuscript, Standing }
 import ../editions/step_changes
 import ../rules/draft { Draft }
 import ../rules/options { Build }
-import ../rules/style { current_style }
 import ../state/archive
 import ../state/model
 import ../state/source
@@ -20,7 +19,7 @@ pub view WorkingChanges() {
     restart on source.current, @number
 
     @is_busy = true
-    now = Manuscript { passages: source.current, style: current_style }
+    now = Manuscript.working(source.current)
     before = archive.current.issued
     @standings = await worker.run(() => review.of_all_builds(now, before))
       else review.of_all_builds(now, before)
