@@ -8,13 +8,16 @@ import ../rules/style { Matching }
 import ./history { History, Issued }
 import ./paper { Paper }
 import ./review { Manuscript }
+import ./yardstick
 
 // To a proof, these three are none for a call that doesn't return.
 pub fn draft_of(manuscript: Manuscript, build: Build) -> Draft? {
   Draft.compose(ParsedLibrary(manuscript.passages, manuscript.style), build)
 }
 
-pub fn paper_of(draft: Draft, matching: Matching) -> Paper? { Paper.of(draft, matching: matching) }
+pub fn paper_of(draft: Draft, matching: Matching) -> Paper? {
+  yardstick.evened(Paper.of(draft), matching)
+}
 
 pub fn code_of(build: Build) -> Text? { build.code() }
 

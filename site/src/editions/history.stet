@@ -6,8 +6,8 @@ import ../rules/library { Library }
 import ../rules/options { Build }
 import ../rules/style { Style }
 import ./guarantees
-import ./paper { Paper }
 import ./review { Manuscript, Standing }
+import ./yardstick { Yardstick }
 
 // An edition that was saved with no style is from when there was just one.
 pub data Edition {
@@ -219,14 +219,15 @@ pub fn History.manual(self, edition: Int, build: Build) -> Draft {
   Draft.compose(@issued[edition - 1].edition.manuscript().parsed(), build)
 }
 
-// What a manual's steps are named against, in the edition with this number. That's the edition
-// before, whose topics' names are the nearest, unless it prints otherwise than its revision does.
+// The manual to set beside `now`, which is in the edition with this number, to name its changes.
 pub fn History.manual_before(self, edition: Int, now: Draft) -> Draft {
   revision = @revisions(now.build).last_where(it => it.edition < edition)
     else return Draft { build: now.build, steps: [], style: now.style }
-  (nearest, printed) = (@manual(edition - 1, now.build), @manual(revision.edition, now.build))
-  is_alike = Paper.of(nearest) == Paper.of(printed)
-  if is_alike or now.style.matching == :loose { nearest } else { printed }
+  as_revised = @manual(revision.edition, now.build)
+
+  // Topics may have been renamed since, and steps are easier to know again by their later names.
+  as_last_issued = @manual(edition - 1, now.build)
+  if Yardstick(now).finds_alike(as_last_issued, as_revised) { as_last_issued } else { as_revised }
 }
 
 // How each build's manual in the edition with this number stands to the one before.
@@ -262,7 +263,7 @@ pub fn stamp(finished: Draft, latest: Printing?) -> Stamp {
     == (latest is some(it) and guarantees.is_same_on_paper(finished, it.draft))
   claim if result is :issued(revision) { revision == latest?.revision }
 
-  if latest is some(it) and review.prints_the_same(finished, it.draft) {
+  if latest is some(it) and yardstick.prints_the_same(finished, it.draft) {
     :issued(it.revision)
   } else {
     :proof

@@ -2,7 +2,7 @@ import ../rules/helpers { draft_of, topic }
 import ../rules/library { Topic }
 import ../rules/options { Choice }
 import ./cases { march }
-import ./paper { Paper }
+import ./yardstick
 
 fn small() -> Parcel {
   passages = Library { topics: [topic("a", "Say “hi”, {"\""} and\n[rail].", tags: [:wide])] }
@@ -61,6 +61,6 @@ test "whatever is downloaded opens, with the same manuals and editions" (
   editions: List<Edition> = [Edition { number: 1, date: march(1), note, passages, style: :strict }]
   opened = Parcel.read(Parcel(passages, editions).write())
   expect opened.editions == editions
-  expect Paper.of(draft_of(opened.passages.topics)) == Paper.of(draft_of(passages.topics))
+  expect yardstick.prints_the_same(draft_of(opened.passages.topics), draft_of(passages.topics))
   if passages.unknown_predecessor() is none { expect opened.passages == passages }
 }

@@ -7,7 +7,7 @@ import ../rules/steps { ParsedLibrary }
 import ../rules/style { Style, current_style }
 import ./guarantees
 import ./history { Issued }
-import ./paper { Paper }
+import ./yardstick
 
 // All that an edition's manuals are made from.
 pub data Manuscript { passages: Library, style: Style }
@@ -19,14 +19,6 @@ pub fn Manuscript.working(passages: Library) -> Manuscript {
 
 pub fn Manuscript.parsed(self) -> ParsedLibrary { ParsedLibrary(@passages, @style) }
 
-// The two are of one build. Most edits leave most drafts alone, and those need no papers.
-pub fn prints_the_same(now: Draft, before: Draft) -> Bool {
-  claim result == guarantees.is_same_on_paper(now, before)
-
-  matching = now.style.matching
-  now == before or Paper.of(now, matching: matching) == Paper.of(before, matching: matching)
-}
-
 // A draft has no manual to print, so it's never the same as an issued one.
 pub type Standing = same | differs | draft
 
@@ -35,7 +27,7 @@ fn standing(build: Build, now: ParsedLibrary, before: ParsedLibrary?) -> Standin
   made = Draft.compose(now, build)
   if not proofreading.problems(made).is_empty() { return :draft }
   earlier = Draft.compose(before else return :differs, build)
-  if prints_the_same(made, earlier) { :same } else { :differs }
+  if yardstick.prints_the_same(made, earlier) { :same } else { :differs }
 }
 
 // A revision is printed from the edition that began it. A later one that left it alone may still

@@ -2,6 +2,7 @@
 import ../rules/callouts { Callouts }
 import ../rules/draft { Draft }
 import ./paper { Figure, Paper, Piece, PrintedStep }
+import ./yardstick { Yardstick }
 
 pub table Kind | label: Str {
   new          | "New"
@@ -52,8 +53,8 @@ type Pairing { before: Paper, now: Paper, partners: List<Int?>, callouts: Callou
 type Likeness = same_print | same_topic | same_title
 
 fn Pairing.new(before: Draft, now: Draft) -> Pairing {
-  old_paper = Paper.of(before, matching: now.style.matching)
-  new_paper = Paper.of(now, matching: now.style.matching)
+  measure = Yardstick(now)
+  (old_paper, new_paper) = (measure.paper(before), measure.paper(now))
   var partners = List<Int?>.filled(now.steps.size, none)
   for likeness in Likeness.all {
     for at, step in new_paper.steps {

@@ -88,7 +88,7 @@ test "some step is named just when the manuals differ" (edits: List<(u8, u8, u8)
 
   (before, now) = (draft_of(sample.topics()), draft_of(topics))
   found = between(before, now)
-  expect found.is_empty() == (Paper.of(before) == Paper.of(now))
+  expect found.is_empty() == yardstick.prints_the_same(now, before)
   expect found.count(it => it.kind == :new) - found.count(it => it.kind == :gone)
     == now.steps.size - before.steps.size
 }
