@@ -5,8 +5,8 @@ import ../rules/library { Library, Passage, Topic }
 import ../rules/options { Build }
 import ../rules/sample
 import ../rules/style { Style, current_style }
+import ./edition { Manuscript }
 import ./history { History }
-import ./review { Manuscript }
 
 pub fn build_of(code: Str) -> Build { Build.from_code(code) else panic("{code} isn't a build") }
 

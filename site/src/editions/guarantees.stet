@@ -5,9 +5,10 @@ import ../rules/options { Build }
 import ../rules/promises
 import ../rules/steps { ParsedLibrary }
 import ../rules/style { Matching }
+import ./edition { Manuscript }
 import ./history { History, Issued }
 import ./paper { Paper }
-import ./review { Manuscript }
+import ./revisions
 import ./yardstick
 
 // To a proof, these three are none for a call that doesn't return.
@@ -116,8 +117,8 @@ pub proof fn one_revision_is_one_manual(issued: [Issued], build: Build, first: I
 // Nobody who rings about a revision is shown anything but what it was when it was first shown.
 pub proof fn revisions_last(before: History, later: History, build: Build, number: Int) {
   require before.issued.is_prefix_of(later.issued)
-  claim if before.printing(build, number) returns some(shown) {
-    if later.printing(build, number) returns again { again == shown }
+  claim if revisions.printing(before, build, number) returns some(shown) {
+    if revisions.printing(later, build, number) returns again { again == shown }
   }
 
   prove every first in 1..=before.issued.size {

@@ -5,6 +5,9 @@ import ../rules/notation
 import ../rules/options { Choice }
 import ../rules/sample
 import ./cases { at_the_rear, build_of, history_of, march, miscounted, with_oiled_legs }
+import ./refusal { Reason }
+import ./reprints
+import ./revisions { Revision }
 
 fn History.try_issuing(edit self, topics: List<Topic>) {
   @issue(march(9), "", Manuscript.working(Library { topics }))
@@ -13,7 +16,7 @@ fn History.try_issuing(edit self, topics: List<Topic>) {
 test "every model is revision 1 in edition 1, and the same passages can't be issued again" {
   set_time_limit(2m)
   var issued = history_of([sample.topics()])
-  lines = issued.reprint_list(1).lines()
+  lines = reprints.list(issued, 1).lines()
   expect lines.size == 864 and lines[0] == "WB-LA0-0000,1" and lines[863] == "WB-MT6-RLSP,1"
   expect lines[1..5] == ["WB-LA0-000P,1", "WB-LA0-00S0,1", "WB-LA0-00SP,1", "WB-LA0-0E00,1"]
   expect issued.try_issuing(sample.topics()) fails Refusal { edition: 2, reason: :nothing_differs }
@@ -29,17 +32,17 @@ test "a revision goes up in just the manuals that differ, even back to older wor
   ])
   expect issued.issued.map(it => it.revised.size) == [864, 648, 432, 648]
   expect ["WB-MS3-CLSP", "WB-MS3-0000", "WB-MS0-000P", "WB-MS0-0000"].map(
-    code => issued.revisions(build_of(code)).size
+    code => revisions.of(issued, build_of(code)).size
   ) == [4, 3, 2, 1]
-  expect issued.revisions(build_of("WB-MS3-0000")) == [
+  expect revisions.of(issued, build_of("WB-MS3-0000")) == [
     Revision { number: 1, edition: 1, date: march(1) },
     Revision { number: 2, edition: 2, date: march(2) },
     Revision { number: 3, edition: 4, date: march(4) },
   ]
 
   // A list stays as it was when its edition was issued.
-  expect issued.reprint_list(2).lines()[..2] == ["WB-LA1-0000,2", "WB-LA1-000P,2"]
-  expect issued.reprint_list(4).lines()[..2] == ["WB-LA1-0000,3", "WB-LA1-000P,4"]
+  expect reprints.list(issued, 2).lines()[..2] == ["WB-LA1-0000,2", "WB-LA1-000P,2"]
+  expect reprints.list(issued, 4).lines()[..2] == ["WB-LA1-0000,3", "WB-LA1-000P,4"]
 }
 
 test "passages that are written otherwise, but print the same, can't be issued" {
@@ -55,7 +58,7 @@ test "passages that are written otherwise, but print the same, can't be issued" 
 test "a count for each piece revises just the manuals that print it" {
   set_time_limit(2m)
   per_arm = reworded([("lamp", "[4 m6-bolt]", "[2 m6-bolt per lamp-arm]")])
-  lines = history_of([sample.topics(), per_arm]).reprint_list(2).lines()
+  lines = reprints.list(history_of([sample.topics(), per_arm]), 2).lines()
   expect lines.size == 288 and lines.all(line => line[8] == 'L' and line.ends_with(",2"))
 }
 
@@ -70,7 +73,7 @@ test "passages can't be issued while any build is a draft" {
 
 test "a step for timber legs revises just the benches that have them" {
   set_time_limit(2m)
-  lines = history_of([sample.topics(), with_oiled_legs()]).reprint_list(2).lines()
+  lines = reprints.list(history_of([sample.topics(), with_oiled_legs()]), 2).lines()
   expect lines.size == 288 and lines.all(line => line[4] == 'T' and line.ends_with(",2"))
 }
 
@@ -170,7 +173,7 @@ test "the new style revises just the manuals that it prints otherwise" {
   issued.try_issuing(topics)
 
   // Only the benches with six drawers have two cabinets.
-  lines = issued.reprint_list(2).lines()
+  lines = reprints.list(issued, 2).lines()
   expect lines.size == 216 and lines.all(line => line[5] == '6' and line.ends_with(",2"))
 }
 
@@ -208,7 +211,7 @@ test "over fifty editions, the revisions and reprint lists agree with a slow mod
   set_time_limit(5m)
   codes = options.all_builds().map(build => build.code()).sorted()
   var rng = random.new(14), issued = History(), latest: List<Toggle>? = none
-  var revisions = Map.of(codes, code => (code, 0)), lists = List<Text>()
+  var numbers = Map.of(codes, code => (code, 0)), lists = List<Text>()
   while lists.size < 50 {
     toggles = Toggle.all.filter(it => rng.below(if it == :miscount { 8 } else { 2 }) == 0)
     revised = codes.filter(code => latest.map(it => shown_in(code, it)) != shown_in(code, toggles))
@@ -220,15 +223,15 @@ test "over fifty editions, the revisions and reprint lists agree with a slow mod
       expect refusal?.reason == :nothing_differs
     } else {
       expect refusal is none
-      for code in revised { revisions.get_or_insert(code, 0) += 1 }
-      lists.push(revised.map(code => "{code},{revisions.get(code) else 0}\n").join(""))
+      for code in revised { numbers.get_or_insert(code, 0) += 1 }
+      lists.push(revised.map(code => "{code},{numbers.get(code) else 0}\n").join(""))
       latest = toggles
     }
   }
 
-  expect List.filled_by(50, at => issued.reprint_list(at + 1)) == lists
+  expect List.filled_by(50, at => reprints.list(issued, at + 1)) == lists
   for build in options.all_builds() {
-    expect issued.revisions(build).size == revisions.get(build.code())
+    expect revisions.of(issued, build).size == numbers.get(build.code())
   }
 
   expect json.decode<History>(json.encode(issued)) == issued

@@ -4,6 +4,7 @@ import ../rules/library { Library, Topic }
 import ../rules/options
 import ./cases { build_of, history_of, march }
 import ./history { History }
+import ./revisions
 import ./step_changes
 
 // The runners' step has this after "Their", and the lamp's begins with this verb.
@@ -14,7 +15,8 @@ fn written(gap: Str, verb: Str) -> List<Topic> {
 // All the words of the model's latest revision, as a browser runs their spaces together.
 fn latest_words(issued: History, code: Str) -> Text {
   build = build_of(code)
-  latest = issued.printing(build, issued.revisions(build).size) else panic("it's been issued")
+  latest = revisions.printing(issued, build, revisions.of(issued, build).size)
+    else panic("it's been issued")
   var words = latest.draft.steps
     .flat_map(step => step.spans)
     .filter_map(span => if span is :words(text) { some(text) } else { none })
@@ -55,14 +57,14 @@ test "a new edition revises just the models whose latest revision prints otherwi
   plain = history_of([written(" ", "Fix")])
   for code in ["WB-MS0-0000", "WB-MS0-0L00", "WB-MS3-0000", "WB-MS3-0L00"] {
     expect (code, latest_words(newer, code)) == (code, latest_words(plain, code))
-    expect newer.revisions(build_of(code)).size - older.revisions(build_of(code)).size
+    expect revisions.of(newer, build_of(code)).size - revisions.of(older, build_of(code)).size
       == if latest_words(older, code) == latest_words(plain, code) { 0 } else { 1 }
   }
 }
 
 fn changed_steps(issued: History, edition: Int, code: Str) -> List<Text> {
   now = issued.manual(edition, build_of(code))
-  step_changes.between(issued.manual_before(edition, now), now)
+  step_changes.between(revisions.manual_before(issued, edition, now), now)
     .map(it => "{it.kind.label}: {it.title}")
 }
 

@@ -2,7 +2,7 @@
 import format
 import json { Json }
 import ../rules/library { Library }
-import ./history { Edition }
+import ./edition { Edition }
 
 pub type Parcel { pub readonly passages: Library, pub readonly editions: List<Edition> }
   // No file is written that would be refused for this.

@@ -1,23 +1,12 @@
 // Sets every build's manual from some passages beside its latest revision.
 import ../rules/draft { Draft }
-import ../rules/library { Library }
 import ../rules/options { Build }
 import ../rules/proofreading
 import ../rules/steps { ParsedLibrary }
-import ../rules/style { Style, current_style }
+import ./edition { Manuscript }
 import ./guarantees
 import ./history { Issued }
 import ./yardstick
-
-// All that an edition's manuals are made from.
-pub data Manuscript { passages: Library, style: Style }
-
-// The working passages, as they would be issued now.
-pub fn Manuscript.working(passages: Library) -> Manuscript {
-  Manuscript { passages, style: current_style }
-}
-
-pub fn Manuscript.parsed(self) -> ParsedLibrary { ParsedLibrary(@passages, @style) }
 
 // A draft has no manual to print, so it's never the same as an issued one.
 pub type Standing = same | differs | draft

@@ -4,7 +4,8 @@ import browser
 import json
 import storage
 import worker
-import ../editions/history { Addition, History, Refusal }
+import ../editions/history { Addition, History }
+import ../editions/refusal { Refusal }
 
 const storage_key = "editions"
 

@@ -4,6 +4,7 @@ import locale
 import time
 import widgets/dialog
 import widgets/toasts
+import ../editions/reprints
 import ./archive
 import ./source
 
@@ -37,7 +38,7 @@ pub action issue() {
 }
 
 pub fn download_reprint_list(edition: Int) {
-  Files.download(File([archive.current.reprint_list(edition)], "edition-{edition}-reprints.csv"))
+  Files.download(File([reprints.list(archive.current, edition)], "edition-{edition}-reprints.csv"))
 }
 
 fn refuse(reason: Str) {

@@ -1,7 +1,8 @@
 // The build that's chosen, and its manual. The build and any revision are kept in the address, so
 // they can be linked to.
 import router
-import ../editions/history { Printing }
+import ../editions/revisions { Printing }
+import ../editions/stamp { Stamp }
 import ../rules/draft { Draft }
 import ../rules/manual
 import ../rules/options { Build, Choice }
@@ -16,7 +17,7 @@ pub live code = router.query("model") else ""
 
 // An unknown code has no build, and so no draft.
 pub live build = if @code.is_empty() { some(Build.showroom()) } else { Build.from_code(@code) }
-pub live revisions = @build.map(chosen => archive.current.revisions(chosen)) else []
+pub live revisions = @build.map(chosen => revisions.of(archive.current, chosen)) else []
 
 // The revision, just as the address gives it. With none, the manual is made from the passages.
 pub live wanted_revision = router.query("revision") else ""
@@ -28,7 +29,9 @@ pub live recalled =
 
 live latest = printing(@revisions.size)
 
-fn printing(number: Int?) -> Printing? { archive.current.printing(try @build, try number) }
+fn printing(number: Int?) -> Printing? {
+  revisions.printing(archive.current, try @build, try number)
+}
 
 pub live parsed = ParsedLibrary(source.current, current_style)
 pub live working_draft = @build.map(chosen => Draft.compose(@parsed, chosen))
@@ -38,7 +41,7 @@ pub live is_finished = @draft is some(made) and manual.finish(made) is not none
 
 // A draft has none.
 pub live stamp = if @is_finished and @draft is some(made) {
-  some(history.stamp(made, if @is_working { @latest } else { @recalled }))
+  some(Stamp.of(made, if @is_working { @latest } else { @recalled }))
 } else {
   none
 }

@@ -2,7 +2,7 @@
 import browser
 import widgets/dialog
 import widgets/toasts
-import ../editions/history { Edition }
+import ../editions/edition { Edition }
 import ../editions/parcel { Parcel }
 import ../rules/library { Library }
 import ../rules/sample

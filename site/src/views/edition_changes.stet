@@ -1,6 +1,9 @@
 // How the working passages, or an edition, differ from the edition before.
 import worker
-import ../editions/review { Manuscript, Standing }
+import ../editions/edition { Manuscript }
+import ../editions/reprints
+import ../editions/review { Standing }
+import ../editions/revisions
 import ../editions/step_changes
 import ../rules/draft { Draft }
 import ../rules/options { Build }
@@ -36,7 +39,7 @@ pub view WorkingChanges() {
 }
 
 pub view EditionChanges(number: Int) {
-  live standings = archive.current.standings(number)
+  live standings = reprints.standings(archive.current, number)
   live draft = model.build.map(build => archive.current.manual(number, build))
 
   <Changes subject="Edition {number}" number={number} standings={@standings} draft={@draft}/>
@@ -85,7 +88,7 @@ view Changes(
 }
 
 view Steps(number: Int, now: Draft) {
-  live changes = step_changes.between(archive.current.manual_before(number, now), now)
+  live changes = step_changes.between(revisions.manual_before(archive.current, number, now), now)
 
   <h3>"Steps of {now.build.code()}"</h3>
   if @changes.is_empty() { <p class="lead">"No step differs."</p> }

@@ -1,6 +1,6 @@
 // The manual as it's printed.
 import ../drawing/scene { Subject }
-import ../editions/history { Stamp }
+import ../editions/stamp { Stamp }
 import ../rules/callouts { Callouts }
 import ../rules/comparison
 import ../rules/draft { Draft }
