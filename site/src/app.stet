@@ -9,6 +9,7 @@ import widgets/tooltips
 import ./state/archive
 import ./state/checking
 import ./state/model
+import ./state/recovery
 import ./state/sharing
 import ./state/source
 import ./state/spare
@@ -27,6 +28,9 @@ import ./views/topic_list { TopicList }
 claim before source.make(change, _) {
   change is not :replace_all(_) or Files.read_text called or dialog.confirm returned true
 }
+
+// Nothing but recovery from a crash may put other passages in their place unasked.
+claim never uses source.bring_back except [recovery.recover]
 
 // The editions are saved in just one place, which claims that none is changed or lost. The spare
 // passages are saved in a file of their own.
@@ -103,7 +107,7 @@ view Workspace() {
           </button>
         </p>
       }
-      if source.is_at_risk {
+      if recovery.is_at_risk {
         <p class="alert warning" role="alert">
           "This browser couldn't put the passages on disk, so a crash could take back your latest changes. "
           "Download the passages to keep them."

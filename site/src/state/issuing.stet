@@ -6,7 +6,7 @@ import widgets/dialog
 import widgets/toasts
 import ../editions/reprints
 import ./archive
-import ./source
+import ./recovery
 
 pub var note = ""
 
@@ -25,7 +25,7 @@ pub action issue() {
   today = locale.local_date(now) else time.date(now)
 
   // Passages are issued only once a crash can't take them back.
-  passages = await source.secure()
+  passages = await recovery.safe_passages()
     else return refuse("this browser couldn't save the passages, and its storage may be full")
   match await archive.add(:issue(today, @note.trim(), passages)) {
     :added(_, number) => {

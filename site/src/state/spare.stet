@@ -1,7 +1,7 @@
-// A spare copy of the passages, among the browser's files, where a save is known to be on disk. A
-// browser that's killed can take back the last minute of its texts, and the passages are one.
+// A spare copy of the passages, among the browser's files, where a save is known to be on disk. The
+// passages themselves are in local storage, of which a browser that's killed can lose a minute.
 //
-// The copies are numbered, and the latest number is written among the texts, after the passages. So
+// The copies are numbered, and the latest number is noted in local storage, after the passages. So
 // a copy whose number isn't there has passages that aren't there either.
 import browser
 import json { Json }
@@ -33,11 +33,15 @@ pub fn look() -> Finding {
   if found.number > noted_number() { :lost(found.passages) } else { :nothing_lost }
 }
 
+// Where the passages that are being copied are. The copy's number is noted only if they're in local
+// storage, so a copy of any others counts as lost, and comes back when the page next opens.
+pub type Original = in_local_storage | only_in_this_tab
+
 // Gives true once the copy is on disk.
-pub fn save(passages: Library, are_among_texts: Bool) -> Bool {
+pub fn save(passages: Library, original: Original) -> Bool {
   claim before Storage.set_file(key, _) { key == "spare" }
 
   number = max(noted_number(), @first_number) + 1
-  if are_among_texts { _ = Storage.set(:local, number_key, "{number}") }
+  if original == :in_local_storage { _ = Storage.set(:local, number_key, "{number}") }
   await Storage.set_file(file_key, File([json.encode(Spare { number, passages })], "spare.json"))
 }

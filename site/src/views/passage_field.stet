@@ -2,6 +2,7 @@
 import widgets/combobox
 import ../rules/completion { Suggestion }
 import ../state/source
+import ../state/undoing
 
 pub view PassageField(number: Int, text: Str, on.input: Text) {
   var caret = 0
@@ -37,7 +38,7 @@ pub view PassageField(number: Int, text: Str, on.input: Text) {
     on.keydown={_ = @list.press(event)}
     on.blur={
       @list.close()
-      source.stop_typing()
+      undoing.stop_typing()
     }
   ></textarea>
   <combobox.Listbox list={@list} popup_label="Suggestions">

@@ -4,13 +4,14 @@ import widgets/dialog
 import widgets/menus
 import ../state/sharing
 import ../state/source
+import ../state/undoing
 
 pub view Toolbar() {
   <button
     class="ghost icon"
     aria-label="Undo"
     data-tip="Undo"
-    disabled={not source.can_undo}
+    disabled={not undoing.can_undo}
     on.click={source.step_back()}
   >
     <Icon name={icons.undo_2}/>
@@ -19,7 +20,7 @@ pub view Toolbar() {
     class="ghost icon"
     aria-label="Redo"
     data-tip="Redo"
-    disabled={not source.can_redo}
+    disabled={not undoing.can_redo}
     on.click={source.step_forward()}
   >
     <Icon name={icons.redo_2}/>

@@ -4,6 +4,7 @@ import widgets/toasts
 import ../rules/library { Passage, Picture, Topic }
 import ../state/model
 import ../state/source
+import ../state/undoing
 import ../state/workspace
 import ./passage_editor { PassageEditor }
 import ./pickers { TagPicker, TopicPicker }
@@ -52,7 +53,7 @@ view Settings(topic: Topic) {
       id="title"
       value={topic.title}
       on.input={source.make(:revise(Topic { ..topic, title: value }), field: "{topic.name} title")}
-      on.blur={source.stop_typing()}
+      on.blur={undoing.stop_typing()}
     />
     <span>"Only for"</span>
     <TagPicker

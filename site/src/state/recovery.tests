@@ -8,19 +8,20 @@ import ../views/visits {
 
 with test_tabs
 
-type Texts = Map<Text, Text>
+// All that's in the browser's local storage.
+type Stored = Map<Text, Text>
 
-fn texts_in(tab: BrowserTab) -> Texts {
+fn stored_in(tab: BrowserTab) -> Stored {
   Map.of(tab.stored_keys(:local), key => (key, tab.stored(:local, key) else panic("it's listed")))
 }
 
-// A browser that's killed keeps its files, but its texts go back to what they were at some time.
-fn roll_back(tab: BrowserTab, texts: Texts) {
+// A browser that's killed keeps its files, but its local storage goes back to some earlier time.
+fn roll_back(tab: BrowserTab, stored: Stored) {
   for key in tab.stored_keys(:local) { tab.store(:local, key, none, is_heard: false) }
-  for key, text in texts { tab.store(:local, key, text, is_heard: false) }
+  for key, text in stored { tab.store(:local, key, text, is_heard: false) }
 }
 
-fn crash(tab: BrowserTab, back_to: Texts) {
+fn crash(tab: BrowserTab, back_to: Stored) {
   roll_back(tab, back_to)
   tab.reload()
   wait(1s)
@@ -61,12 +62,12 @@ fn carry_out(tab: BrowserTab, kind: Edit) {
   }
 }
 
-test "a crash takes back no change that's two seconds old, however far back the texts go" {
+test "a crash takes back no change that's two seconds old, however far back local storage goes" {
   set_time_limit(5m)
   tab = open_tab("/?model=WB-MS0-C000")
-  var rng = random.new(1), on_disk = texts_in(tab)
+  var rng = random.new(1), on_disk = stored_in(tab)
   for kind in [Edit.typing, :undo, :redo, :in_another_tab, :deleting, :opening, :restoring] {
-    before = texts_in(tab)
+    before = stored_in(tab)
     carry_out(tab, kind)
     wait(2s)
     shown = manual(tab)
@@ -110,7 +111,7 @@ test "a damaged spare copy is passed over, and the next one takes its place" {
   tab.reload()
   wait(1s)
   expect tab.has_text(css("#step-10"), "at the rear") and tab.count(css(".alert, .toast")) == 0
-  on_disk = texts_in(tab)
+  on_disk = stored_in(tab)
   edit_topic(tab, "runners")
   tab.type("Title", "Runners")
   wait(2s)
@@ -136,7 +137,7 @@ test "two tabs that take turns, and open together after a crash, keep both their
   set_time_limit(3m)
   (first, second) = (open_plain(), open_plain())
   reword(first, "square", "Nudge", "Push")
-  on_disk = texts_in(first)
+  on_disk = stored_in(first)
   reword(second, "square", "the frame", "it")
   reword(first, "square", "until", "till")
   wait(2s)
