@@ -1,6 +1,7 @@
 import random
 import test_tabs { css, open_tab, wait }
 import ./rules/options
+import ./views/visits { open_plain }
 
 with test_tabs
 
@@ -71,7 +72,7 @@ test "however a code is mistyped, the page has that model's manual and drawings,
   set_time_limit(5m)
   codes = options.all_builds().map(build => build.code())
   slips: List<Text> = ["", "O", "0", "l", "s", "3", "-", "%20", "%00", "%FF", "%zz", "%C3%A9"]
-  tab = open_tab("/?model=WB-MS0-0000")
+  tab = open_plain()
   var rng = random.new(1)
   for slip in slips {
     code = codes[rng.below(codes.size)]
@@ -105,5 +106,5 @@ test "every tab fits a phone" {
 
 test "random use never breaks the page" {
   set_time_limit(5m)
-  open_tab("/?model=WB-MS0-0000").run_random_steps(40)
+  open_plain().run_random_steps(40)
 }

@@ -1,5 +1,5 @@
 import random
-import ../rules/helpers { draft_of }
+import ../rules/helpers { build_of, draft_of }
 import ../rules/options
 import ../rules/sample
 
@@ -91,7 +91,7 @@ test "the feet are drawn below the worktop, unless the bench is upside down" {
 test "a worktop looks the same either way up, until any other part is with it" {
   set_time_limit(120s)
   for code in ["WB-LA6-RLSP", "WB-MS1-CE00", "WB-MT3-0000"] {
-    build = Build.from_code(code) else panic("{code} isn't a build")
+    build = build_of(code)
     expect Subject { build, loose: [:worktop] }.looks_the_same_either_way_up()
     expect Subject { build, fitted: [:worktop], loose: [] }.looks_the_same_either_way_up()
     for part in Part.all.filter(it => it.is_in(build) and it != :worktop) {

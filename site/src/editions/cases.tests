@@ -2,13 +2,10 @@
 import time { Date }
 import ../rules/helpers { reworded }
 import ../rules/library { Library, Passage, Topic }
-import ../rules/options { Build }
 import ../rules/sample
 import ../rules/style { Style, current_style }
 import ./edition { Manuscript }
 import ./history { History }
-
-pub fn build_of(code: Str) -> Build { Build.from_code(code) else panic("{code} isn't a build") }
 
 pub fn march(day: Int) -> Date { Date.of(2027, 3, day) else panic("March has no day {day}") }
 

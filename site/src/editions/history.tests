@@ -1,10 +1,10 @@
 import random
-import ../rules/helpers { redrawn, reworded }
+import ../rules/helpers { build_of, redrawn, reworded }
 import ../rules/library { Passage, Topic }
 import ../rules/notation
 import ../rules/options { Choice }
 import ../rules/sample
-import ./cases { at_the_rear, build_of, history_of, march, miscounted, with_oiled_legs }
+import ./cases { at_the_rear, history_of, march, miscounted, with_oiled_legs }
 import ./refusal { Reason }
 import ./reprints
 import ./revisions { Revision }

@@ -1,8 +1,7 @@
 // Editions that were issued when titles and passages were printed as they were typed.
-import ../rules/helpers { reworded }
+import ../rules/helpers { build_of, reworded }
 import ../rules/library { Library, Topic }
-import ../rules/options
-import ./cases { build_of, history_of, march }
+import ./cases { history_of, march }
 import ./history { History }
 import ./revisions
 import ./step_changes

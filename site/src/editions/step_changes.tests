@@ -1,7 +1,7 @@
-import ../rules/helpers { draft_of, redrawn, reworded }
+import ../rules/helpers { build_of, draft_of, redrawn, reworded }
 import ../rules/library { Change, Library, Topic }
 import ../rules/sample
-import ./cases { at_the_rear, build_of, with_oiled_legs }
+import ./cases { at_the_rear, with_oiled_legs }
 
 fn named(
   now: [Topic],

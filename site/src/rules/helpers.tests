@@ -9,6 +9,8 @@ pub fn topic(name: Str, text: Str, tags: List<Choice> = [], picture: Picture = :
   Topic { name, title: name, tags, picture, passages: [Passage { text }] }
 }
 
+pub fn build_of(code: Str) -> Build { Build.from_code(code) else panic("{code} isn't a build") }
+
 pub fn parsed_of(topics: [Topic], style: Style = current_style) -> ParsedLibrary {
   ParsedLibrary(Library { topics }, style)
 }

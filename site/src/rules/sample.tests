@@ -1,5 +1,5 @@
 import ./draft { Draft }
-import ./helpers { draft_of, parsed_of, reworded }
+import ./helpers { build_of, draft_of, parsed_of, reworded }
 import ./library { Library, Topic }
 import ./options { Build }
 import ./proofreading { Problem }
@@ -99,7 +99,7 @@ test "a part can be fitted in one step, and screwed down in a later one that nam
 }
 
 fn step_numbers(topics: [Topic], code: Str, names: [Str]) -> List<Int?> {
-  draft = draft_of(topics, build: Build.from_code(code) else panic("{code} isn't a build"))
+  draft = draft_of(topics, build: build_of(code))
   expect proofreading.problems(draft) == []
   names.map(name => draft.number_of(:step(name)))
 }

@@ -1,5 +1,7 @@
 import test_tabs { css, open_blank_tab, open_tab, wait }
-import ../views/visits { answer, ask_to_issue, issue, open_issued, open_plain, reword, stamp }
+import ../views/visits {
+  answer, ask_to_issue, issue, open_issued, open_plain, reword, stamp, store_text,
+}
 
 with test_tabs
 
@@ -97,7 +99,7 @@ test "the passages that are issued are those that are saved at the yes" {
   set_time_limit(2m)
   tab = open_plain()
   ask_to_issue(tab)
-  tab.store(:local, "library", `{"topics": []}`, is_heard: false)
+  store_text(tab, `{"topics": []}`, is_heard: false)
   tab.click("Issue")
   expect answer(tab).contains("864 builds are drafts")
 }

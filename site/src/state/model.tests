@@ -1,13 +1,12 @@
-import json
 import test_tabs { BrowserTab, css }
 import ../rules/helpers { redrawn, reworded }
 import ../rules/library { Library, Topic }
 import ../rules/sample
-import ../views/visits { edit_topic, issue, open_issued, open_plain, open_reissued, reword, stamp }
+import ../views/visits {
+  edit_topic, issue, open_issued, open_plain, open_reissued, reword, stamp, store_topics, verdict,
+}
 
 with test_tabs
-
-fn verdict(tab: BrowserTab) -> Text { tab.texts(css(".verdict p")).join("") }
 
 test "an old revision has its own words and date, and is shown as superseded" {
   set_time_limit(3m)
@@ -140,14 +139,14 @@ test "a manual keeps its revision just when the browser lays it out as it was is
   }
 
   tab = open_plain()
-  tab.store(:local, "library", json.encode(Library { topics: first }))
+  store_topics(tab, first)
   expect issue(tab) == "Issued edition 1."
   tab.click("Drawing")
   tab.set_printing(true)
   as_issued = layout(tab)
   var kept = 0
   for at, topics in variants {
-    tab.store(:local, "library", json.encode(Library { topics }))
+    store_topics(tab, topics)
     is_same = layout(tab) == as_issued
     expect (at, stamp(tab))
       == (at, if is_same { "Revision 1, 2027-03-01" } else { "Proof, not issued" })

@@ -1,12 +1,15 @@
 // Editions that were issued in the older styles.
 import json { Json }
-import test_tabs { BrowserTab, css, open_tab, wait }
+import test_tabs { BrowserTab, css, open_tab }
 import ../editions/cases { at_the_rear }
 import ../rules/helpers { reworded }
 import ../rules/library { Library, Topic }
 import ../rules/options
 import ../rules/sample
-import ../views/visits { answer, edit_topic, from_menu, issue, open_file, stamp }
+import ../views/visits {
+  answer, differences, download_from, edit_topic, edition_rows, issue, named_steps, open_file,
+  opening, stamp, step_text, store_topics,
+}
 
 with test_tabs
 
@@ -42,7 +45,7 @@ fn old_storage() -> Text {
 
 fn open_old_browser() -> BrowserTab {
   tab = open_tab("/")
-  tab.store(:local, "library", json.encode(Library { topics: at_the_rear() }))
+  store_topics(tab, at_the_rear())
   tab.store_file("editions", old_storage().bytes)
   tab.reload()
   tab
@@ -52,7 +55,7 @@ fn open_old_browser() -> BrowserTab {
 fn recalled(tab: BrowserTab, revision: Int) -> Text {
   tab.visit("/?model=WB-MS6-CLSP&revision={revision}")
   expect tab.is_enabled("Print manual")
-  "{stamp(tab)}: {tab.texts(css("#step-10 p")).join("").cut_text(" with ").1 else ""}"
+  "{stamp(tab)}: {step_text(tab, 10).cut_text(" with ").1 else ""}"
 }
 
 const revisions: List<Text> = [
@@ -74,10 +77,8 @@ test "an old revision prints just its totals, and the working manual is a proof"
 test "the counts for each piece are a change to issue, and no part of an old edition's changes" {
   set_time_limit(3m)
   tab = open_old_browser()
-  tab.click("Editions")
-  wait(1s)
-  expect tab.texts(css("#differences")) == ["Working passages: 864 manuals differ from edition 2"]
-  expect tab.texts(css(".step-changes li")) == [
+  expect differences(tab) == "Working passages: 864 manuals differ from edition 2"
+  expect named_steps(tab) == [
     "Changed Step 2, Mount the leg frames",
     "Changed Step 3, Join the frames",
     "Changed Step 4, Tie the legs together",
@@ -86,8 +87,8 @@ test "the counts for each piece are a change to issue, and no part of an old edi
   expect issue(tab) == "Issued edition 3." and stamp(tab) == "Revision 3, 2027-03-01"
   expect issue(tab) == "No edition was issued, since no manual differs from edition 3."
   tab.click("Edition 2")
-  expect tab.texts(css("#differences")) == ["Edition 2: 648 manuals differ from edition 1"]
-  expect tab.texts(css(".step-changes li")) == ["Changed Step 10, Fit the runners"]
+  expect differences(tab) == "Edition 2: 648 manuals differ from edition 1"
+  expect named_steps(tab) == ["Changed Step 10, Fit the runners"]
   expect [1, 2, 3].map(it => recalled(tab, it)) == revisions
 }
 
@@ -95,16 +96,12 @@ test "each edition keeps its style in a file, whether that's an old one or a new
   set_time_limit(4m)
   tab = open_old_browser()
   expect issue(tab) == "Issued edition 3."
-  open_file(tab, old_file())
-  expect answer(tab) == "Opened 21 topics. Undo brings back what was here."
-  from_menu(tab, "Download the passages")
-  wait(1s)
+  expect opening(tab, old_file()) == "Opened 21 topics. Undo brings back what was here."
+  new_file = download_from(tab)
 
   fresh = open_tab("/", browser: "fresh")
-  open_file(fresh, old_file())
-  expect answer(fresh).starts_with("Opened 21 topics, and added 2 editions.")
-  open_file(fresh, tab.downloads()[0].text())
-  expect answer(fresh).starts_with("Opened 21 topics, and added 1 edition.")
+  expect opening(fresh, old_file()).starts_with("Opened 21 topics, and added 2 editions.")
+  expect opening(fresh, new_file).starts_with("Opened 21 topics, and added 1 edition.")
   expect [1, 2, 3].map(it => recalled(fresh, it)) == revisions
 }
 
@@ -117,8 +114,7 @@ test "a file with an edition in each style gives each its reprints and its own m
     styled_edition(3, at_the_rear(), "strict"),
   ]))
   expect answer(tab).starts_with("Opened 21 topics, and added 3 editions.")
-  tab.click("Editions")
-  expect tab.texts(css("tbody tr"))
+  expect edition_rows(tab)
     == ["Edition 3 2027-01-03 648", "Edition 2 2027-01-02 864", "Edition 1 2027-01-01 864"]
   endings: List<Text> = [
     "18 M4 × 10 screws H. Their stops go at the back.",
@@ -127,7 +123,7 @@ test "a file with an edition in each style gives each its reprints and its own m
   ]
   for at, ending in endings {
     tab.visit("/?model=WB-MS3-CLSP&revision={at + 1}")
-    expect tab.texts(css("#step-10 p"))[0].ends_with(ending)
+    expect step_text(tab, 10).ends_with(ending)
   }
 
   tab.visit("/?model=WB-MS3-CLSP&revision=")
@@ -141,12 +137,11 @@ test "a file with an edition in each style gives each its reprints and its own m
 test "a file is refused if it goes back to an older style, or lacks edition 1" {
   set_time_limit(3m)
   tab = open_tab("/")
+  first = styled_edition(1, sample.topics(), "strict")
   second = styled_edition(2, at_the_rear(), "counts_per_piece")
-  open_file(tab, file_of(at_the_rear(), [styled_edition(1, sample.topics(), "strict"), second]))
-  expect answer(tab)
+  expect opening(tab, file_of(at_the_rear(), [first, second]))
     == "The file's edition 2 is refused, since it prints in an older style than edition 1, so nothing has changed."
-  open_file(tab, file_of(at_the_rear(), [second]))
-  expect answer(tab)
+  expect opening(tab, file_of(at_the_rear(), [second]))
     == "The file's edition 2 is refused, since it stands where edition 1 should, so nothing has changed."
   expect stamp(tab) == "Proof, not issued" and tab.has_text(css("#step-10"), "at the back")
 }
@@ -160,11 +155,11 @@ fn open_misprinted(is_from_file: Bool) -> BrowserTab {
   edition = styled_edition(1, topics, "counts_per_piece")
   tab = open_tab("/")
   if is_from_file {
-    open_file(tab, file_of(topics, [edition]))
-    expect answer(tab).starts_with("Opened 21 topics, and added 1 edition.")
+    expect opening(tab, file_of(topics, [edition]))
+      .starts_with("Opened 21 topics, and added 1 edition.")
   } else {
     issued = old_issued(edition, options.all_builds().map(build => build.code()))
-    tab.store(:local, "library", json.encode(Library { topics }))
+    store_topics(tab, topics)
     tab.store_file("editions", (`{"issued":[` + issued + "]}").bytes)
   }
 

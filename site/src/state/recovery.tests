@@ -2,9 +2,7 @@ import json
 import random
 import test_tabs { BrowserTab, css, open_tab, wait }
 import ../rules/helpers { reworded }
-import ../views/visits {
-  answer, edit_topic, from_menu, issue, open_file, open_plain, reword, stamp,
-}
+import ../views/visits { edit_topic, issue, open_file, open_plain, reword, stamp, store_text }
 
 with test_tabs
 
@@ -94,7 +92,7 @@ test "passages that an older page saved are opened, and then outlast a crash too
 
   // The older page may still be running in another tab, after this one has saved.
   if each(false, true) { reword(tab, "square", "Nudge", "Push") }
-  tab.store(:local, "library", saying("Tap"), is_heard: false)
+  store_text(tab, saying("Tap"), is_heard: false)
   tab.reload()
   wait(2s)
   expect tab.has_text(css("#step-5"), "Tap the frame")

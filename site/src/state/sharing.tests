@@ -1,28 +1,12 @@
-import json
-import test_tabs { BrowserTab, css, open_tab, wait }
+import test_tabs { css, open_tab, wait }
 import ../editions/cases { at_the_rear, history_of }
 import ../rules/library { Topic }
 import ../views/visits {
-  answer, ask_to_issue, from_menu, issue, open_file, open_issued, reword, stamp,
+  answer, ask_to_issue, download_from, edition_rows, from_menu, issue, open_issued, opening, reword,
+  stamp, store_topics,
 }
 
 with test_tabs
-
-fn download_from(tab: BrowserTab) -> Text {
-  from_menu(tab, "Download the passages")
-  wait(1s)
-  (tab.downloads().last() else panic("nothing was downloaded")).text()
-}
-
-fn opening(tab: BrowserTab, file: Str) -> Text {
-  open_file(tab, file)
-  answer(tab)
-}
-
-fn editions(tab: BrowserTab) -> List<Text> {
-  tab.click("Editions")
-  tab.texts(css("tbody tr"))
-}
 
 // The sample is its edition 1, and these are its passages and its edition 2.
 fn file_with(topics: List<Topic>) -> Text {
@@ -41,12 +25,12 @@ test "editions go to other browsers in the file, unless those have issued their 
 
   fresh = open_tab("/", browser: "fresh")
   expect opening(fresh, file_b).starts_with("Opened 21 topics, and added 2 editions.")
-  expect editions(fresh) == both and stamp(fresh) == "Revision 2, 2027-03-02"
+  expect edition_rows(fresh) == both and stamp(fresh) == "Revision 2, 2027-03-02"
   expect opening(fresh, file_a) == "Opened 21 topics. Undo brings back what was here."
-  expect editions(fresh) == both and stamp(fresh) == "Proof, not issued"
+  expect edition_rows(fresh) == both and stamp(fresh) == "Proof, not issued"
   expect fresh.has_text(css("#step-10"), "at the back")
   expect opening(fresh, `{"topics": []}`).starts_with("Opened 0 topics.")
-    and editions(fresh) == both
+    and edition_rows(fresh) == both
 
   other = open_tab("/", browser: "other")
   expect opening(other, file_a).starts_with("Opened 21 topics, and added 1 edition.")
@@ -71,7 +55,7 @@ test "a file is refused whole if an edition has drafts, is damaged or can't be s
     .starts_with("The file's edition 2 can't be read")
   tab.set_storage_full(true)
   expect opening(tab, good).starts_with("The file's editions can't be added")
-  expect editions(tab) == [] and tab.stored_file("editions") is none
+  expect edition_rows(tab) == [] and tab.stored_file("editions") is none
   expect tab.is_disabled("Undo") and tab.has_text(css("#step-10"), "at the back")
 }
 
@@ -95,18 +79,15 @@ test "a file that's opened while another tab issues takes nothing from that tab"
   opener.drop_files(css(".drop-zone"), ["theirs.json"])
   expect answer(issuer) == "Issued edition 1."
   expect answer(opener).starts_with("The file's edition 1 is refused")
-  expect editions(opener) == ["Edition 1 2027-03-01 Ours 864"]
+  expect edition_rows(opener) == ["Edition 1 2027-03-01 Ours 864"]
 }
 
 test "passages that come after a topic that isn't there can be downloaded and opened again" {
   set_time_limit(3m)
-  haunted = Library {
-    topics: sample.topics()
-      .map(it => if it.name == "bearer" { Topic { ..it, after: ["ghost"] } } else { it }),
-  }
-
+  haunted = sample.topics()
+    .map(it => if it.name == "bearer" { Topic { ..it, after: ["ghost"] } } else { it })
   tab = open_tab("/")
-  tab.store(:local, "library", json.encode(haunted))
+  store_topics(tab, haunted)
   expect issue(tab) == "Issued edition 1."
   file = download_from(tab)
   fresh = open_tab("/?model=WB-LS3-CLSP", browser: "fresh")

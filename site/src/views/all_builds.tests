@@ -1,19 +1,16 @@
 import test_tabs { css, wait }
-import ./visits { open_plain }
+import ./visits { builds_verdict, open_plain }
 
 with test_tabs
 
 test "a mistake in other builds is found, shown and undone" {
   set_time_limit(3m)
   tab = open_plain()
-  tab.click("All builds")
-  wait(1s)
-  expect tab.texts(css("#audit")) == ["All 864 builds have a finished manual"]
+  expect builds_verdict(tab) == "All 864 builds have a finished manual"
 
   tab.click("Use a part too soon")
   expect tab.texts(css("#audit")) == ["Checking every build…"]
-  wait(1s)
-  expect tab.texts(css("#audit")) == ["216 of 864 builds can't be printed"]
+  expect builds_verdict(tab) == "216 of 864 builds can't be printed"
   expect tab.count(css(".build.failing")) == 216 and tab.texts(css("[role=tab] .badge")) == ["216"]
   expect tab.texts(css(".findings small")) == ["In 216 builds, all with: Six drawers"]
   expect tab.is_enabled("Print manual")
@@ -33,8 +30,7 @@ test "a change in the middle of a check starts it again" {
   tab.click("Forget a tag")
   wait(410ms)
   tab.click("Undo")
-  wait(1s)
-  expect tab.texts(css("#audit")) == ["All 864 builds have a finished manual"]
+  expect builds_verdict(tab) == "All 864 builds have a finished manual"
 }
 
 test "a square opens the build that its row and column name" {

@@ -1,9 +1,9 @@
-import test_tabs { BrowserTab, css, open_tab, wait }
-import ./visits { edit_topic, open_plain, pick, reword }
+import test_tabs { BrowserTab, css, open_tab }
+import ./visits {
+  builds_verdict, edit_topic, open_plain, pick, problems, reword, step_text, verdict,
+}
 
 with test_tabs
-
-fn problems(tab: BrowserTab) -> List<Text> { tab.texts(css(".problems p")) }
 
 // Opens the plainest bench, with step 5 rewritten.
 fn with_step_five(text: Str) -> BrowserTab {
@@ -63,9 +63,7 @@ test "a step that takes another part's screws makes a draft, here and in All bui
   tab.type("Passage 1", tab.value("Passage 1").replace("[2 wood-screw]", "[6 wood-screw]"))
   complaint = "“Mount the power strip” takes 6 wood screws, and its parts have 2."
   expect problems(tab) == [complaint] and tab.is_disabled("Print manual")
-  tab.click("All builds")
-  wait(1s)
-  expect tab.texts(css("#audit")) == ["720 of 864 builds can't be printed"]
+  expect builds_verdict(tab) == "720 of 864 builds can't be printed"
   expect tab.texts(css(".findings p")).has(complaint)
 }
 
@@ -147,7 +145,7 @@ test "a slip in a number, a title or the order is a draft's only problem" {
   }
 
   expect problems(tab) == [complaint_about(slip)] and tab.is_disabled("Print manual")
-  expect tab.texts(css(".verdict p")) == ["Draft. 1 problem to mend before printing."]
+  expect verdict(tab) == "Draft. 1 problem to mend before printing."
 }
 
 test "the typed counts that README.md gives as limits are printed unchecked" {
@@ -155,8 +153,7 @@ test "the typed counts that README.md gives as limits are printed unchecked" {
   tab = open_tab("/")
   reword(tab, "runners", "back.", "back. Each end × 4 screws. Use 8 [runner] (4 per runner).")
   expect problems(tab) == [] and tab.is_enabled("Print manual")
-  expect tab.texts(css("#step-10 p"))[0]
-    .ends_with("Each end × 4 screws. Use 8 drawer runners 9 (4 per runner).")
+  expect step_text(tab, 10).ends_with("Each end × 4 screws. Use 8 drawer runners 9 (4 per runner).")
 }
 
 test "paper gets the finished manual alone, and never a draft" {

@@ -23,7 +23,7 @@ test "pointing at a part in the key or the drawing lights it in both" {
 
 test "the keyboard lights a part from the key" {
   set_time_limit(2m)
-  tab = open_tab("/?model=WB-MS0-0000")
+  tab = open_plain()
   tab.focus(css(".legend li:nth-child(3) a"))
   expect tab.count(css(".solid.lit[data-part=rail]")) == 2
   tab.focus("How far apart")
@@ -46,7 +46,7 @@ test "Tab lights each part that the pointer does, even one that no step fits" {
 
 test "the bench goes together and comes apart, and the slider takes over from the button" {
   set_time_limit(2m)
-  tab = open_tab("/?model=WB-MS0-0000")
+  tab = open_plain()
   tab.click("Assemble")
   wait(1s)
   expect tab.value("How far apart") == "0" and tab.count(css(".board .balloon")) == 0

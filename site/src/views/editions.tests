@@ -1,25 +1,18 @@
-import json
-import test_tabs { BrowserTab, css, wait }
+import test_tabs { css, wait }
 import ../editions/cases { with_oiled_legs }
-import ../rules/library { Library }
-import ./visits { issue, open_issued, open_plain, open_reissued, reword, stamp }
-
-with test_tabs
-
-fn differences(tab: BrowserTab) -> Text {
-  tab.click("Editions")
-  wait(1s)
-  tab.texts(css("#differences")).join("")
+import ./visits {
+  differences, edition_rows, issue, named_steps, open_issued, open_plain, open_reissued, reword,
+  stamp, store_topics,
 }
 
-fn steps(tab: BrowserTab) -> List<Text> { tab.texts(css(".step-changes li")) }
+with test_tabs
 
 test "with no editions, every manual and every step is new" {
   set_time_limit(2m)
   tab = open_plain()
   expect differences(tab) == "Working passages: all 864 manuals are new"
-  expect tab.count(css(".build.differs")) == 864 and steps(tab).size == 8
-  expect steps(tab)[0] == "New Step 1, Unpack and count"
+  expect tab.count(css(".build.differs")) == 864 and named_steps(tab).size == 8
+  expect named_steps(tab)[0] == "New Step 1, Unpack and count"
     and tab.is_visible("None has been issued yet.")
 }
 
@@ -29,7 +22,8 @@ test "the working passages and each edition say which manuals and steps differ" 
   expect differences(tab) == "Working passages: 0 manuals differ from edition 1"
   reword(tab, "runners", "at the back", "at the rear")
   expect differences(tab) == "Working passages: 648 manuals differ from edition 1"
-  expect stamp(tab) == "Proof, not issued" and steps(tab) == ["Changed Step 10, Fit the runners"]
+  expect stamp(tab) == "Proof, not issued"
+    and named_steps(tab) == ["Changed Step 10, Fit the runners"]
   expect tab.count(css(".build.differs")) == 648
 
   // The map's first square is WB-MS0-0000.
@@ -39,7 +33,7 @@ test "the working passages and each edition say which manuals and steps differ" 
   wait(24h)
   expect issue(tab, note: "Rear") == "Issued edition 2."
   expect differences(tab) == "Working passages: 0 manuals differ from edition 2"
-  expect tab.texts(css("tbody tr"))
+  expect edition_rows(tab)
     == ["Edition 2 2027-03-02 Rear 648", "Edition 1 2027-03-01 First printing 864"]
 
   // What an edition changed has nothing to do with the passages now.
@@ -47,7 +41,7 @@ test "the working passages and each edition say which manuals and steps differ" 
   tab.click("Edition 2")
   expect differences(tab) == "Edition 2: 648 manuals differ from edition 1"
   expect tab.count(css(".build.differs")) == 648
-    and steps(tab) == ["Changed Step 9, Fit the runners"]
+    and named_steps(tab) == ["Changed Step 9, Fit the runners"]
   tab.click("Edition 1")
   expect differences(tab) == "Edition 1: all 864 manuals are new"
   tab.click("Show the working passages' changes")
@@ -83,10 +77,10 @@ test "edits that print the same leave every manual at its revision, and drafts a
 test "a new step is told apart from those that it renumbers" {
   set_time_limit(3m)
   tab = open_issued()
-  tab.store(:local, "library", json.encode(Library { topics: with_oiled_legs() }))
+  store_topics(tab, with_oiled_legs())
   tab.visit("/?model=WB-MT0-0000")
   expect differences(tab) == "Working passages: 288 manuals differ from edition 1"
-  expect steps(tab) == [
+  expect named_steps(tab) == [
     "Only renumbered Step 1, Unpack and count",
     "Only renumbered Step 6, Screw in the feet",
     "New Step 7, Oil the legs",

@@ -2,6 +2,7 @@
 // without the help of the parser, the draft or the callouts.
 import test_tabs { BrowserTab, css, open_tab }
 import ../rules/fasteners { Fastener }
+import ../rules/helpers { build_of }
 import ../rules/options { Build }
 import ../rules/parts { Part }
 import ../rules/sample
@@ -67,7 +68,7 @@ fn Lists.printed(self, passage: Str, build: Build) -> Text {
 test "every passage is printed word for word, with the numbers in the sheet's own lists" {
   set_time_limit(3m)
   code = each("WB-MS3-CLSP", "WB-LA6-RLS0", "WB-MT1-0E00")
-  build = Build.from_code(code) else panic("{code} isn't a build")
+  build = build_of(code)
   tab = open_tab("/?model={code}")
   lists = lists_on(tab)
   var steps_written = 0

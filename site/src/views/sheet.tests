@@ -1,14 +1,11 @@
 import test_tabs { css, open_tab }
-import ./visits { edit_topic }
+import ./visits { edit_topic, open_plain }
 
 with test_tabs
 
-// The plainest bench: narrow, on steel legs, with nothing added.
-const plain = "/?model=WB-MS0-0000"
-
 test "the plainest bench's steps, figures, parts and bag" {
   set_time_limit(2m)
-  tab = open_tab(plain)
+  tab = open_plain()
   steps: List<Text> = [
     "1 Unpack and count", "2 Mount the leg frames", "3 Join the frames", "4 Tie the legs together",
     "5 Square and tighten", "6 Screw in the feet", "7 Turn the bench over", "8 Check your bench",
@@ -33,7 +30,7 @@ test "the plainest bench's steps, figures, parts and bag" {
 
 test "an option renumbers the steps, references, callouts and fasteners together" {
   set_time_limit(2m)
-  tab = open_tab(plain)
+  tab = open_plain()
   expect tab.texts(css("#step-4 p")) == [
     "Hold the stretcher 4 between the back legs.",
     "Secure the ends with 2 M8 × 60 bolts B, 2 M8 washers C and 2 M8 nuts D.",
@@ -53,7 +50,7 @@ test "an option renumbers the steps, references, callouts and fasteners together
 
 test "a figure shows what's been fitted, and colors what's new" {
   set_time_limit(2m)
-  tab = open_tab(plain)
+  tab = open_plain()
   expect tab.count(css("#figure-3 .solid.fitted[data-part=worktop]")) == 1
   expect tab.count(css("#figure-3 .solid:not(.fitted)")) == 2
   expect tab.count(css("#figure-3 .solid[data-part=stretcher]")) == 0
@@ -92,7 +89,7 @@ test "every link in the fullest manual leads to the step or figure that it names
 
 test "a 60 mm bolt is printed 60 mm long" {
   set_time_limit(2m)
-  tab = open_tab(plain)
+  tab = open_plain()
   tab.set_printing(true)
   millimeters = tab.bounding_box(css(".bag rect")).width * 25.4 / 96.0
   expect (millimeters - 60.0).abs() < 0.5

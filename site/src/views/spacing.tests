@@ -1,14 +1,8 @@
 // Characters that can't be seen, as they're pasted into the page.
-import test_tabs { BrowserTab, css, open_tab, wait }
-import ./visits { issue, open_issued, reword, stamp }
+import test_tabs { BrowserTab, css, open_tab }
+import ./visits { builds_verdict, differences, issue, open_issued, reword, stamp, step_text }
 
 with test_tabs
-
-fn heading(tab: BrowserTab, name: Str, id: Str) -> Text {
-  tab.click(name)
-  wait(1s)
-  tab.texts(css("#{id}")).join("")
-}
 
 const warning =
   " Never load a drawer beyond the weight on its label, and never open several together."
@@ -17,7 +11,7 @@ const warning =
 fn printed(tab: BrowserTab) -> Text {
   tab.set_printing(true)
   box = tab.bounding_box(css("#step-10 a"))
-  found = "{tab.texts(css("#step-10 p")).join("")} {box.x} {box.y}"
+  found = "{step_text(tab, 10)} {box.x} {box.y}"
   tab.set_printing(false)
   found
 }
@@ -32,8 +26,7 @@ test "a page break and no-break spaces print as plain spaces, and are the same r
   expect issue(tab) == "Issued edition 1."
   reword(tab, "runners", pasted, plain)
   expect printed(tab) == as_pasted and stamp(tab) == "Revision 1, 2027-03-01"
-  expect heading(tab, "Editions", "differences")
-    == "Working passages: 0 manuals differ from edition 1"
+  expect differences(tab) == "Working passages: 0 manuals differ from edition 1"
 }
 
 test "characters with no ink change no manual, and don't keep two numbers apart" {
@@ -42,9 +35,8 @@ test "characters with no ink change no manual, and don't keep two numbers apart"
   reword(tab, "runners", "stops go at the back.", "sto\u{ad}ps go at the back.\u{200b}")
   tab.press_in("Title", "ctrl+a")
   tab.paste("Title", "\u{feff}Fit the runners")
-  expect heading(tab, "Editions", "differences")
-    == "Working passages: 0 manuals differ from edition 1"
+  expect differences(tab) == "Working passages: 0 manuals differ from edition 1"
   expect issue(tab) == "No edition was issued, since no manual differs from edition 1."
   reword(tab, "runners", "[3 m4", "1\u{200b}[3 m4")
-  expect heading(tab, "All builds", "audit") == "648 of 864 builds can't be printed"
+  expect builds_verdict(tab) == "648 of 864 builds can't be printed"
 }

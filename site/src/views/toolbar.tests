@@ -1,7 +1,7 @@
 import json
 import test_tabs { css }
 import ../rules/library { Library, Passage, Topic }
-import ./visits { edit_topic, from_menu, open_file, open_plain }
+import ./visits { download_from, edit_topic, from_menu, open_file, open_plain, problems }
 
 with test_tabs
 
@@ -10,11 +10,11 @@ test "downloaded passages can be opened again, after the sample has been restore
   tab = open_plain()
   edit_topic(tab, "legs")
   tab.type("Title", "Legs")
-  from_menu(tab, "Download the passages")
+  file = download_from(tab)
   from_menu(tab, "Restore the sample")
   tab.click("Restore")
   expect tab.texts(css("#step-2 h4")) == ["2 Mount the leg frames"]
-  open_file(tab, tab.downloads()[0].body)
+  open_file(tab, file)
   expect tab.texts(css("#step-2 h4")) == ["2 Legs"]
 }
 
@@ -91,7 +91,7 @@ test "an empty library gives a draft, and can be undone" {
   tab = open_plain()
   open_file(tab, `{"topics": []}`)
   expect tab.is_visible("No topic has anything to say about this build.")
-  expect tab.texts(css(".problems p"))[0] == "No step fits the worktop."
+  expect problems(tab)[0] == "No step fits the worktop."
   expect tab.is_disabled("Print manual")
   tab.click("Undo")
   expect tab.is_enabled("Print manual")

@@ -2,7 +2,7 @@ import json
 import test_tabs { BrowserTab, css, open_tab, wait }
 import ../rules/library { Library, Topic }
 import ../rules/sample
-import ./visits { answer, edit_topic, move_up, open_plain, pick }
+import ./visits { answer, builds_verdict, edit_topic, move_up, open_plain, pick, store_topics }
 
 with test_tabs
 
@@ -83,7 +83,7 @@ test "deleting a topic keeps the order that ran through it, and one Undo puts it
   housing = Topic { ..all.topic("cabinet") else panic("it's in the sample"), after: ["shelf"] }
   moved = all.after(:revise(housing)).after(:move("cabinet", "unpack"))
   tab = open_tab("/?model=WB-MS3-0000")
-  tab.store(:local, "library", json.encode(moved))
+  store_topics(tab, moved.topics)
   edit_topic(tab, "shelf")
   tab.click("Delete topic")
   edit_topic(tab, "cabinet")
@@ -105,9 +105,7 @@ test "a step that's deleted and written again goes last, until it's put back" {
   tab.type("Passage 1", passage)
   expect tab.texts(css("#step-17 h4")) == ["17 Square"]
   expect tab.texts(css("#step-3 p")).last() == "Leave them finger tight until step 17."
-  tab.click("All builds")
-  wait(1s)
-  expect tab.texts(css("#audit")) == ["All 864 builds have a finished manual"]
+  expect builds_verdict(tab) == "All 864 builds have a finished manual"
 
   edit_topic(tab, "turn-over")
   pick(tab, "Comes after", "Square")

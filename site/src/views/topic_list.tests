@@ -1,13 +1,13 @@
 import json
-import test_tabs { BrowserTab, css, open_tab }
+import test_tabs { BrowserTab, css }
 import ../rules/library { Library }
 import ../rules/sample
-import ./visits { move_up }
+import ./visits { move_up, open_plain, store_text }
 
 with test_tabs
 
 fn open_topics() -> BrowserTab {
-  tab = open_tab("/?model=WB-MS0-0000")
+  tab = open_plain()
   tab.click("Passages")
   tab
 }
@@ -57,7 +57,7 @@ test "two tabs keep each other's changes, and neither can undo the other's" {
 test "a saved library that can't be read is reported" {
   set_time_limit(2m)
   tab = open_topics()
-  tab.store(:local, "library", "not JSON")
+  store_text(tab, "not JSON")
   expect tab.has_text(css(".alert"), "couldn't be read")
 }
 
@@ -65,7 +65,7 @@ test "a saved library that can't be read can still be downloaded" {
   set_time_limit(2m)
   tab = open_topics()
   saved = `{"topics": [{"name": "a", "title": "A month's work", "tags": ["oak"], "passages": []}]}`
-  tab.store(:local, "library", saved)
+  store_text(tab, saved)
   tab.reload()
   tab.click("Download what was saved")
   expect tab.downloads()[0].body == saved.bytes
@@ -79,7 +79,7 @@ test "wherever a saved library is damaged, what's left of it can be downloaded w
     tab.reload()  // Chromium lets a page start only ten downloads in a burst.
     damaged: List<Text> = [whole[..at], whole[at..], "{whole[..at]}\"{whole[at..]}"]
     for saved in damaged {
-      tab.store(:local, "library", saved)
+      store_text(tab, saved)
       tab.click("Download what was saved")
       expect tab.downloads().last() is some(file) and file.body == saved.bytes
     }

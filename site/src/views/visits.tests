@@ -1,7 +1,19 @@
+// What page tests do to the page, and read from it.
+import json
 import test_tabs { BrowserTab, becomes_true, css, open_tab, role, wait }
+import ../rules/library { Library, Topic }
 
 // The plainest bench: narrow, on steel legs, with nothing added. Its manual has eight steps.
 pub fn open_plain() -> BrowserTab { open_tab("/?model=WB-MS0-0000") }
+
+// Saves any text as the passages, as another tab would. This tab misses it unless `is_heard`.
+pub fn store_text(tab: BrowserTab, text: Str, is_heard: Bool = true) {
+  tab.store(:local, "library", text, is_heard: is_heard)
+}
+
+pub fn store_topics(tab: BrowserTab, topics: List<Topic>, is_heard: Bool = true) {
+  store_text(tab, json.encode(Library { topics }), is_heard: is_heard)
+}
 
 pub fn edit_topic(tab: BrowserTab, name: Str) {
   tab.click("Passages")
@@ -34,6 +46,18 @@ pub fn open_file(tab: BrowserTab, contents: [u8]) {
   tab.drop_files(css(".drop-zone"), ["passages.json"])
 }
 
+// Opens a file, and gives the page's answer.
+pub fn opening(tab: BrowserTab, file: Str) -> Text {
+  open_file(tab, file)
+  answer(tab)
+}
+
+pub fn download_from(tab: BrowserTab) -> Text {
+  from_menu(tab, "Download the passages")
+  wait(1s)
+  (tab.downloads().last() else panic("nothing was downloaded")).text()
+}
+
 // Changes some words of a topic's first passage, in one keystroke.
 pub fn reword(tab: BrowserTab, name: Str, from: Str, to: Str) {
   edit_topic(tab, name)
@@ -47,6 +71,30 @@ pub fn stamp(tab: BrowserTab) -> Text {
   cover = tab.texts(css(".sheet header .stamp"))
   expect tab.texts(css(".sheet footer .stamp")) == cover
   cover.join("")
+}
+
+pub fn step_text(tab: BrowserTab, step: Int) -> Text { tab.texts(css("#step-{step} p")).join(" ") }
+
+pub fn verdict(tab: BrowserTab) -> Text { tab.texts(css(".verdict p")).join("") }
+
+pub fn problems(tab: BrowserTab) -> List<Text> { tab.texts(css(".problems p")) }
+
+// Shows one of the workspace's tabs, and reads its heading once it has been through every build.
+fn heading(tab: BrowserTab, label: Str, id: Str) -> Text {
+  tab.click(label)
+  wait(1s)
+  tab.texts(css("#{id}")).join("")
+}
+
+pub fn builds_verdict(tab: BrowserTab) -> Text { heading(tab, "All builds", "audit") }
+
+pub fn differences(tab: BrowserTab) -> Text { heading(tab, "Editions", "differences") }
+
+pub fn named_steps(tab: BrowserTab) -> List<Text> { tab.texts(css(".step-changes li")) }
+
+pub fn edition_rows(tab: BrowserTab) -> List<Text> {
+  tab.click("Editions")
+  tab.texts(css("tbody tr"))
 }
 
 // Waits for a toast, reads it and dismisses it.
