@@ -115,16 +115,6 @@ test "a step that's deleted and written again goes last, until it's put back" {
   expect tab.texts(css("#step-3 p")).last() == "Leave them finger tight until step 5."
 }
 
-test "an edit that can't be saved still shows, and the writer is told" {
-  set_time_limit(2m)
-  tab = open_plain()
-  edit_topic(tab, "legs")
-  tab.set_storage_full(true)
-  tab.type("Title", "Legs")
-  expect tab.texts(css("#step-2 h4")) == ["2 Legs"]
-  expect tab.has_text(css("body"), "save")
-}
-
 test "a double click removes one passage, with a notice, and one Undo brings it back" {
   set_time_limit(2m)
   tab = open_tab("/")

@@ -6,6 +6,12 @@ import ../rules/library { Library, Topic }
 // The plainest bench: narrow, on steel legs, with nothing added. Its manual has eight steps.
 pub fn open_plain() -> BrowserTab { open_tab("/?model=WB-MS0-0000") }
 
+pub fn open_topics() -> BrowserTab {
+  tab = open_plain()
+  tab.click("Passages")
+  tab
+}
+
 // Saves any text as the passages, as another tab would. This tab misses it unless `is_heard`.
 pub fn store_text(tab: BrowserTab, text: Str, is_heard: Bool = true) {
   tab.store(:local, "library", text, is_heard: is_heard)
