@@ -38,5 +38,7 @@ pub fn with_oiled_legs() -> List<Topic> {
     passages: [Passage { text: "Oil them." }],
   }
 
-  Library { topics: sample.topics() }.after(:add(oil)).after(:move("oil", "turn-over")).topics
+  Library { topics: sample.topics() }
+    .with_change(:add(oil))
+    .with_change(:move("oil", "turn-over")).topics
 }

@@ -115,7 +115,7 @@ fn History.merge(edit self, editions: [Edition]) {
 pub type Addition = issue(Date, note: Text, Library) | merge(List<Edition>)
 
 // The history with this added, or else as it is, with the reason.
-pub fn History.after(self, addition: Addition) -> (History, Refusal?) {
+pub fn History.with_addition(self, addition: Addition) -> (History, Refusal?) {
   claim @issued.is_prefix_of(result.0.issued)
   claim if result.1 is not none { result.0 == self }
   claim if result.1 is none and addition is :issue(_, _, _) {

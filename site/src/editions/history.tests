@@ -51,7 +51,7 @@ test "passages that are written otherwise, but print the same, can't be issued" 
     reworded([("lamp", "[4 m5-screw]", "[4 m5-screw per lamp]"), ("runners", "Their ", "Their  ")])
   var issued = history_of([sample.topics()])
   expect issued.try_issuing(
-    Library { topics: rewritten }.after(:move("drawers", "unpack")).topics
+    Library { topics: rewritten }.with_change(:move("drawers", "unpack")).topics
   ) fails Refusal { edition: 2, reason: :nothing_differs }
 }
 
@@ -82,8 +82,8 @@ test "a file adds the editions beyond ours, with the revisions that they had" {
   theirs = history_of([sample.topics(), at_the_rear(), with_oiled_legs()])
   for shared in 0..=3 {
     ours = History { issued: theirs.issued[..shared] }
-    expect ours.after(:merge(theirs.editions())) == (theirs, none)
-    expect theirs.after(:merge(ours.editions())) == (theirs, none)
+    expect ours.with_addition(:merge(theirs.editions())) == (theirs, none)
+    expect theirs.with_addition(:merge(ours.editions())) == (theirs, none)
   }
 }
 
@@ -111,7 +111,7 @@ test "a file adds nothing if an edition differs from ours, or couldn't have been
     ([second], 2, :out_of_order(1)),
   ]
   for (editions, edition, reason) in refused {
-    expect ours.after(:merge(editions)) == (ours, some(Refusal { edition, reason }))
+    expect ours.with_addition(:merge(editions)) == (ours, some(Refusal { edition, reason }))
   }
 }
 
@@ -122,12 +122,12 @@ test "a file's editions are judged in their own style" {
     [sample.topics(), reworded([per_arm, ("runners", "back", "rear")])],
     style: :totals_only,
   )
-  (theirs, _) = older.after(:issue(march(3), "", older.editions()[1].passages))
+  (theirs, _) = older.with_addition(:issue(march(3), "", older.editions()[1].passages))
   expect theirs.issued.map(it => it.revised.size) == [864, 648, 864]
-  expect History().after(:merge(theirs.editions())) == (theirs, none)
+  expect History().with_addition(:merge(theirs.editions())) == (theirs, none)
 
   unchanged = Edition { ..older.editions()[1], passages: Library { topics: reworded([per_arm]) } }
-  expect History().after(:merge([older.editions()[0], unchanged])).1
+  expect History().with_addition(:merge([older.editions()[0], unchanged])).1
     == Refusal { edition: 2, reason: :nothing_differs }
 }
 
@@ -215,7 +215,8 @@ test "over fifty editions, the revisions and reprint lists agree with a slow mod
   while lists.size < 50 {
     toggles = Toggle.all.filter(it => rng.below(if it == :miscount { 8 } else { 2 }) == 0)
     revised = codes.filter(code => latest.map(it => shown_in(code, it)) != shown_in(code, toggles))
-    (longer, refusal) = issued.after(:issue(march(1), "", Library { topics: topics_with(toggles) }))
+    (longer, refusal) =
+      issued.with_addition(:issue(march(1), "", Library { topics: topics_with(toggles) }))
     issued = longer
     if toggles.has(:miscount) {
       expect refusal?.reason == :drafts(648)

@@ -36,7 +36,7 @@ test "older editions keep their revisions, in a file too" {
     style: :counts_per_piece,
   )
   expect older.issued.map(it => it.revised.size) == [864, 288, 648, 648]
-  expect History().after(:merge(older.editions())) == (older, none)
+  expect History().with_addition(:merge(older.editions())) == (older, none)
   expect latest_words(older, "WB-MS3-0000").contains("Their\u{a0} stops")
 }
 
@@ -52,7 +52,7 @@ test "a new edition revises just the models whose latest revision prints otherwi
     (" ", "\u{a0}"),
   )
   older = history_of([written(first, "Hang"), written(second, "Fix")], style: :counts_per_piece)
-  (newer, _) = older.after(:issue(march(3), "", Library { topics: written(second, "Fix") }))
+  (newer, _) = older.with_addition(:issue(march(3), "", Library { topics: written(second, "Fix") }))
   plain = history_of([written(" ", "Fix")])
   for code in ["WB-MS0-0000", "WB-MS0-0L00", "WB-MS3-0000", "WB-MS3-0L00"] {
     expect (code, latest_words(newer, code)) == (code, latest_words(plain, code))
@@ -70,7 +70,7 @@ fn changed_steps(issued: History, edition: Int, code: Str) -> List<Text> {
 test "the steps that are named are those that made the revision" {
   set_time_limit(2m)
   older = history_of([written("\u{c}", "Hang"), written(" ", "Fix")], style: :counts_per_piece)
-  (newer, _) = older.after(:issue(march(3), "", Library { topics: written(" ", "Fix") }))
+  (newer, _) = older.with_addition(:issue(march(3), "", Library { topics: written(" ", "Fix") }))
   expect newer.issued.map(it => it.revised.size) == [864, 288, 432]
   expect changed_steps(newer, 2, "WB-MS3-0L00") == ["Changed: Put up the lamp"]
   expect changed_steps(newer, 2, "WB-MS3-0000") == []

@@ -14,7 +14,7 @@ fn named(
 }
 
 fn sample_after(change: Change) -> List<Topic> {
-  Library { topics: sample.topics() }.after(change).topics
+  Library { topics: sample.topics() }.with_change(change).topics
 }
 
 test "a step with other words is changed, and no other is named" {

@@ -102,7 +102,7 @@ test "tags, names, blank passages and list order make no difference by themselve
   expect is_as_the_sample(with_runners(it => Topic { ..it, tags: [], after: ["legs"] }))
   expect is_as_the_sample(with_runners(it => Topic { ..it, passages: it.passages + [Passage {}] }))
   expect is_as_the_sample(
-    Library { topics: sample.topics() }.after(:move("drawers", "unpack")).topics
+    Library { topics: sample.topics() }.with_change(:move("drawers", "unpack")).topics
   )
   renamed = reworded([("drawers", "[step runners]", "[step slides]")])
     .map(it => if it.name == "runners" { Topic { ..it, name: "slides" } } else { it })
@@ -121,7 +121,7 @@ test "a title's words count, and so do paragraphs and the order of the steps" {
   }))
 
   expect not is_as_the_sample(
-    Library { topics: sample.topics() }.after(:move("power", "shelf")).topics
+    Library { topics: sample.topics() }.with_change(:move("power", "shelf")).topics
   )
 }
 

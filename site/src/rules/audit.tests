@@ -4,7 +4,7 @@ import ./sample
 import ./slips { Slip }
 
 fn audit_after(change: Change) -> Audit {
-  changed = Library { topics: sample.topics() }.after(change)
+  changed = Library { topics: sample.topics() }.with_change(change)
   parsed = parsed_of(changed.topics)
   var audit = Audit {}
   for build in options.all_builds() { audit.check(build, parsed, changed) }

@@ -1,4 +1,4 @@
-import ./notation
+import ./helpers { tokens_of }
 import ./sample
 
 fn offered(typed: Str) -> List<Text> {
@@ -26,7 +26,7 @@ test "changing the count in a bracket offers that same bracket first" {
 
 test "everything that's offered can be read" {
   for bracket in offered(each("", "4", "4 per")) {
-    expect notation.parse(bracket) is [token] and token is not :mistake(_)
+    expect tokens_of(bracket) is [token] and token is not :mistake(_)
   }
 }
 
@@ -35,5 +35,5 @@ test "a count of nothing isn't offered" { expect offered("0 nut") == [] }
 test "a count is offered just when it can be read" (drawn: Int) {
   set_time_limit(120s)
   typed = "{each(drawn, -1, 1, 999, 1000)} {each("m8-nut", "m8-nut per rail")}"
-  expect offered(typed).has("[{typed}]") == (notation.parse("[{typed}]") is [:fasten(_, _, _)])
+  expect offered(typed).has("[{typed}]") == (tokens_of("[{typed}]") is [:fasten(_, _, _)])
 }

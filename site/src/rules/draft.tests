@@ -87,7 +87,7 @@ test "a step waits for just those that it comes after, directly or through lacki
 test "deleting a topic orders the rest as a build that lacks it does" (web: Web, gone: Place) {
   var lacking = copy web
   lacking.is_present[gone] = false
-  rest = Library { topics: web.topics() }.after(:remove("{gone}"))
+  rest = Library { topics: web.topics() }.with_change(:remove("{gone}"))
   expect order_of(rest.topics) == lacking.order()
   expect rest.unknown_predecessor() is none
 }

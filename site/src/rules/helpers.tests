@@ -1,5 +1,6 @@
 import ./draft { Draft }
 import ./library { Library, Passage, Picture, Topic }
+import ./notation { Token }
 import ./options { Build, Choice }
 import ./sample
 import ./steps { ParsedLibrary }
@@ -8,6 +9,8 @@ import ./style { Style, current_style }
 pub fn topic(name: Str, text: Str, tags: List<Choice> = [], picture: Picture = :upright) -> Topic {
   Topic { name, title: name, tags, picture, passages: [Passage { text }] }
 }
+
+pub fn tokens_of(text: Str) -> List<Token> { notation.phrases_of(text).map(it => it.token) }
 
 pub fn build_of(code: Str) -> Build { Build.from_code(code) else panic("{code} isn't a build") }
 

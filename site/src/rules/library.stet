@@ -95,7 +95,7 @@ pub fn Library.free_name(self, title: Str) -> Text {
 }
 
 // What a topic comes after once another is deleted: in that one's place, what that one came after.
-fn Library.after_without(self, topic: Topic, deleted: Str) -> List<Text> {
+fn Library.predecessors_without(self, topic: Topic, deleted: Str) -> List<Text> {
   if not topic.after.has(deleted) { return topic.after }
   passed_on = @topic(deleted)?.after else []
   inherited = @topics
@@ -111,8 +111,9 @@ pub type Change =
   | move(name: Text, before: Text?)
   | replace_all(Library)
 
-// Another tab may have added or removed the topic meanwhile, and then the change does nothing.
-pub fn Library.after(self, change: Change) -> Library {
+// The library with this change made. Another tab may have added or removed the topic meanwhile, and
+// then the change does nothing.
+pub fn Library.with_change(self, change: Change) -> Library {
   var topics = @topics
   match change {
     :add(topic) => if @topic(topic.name) is none { topics.push(topic) }
@@ -121,7 +122,7 @@ pub fn Library.after(self, change: Change) -> Library {
     }
     :remove(name) => {
       topics.retain(it => it.name != name)
-      for edit it in topics { it.after = @after_without(it, name) }
+      for edit it in topics { it.after = @predecessors_without(it, name) }
     }
     :move(name, before) => if topics.find_where(it => it.name == name) is some(from) {
       moved = topics.remove(from)

@@ -18,24 +18,25 @@ test "a new topic's name comes from its title, and is never taken or reserved" {
 test "any titles can be added" (titles: List<Text>) {
   var library = abc()
   for title in titles {
-    library = library.after(:add(topic(library.free_name(title), "")))
+    library = library.with_change(:add(topic(library.free_name(title), "")))
   }
 
   expect library.topics.size == 3 + titles.size
 }
 
 test "topics are moved, and one that's removed is no longer waited for" {
-  expect names(abc().after(:move("c", "b"))) == "a c b"
-  expect names(abc().after(:move("a", none))) == "b c a"
-  expect names(abc().after(:remove("a"))) == "b c"
-  expect abc().after(:remove("a")).topics[0].after == ["c"]
-  expect abc().after(each(:revise(topic("z", "")), :move("z", "a"), :add(topic("a", "x")))) == abc()
+  expect names(abc().with_change(:move("c", "b"))) == "a c b"
+  expect names(abc().with_change(:move("a", none))) == "b c a"
+  expect names(abc().with_change(:remove("a"))) == "b c"
+  expect abc().with_change(:remove("a")).topics[0].after == ["c"]
+  expect abc().with_change(each(:revise(topic("z", "")), :move("z", "a"), :add(topic("a", "x"))))
+    == abc()
 }
 
 test "a removed topic passes on each other topic that it came after, once" {
   removed = Topic { ..topic("d", ""), after: ["a", "b", "c", "d", "unknown"] }
   follower = Topic { ..topic("b", ""), after: ["d", "c"] }
-  left = abc().after(:add(removed)).after(:revise(follower)).after(:remove("d"))
+  left = abc().with_change(:add(removed)).with_change(:revise(follower)).with_change(:remove("d"))
   expect left.topics.map(it => it.after.join(" ")) == ["", "c a", ""]
 }
 

@@ -12,7 +12,7 @@ pub type Manual { pub readonly pages: Draft }
   claim promises.empties_the_bag(@pages.steps, @pages.build)
   claim every step in @pages.steps { promises.takes_its_own_fasteners(step, @pages.build) }
   claim if @pages.style is not :totals_only | :counts_per_piece {
-    promises.counts_per_piece_are_packed(@pages.steps, @pages.build)
+    promises.keeps_all_piece_limits(@pages.steps, @pages.build)
   }
   // Nobody is told to drive in a screw that has nowhere to go yet.
   claim every at in 0..@pages.steps.size {
@@ -44,14 +44,14 @@ pub fn finish(draft: Draft) -> Manual? {
   }
 
   if draft.style.has_piece_limits {
-    proof promises.each_piece_is_kept_to(draft.steps, draft.build)
+    proof promises.steps_cover_all_piece_limits(draft.steps, draft.build)
   }
 
   Manual { pages: draft }
 }
 
-// Nobody is told to do a step ahead of one that its writer said it comes after, however many of the
-// topics between them the build lacks.
+// Rule 5. Nobody is told to do a step ahead of one that its writer said it comes after, however
+// many of the topics between them the build lacks.
 pub proof fn keeps_the_writers_order(parsed: ParsedLibrary, build: Build, run: Int) {
   require parsed.topics.all_distinct(it => it.topic.name)
 

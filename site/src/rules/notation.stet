@@ -31,8 +31,6 @@ pub type Phrase { pub readonly written: Text, pub readonly token: Token }
 
 pub spec fn spelling(phrases: [Phrase]) -> [u8] { phrases.flat_map(phrase => phrase.written.bytes) }
 
-pub fn parse(text: Str) -> List<Token> { phrases_of(text).map(phrase => phrase.token) }
-
 // Cuts a passage into phrases, with nothing lost, added or moved.
 pub fn phrases_of(text: Str) -> List<Phrase> {
   claim spelling(result) == text
@@ -133,7 +131,7 @@ fn plain_words(written: Str) -> Phrase {
   Phrase { written, token: :words(written) }
 }
 
-// A title is printed as it's typed, so it can't have anything that needs numbering.
+// No bracket in a title is filled in, so it can't have one, or anything else that needs numbering.
 pub fn is_plain_title(title: Str) -> Bool {
   claim if result { not title.is_blank() and grammar.has_no_brackets(title) }
 

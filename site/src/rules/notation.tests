@@ -1,11 +1,13 @@
+import ./helpers { tokens_of }
+
 test "each kind of bracket is read" {
-  expect parse("Fix the [fit rail] to the [worktop].")
+  expect tokens_of("Fix the [fit rail] to the [worktop].")
     == [:words("Fix the "), :fit(:rail), :words(" to the "), :part(:worktop), :words(".")]
-  expect parse("[8 m8-nut][ 4  m8-bolt per rail ]")
+  expect tokens_of("[8 m8-nut][ 4  m8-bolt per rail ]")
     == [:fasten(:m8_nut, 8, none), :fasten(:m8_bolt, 4, :rail)]
-  expect parse("[step legs][figure legs]")
+  expect tokens_of("[step legs][figure legs]")
     == [:reference(:step("legs")), :reference(:figure("legs"))]
-  expect parse("") == []
+  expect tokens_of("") == []
 }
 
 test "a bracket that can't be read is a mistake, and never plain words" {
@@ -22,20 +24,20 @@ test "a bracket that can't be read is a mistake, and never plain words" {
     "[fit rail",
     "[",
   )
-  expect parse(text) == [:mistake(:unreadable(text))]
+  expect tokens_of(text) == [:mistake(:unreadable(text))]
 }
 
 test "a bracket that's left open doesn't swallow the next" {
-  expect parse("[fit [rail]") == [:mistake(:unreadable("[fit ")), :part(:rail)]
+  expect tokens_of("[fit [rail]") == [:mistake(:unreadable("[fit ")), :part(:rail)]
 }
 
 test "a bracket that was never opened is a mistake, wherever it stands" {
   unopened = Token.mistake(:unopened)
-  expect parse("See step legs].") == [:words("See step legs"), unopened, :words(".")]
-  expect parse("Add 4 m8-bolt].")
+  expect tokens_of("See step legs].") == [:words("See step legs"), unopened, :words(".")]
+  expect tokens_of("Add 4 m8-bolt].")
     == [:words("Add "), :mistake(:typed_count("4 m8-bolt")), unopened, :words(".")]
-  expect parse("[rail] or lamp]") == [:part(:rail), :words(" or lamp"), unopened]
-  expect parse("][rail]]]") == [unopened, :part(:rail), unopened, unopened]
+  expect tokens_of("[rail] or lamp]") == [:part(:rail), :words(" or lamp"), unopened]
+  expect tokens_of("][rail]]]") == [unopened, :part(:rail), unopened, unopened]
 }
 
 test "a number that's typed by hand is a mistake" {
@@ -53,7 +55,7 @@ test "a number that's typed by hand is a mistake" {
     "Figure One",
     "steps sixteen",
   )
-  expect parse("É, see {typed}…")
+  expect tokens_of("É, see {typed}…")
     == [:words("É, see "), :mistake(:typed_number(typed)), :words("…")]
 }
 
@@ -72,14 +74,14 @@ test "fasteners that are counted by hand are a mistake, but not if they're only 
     "4xM6 nuts",
     "4 x M6 nuts",
   )
-  expect parse("Fix {typed}.") == [:words("Fix "), :mistake(:typed_count(typed)), :words(".")]
+  expect tokens_of("Fix {typed}.") == [:words("Fix "), :mistake(:typed_count(typed)), :words(".")]
   mention = "Tighten the M8 × 60 bolts, M8 nuts and 13 mm nuts. Turn 2 times and screw it in."
-  expect parse(mention) == [:words(mention)]
+  expect tokens_of(mention) == [:words(mention)]
 }
 
 test "a fastener's size isn't taken for a count" {
   text = "Tighten the {each("M8×60", "M8x60", "M8 x 60", "M8 × 60 mm", "60mm", "ten mm")} bolts."
-  expect parse(text) == [:words(text)]
+  expect tokens_of(text) == [:words(text)]
 }
 
 // Worked out apart from the list of words in by_hand.stet.
@@ -99,13 +101,13 @@ test "every number under 100 is caught, in digits or words, with each name of ev
   for count in 1..100 {
     for number in ["{count}", spelled_out(count)] {
       for thing in ["step", "figure"] {
-        expect parse("See {thing} {number}.").any(it => it is :mistake(:typed_number(_)))
+        expect tokens_of("See {thing} {number}.").any(it => it is :mistake(:typed_number(_)))
       }
 
       for fastener in Fastener.all {
         names: List<Text> = [fastener.noun(count), fastener.key, "{fastener.key}s"]
         for name in names {
-          expect parse("Add {number} {name}.").any(it => it is :mistake(:typed_count(_)))
+          expect tokens_of("Add {number} {name}.").any(it => it is :mistake(:typed_count(_)))
         }
       }
     }
@@ -117,14 +119,14 @@ test "a typed number is caught whichever of Unicode's spaces is in it" {
     space = "{Char.of(u32(code)) else continue}"
     if not space.is_blank() { continue }
     (reference, count) = ("figure{space}ten", "4{space}M8{space}×{space}60{space}bolts")
-    expect parse("{reference}{space}") == [:mistake(:typed_number(reference)), :words(space)]
-    expect parse("{space}{count}") == [:words(space), :mistake(:typed_count(count))]
+    expect tokens_of("{reference}{space}") == [:mistake(:typed_number(reference)), :words(space)]
+    expect tokens_of("{space}{count}") == [:words(space), :mistake(:typed_count(count))]
   }
 }
 
 test "the wordings that README.md gives as its limit aren't noticed" {
   text = each("the fourth step", "a pair of screws", "4 hex bolts", "4 of the screws", "step legs")
-  expect parse(text) == [:words(text)]
+  expect tokens_of(text) == [:words(text)]
 }
 
 test "other words and numbers are left alone" {
@@ -136,12 +138,12 @@ test "other words and numbers are left alone" {
     "Use a three-pin plug.",
     "Coil it in a figure-eight.",
   )
-  expect parse(text) == [:words(text)]
+  expect tokens_of(text) == [:words(text)]
 }
 
 test "text outside brackets is never lost" (text: Text) {
   plain = text.replace("[", "")
-  kept = parse(plain).map(token => match token {
+  kept = tokens_of(plain).map(token => match token {
     :words(words) | :mistake(:typed_number(words)) | :mistake(:typed_count(words)) => words
     :mistake(:unopened) => "]"
     else => panic("there are no brackets")
@@ -176,7 +178,7 @@ test "a good bracket is read whatever is around it" (before: List<u8>, after: Li
     ("[figure\n2-legs]", Token.reference(:figure("2-legs"))),
   )
   (left, right) = (jumble(before), jumble(after))
-  expect parse("{left}{bracket}{right}") == parse(left) + [token] + parse(right)
+  expect tokens_of("{left}{bracket}{right}") == tokens_of(left) + [token] + tokens_of(right)
 }
 
 fn jumble(picks: [u8]) -> Text { picks.map(pick => scraps[Int(pick) % scraps.size]).join("") }

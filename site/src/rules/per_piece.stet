@@ -74,8 +74,8 @@ pub proof fn makes_the_total(parsed: ParsedLibrary, build: Build) {
   }
 }
 
-// Nobody is told to put more in one piece than the factory packs for it.
-pub proof fn is_no_more_than_is_packed(finished: Manual, step: Step, span: Span) {
+// By rule 9, nobody is told to put more in one piece than the factory packs for it.
+pub proof fn is_within_piece_limit(finished: Manual, step: Step, span: Span) {
   require finished.pages.style == :strict
     and finished.pages.steps.has(step)
     and step.spans.has(span)

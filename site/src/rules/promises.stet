@@ -1,5 +1,5 @@
 // What a finished manual promises its reader. These are stated apart from the proofreader that
-// enforces them, so that one slip can't change both.
+// enforces them, so that one slip can't change both. The rules' numbers are README.md's.
 import ./fasteners { Fastener }
 import ./notation { Target }
 import ./options { Build }
@@ -7,7 +7,8 @@ import ./parts { Part }
 import ./steps { Span, Step }
 import ./style { Style }
 
-// Each reference in the step has a number, which is that of the step or figure that it names.
+// Rule 1. Each reference in the step has a number, which is that of the step or figure that it
+// names.
 pub spec fn references_are_present(steps: [Step], step: Step) -> Bool {
   every span in step.spans {
     match span {
@@ -39,7 +40,8 @@ pub spec fn is_numbered(steps: [Step], target: Target, number: Int) -> Bool {
   }
 }
 
-// A step's figure is of the parts that have been fitted, so it's blank if there are none.
+// Part of rule 6. A step's figure is of the parts that have been fitted, so it's blank if there are
+// none.
 spec fn has_no_blank_figure(steps: [Step], at: Int) -> Bool {
   require 0 <= at < steps.size
 
@@ -48,7 +50,8 @@ spec fn has_no_blank_figure(steps: [Step], at: Int) -> Bool {
   }
 }
 
-// The counts that are printed in the steps add up to just what's packed, for every fastener.
+// Rule 2. The counts that are printed in the steps add up to just what's packed, for every
+// fastener.
 pub spec fn empties_the_bag(steps: [Step], build: Build) -> Bool {
   every fastener: Fastener { printed_total(steps, fastener) == fastener.packed(build) }
 }
@@ -64,6 +67,7 @@ pub spec fn printed_count(span: Span, fastener: Fastener) -> Int {
   }
 }
 
+// Rule 8.
 pub spec fn takes_its_own_fasteners(step: Step, build: Build) -> Bool {
   every fastener: Fastener { takes_no_more_than_its_own(step, fastener, build) }
 }
@@ -80,28 +84,30 @@ pub spec fn takes_no_more_than_its_own(step: Step, fastener: Fastener, build: Bu
   step.spans.sum(span => printed_count(span, fastener)) <= packed
 }
 
-// Over the whole manual, the counts that are written "per" this part add up to no more than is
-// packed for one piece of it. A span has the total, which is its count times the pieces.
-pub spec fn is_packed_per(steps: [Step], fastener: Fastener, part: Part, build: Build) -> Bool {
+// Rule 9, the piece limit. Over the whole manual, the counts that are written "per" this part add
+// up to no more than is packed for one piece of it. A span has the total, which is its count times
+// the pieces.
+pub spec fn keeps_piece_limit(steps: [Step], fastener: Fastener, part: Part, build: Build) -> Bool {
   total_per(steps, fastener, part) <= part.quantity(build) * fastener.packed_for_one(part, build)
 }
 
-pub spec fn counts_per_piece_are_packed(steps: [Step], build: Build) -> Bool {
+pub spec fn keeps_all_piece_limits(steps: [Step], build: Build) -> Bool {
   every fastener: Fastener {
-    every part: Part { is_packed_per(steps, fastener, part, build) }
+    every part: Part { keeps_piece_limit(steps, fastener, part, build) }
   }
 }
 
 // The same, for just the fasteners and parts that one step counts in that way.
-pub spec fn keeps_to_each_piece(steps: [Step], step: Step, build: Build) -> Bool {
+pub spec fn step_keeps_piece_limits(steps: [Step], step: Step, build: Build) -> Bool {
   every span in step.spans {
-    if span is :fasten(fastener, _, some(part)) { is_packed_per(steps, fastener, part, build) }
+    if span is :fasten(fastener, _, some(part)) { keeps_piece_limit(steps, fastener, part, build) }
   }
 }
 
-pub proof fn each_piece_is_kept_to(steps: [Step], build: Build) {
-  require every step in steps { keeps_to_each_piece(steps, step, build) }
-  claim counts_per_piece_are_packed(steps, build)
+// A limit that no step counts toward is kept, so checking each step is enough.
+pub proof fn steps_cover_all_piece_limits(steps: [Step], build: Build) {
+  require every step in steps { step_keeps_piece_limits(steps, step, build) }
+  claim keeps_all_piece_limits(steps, build)
 }
 
 pub spec fn total_per(steps: [Step], fastener: Fastener, part: Part) -> Int {
@@ -133,8 +139,8 @@ pub proof fn own_fasteners_have_places(steps: [Step], at: Int, build: Build) {
   claim has_a_place_for_each_fastener(steps, at, build)
 }
 
-// A reference is printed with its number last, and a count with its number first. The reader sees
-// just that number only if no other digit touches it.
+// Rule 7. A reference is printed with its number last, and a count with its number first. The
+// reader sees just that number only if no other digit touches it.
 pub spec fn keeps_numbers_apart(step: Step) -> Bool {
   every at in 1..step.spans.size {
     match (step.spans[at - 1], step.spans[at]) {
@@ -153,7 +159,8 @@ pub spec fn uses(step: Step, part: Part) -> Bool {
   }
 }
 
-// The step at this position only uses a part that it fits itself, or that an earlier step has.
+// Rule 3. The step at this position only uses a part that it fits itself, or that an earlier step
+// has.
 pub spec fn fits_before_use(steps: [Step], at: Int) -> Bool {
   require 0 <= at < steps.size
 
@@ -164,8 +171,8 @@ pub spec fn fits_before_use(steps: [Step], at: Int) -> Bool {
   }
 }
 
-// The step at this position only fits parts that the build has, and that aren't fitted yet, whether
-// by an earlier step or by its own words.
+// Half of rule 4. The step at this position only fits parts that the build has, and that aren't
+// fitted yet, whether by an earlier step or by its own words.
 pub spec fn fits_loose_parts(steps: [Step], at: Int, build: Build) -> Bool {
   require 0 <= at < steps.size
 
@@ -178,13 +185,14 @@ pub spec fn fits_loose_parts(steps: [Step], at: Int, build: Build) -> Bool {
   }
 }
 
+// The other half of rule 4.
 pub spec fn leaves_no_part_over(steps: [Step], build: Build) -> Bool {
   every part: Part {
     if part.is_in(build) { steps.any(step => step.spans.has(:fit(part))) }
   }
 }
 
-// The step at this position is behind every topic that it "comes after".
+// Rule 5. The step at this position is behind every topic that it "comes after".
 pub spec fn keeps_its_turn(steps: [Step], at: Int) -> Bool {
   require 0 <= at < steps.size
 
@@ -208,7 +216,8 @@ pub spec fn is_sound_step(steps: [Step], at: Int, build: Build, style: Style) ->
     and has_no_blank_figure(steps, at)
     and keeps_numbers_apart(steps[at])
     and takes_its_own_fasteners(steps[at], build)
-    and (style is :totals_only | :counts_per_piece or keeps_to_each_piece(steps, steps[at], build))
+    and (style is :totals_only | :counts_per_piece
+      or step_keeps_piece_limits(steps, steps[at], build))
     and fits_before_use(steps, at)
     and fits_loose_parts(steps, at, build)
     and keeps_its_turn(steps, at)

@@ -17,7 +17,7 @@ pub type Fault =
   | fitted_twice(Part)  // Within one step.
   | miscounted(Fastener, used: Int, packed: Int)
   | overdrawn(Fastener, taken: Int, packed: Int)  // By one step, against what its own parts have.
-  | too_many_per(Fastener, Part, counted: Int, packed: Int)  // For one piece, by all the steps.
+  | over_piece_limit(Fastener, Part, counted: Int, packed: Int)  // For one piece, by all the steps.
   | out_of_turn(after: Text)
   | bad_title
   | blank_figure
@@ -160,19 +160,20 @@ pub fn span_fault(draft: Draft, at: Size, span: Span) -> Fault? {
     :part(part) | :fasten(_, _, some(part)) if not draft.steps[..at + 1].any(it => it.fits(part)) =>
       Fault.used_too_soon(part)
     :fasten(fastener, _, some(part)) if draft.style.has_piece_limits =>
-      excess_per(draft, fastener, part)
+      piece_limit_fault(draft, fastener, part)
     else => none
   }
 }
 
-fn excess_per(draft: Draft, fastener: Fastener, part: Part) -> Fault? {
+// README.md's rule 9.
+fn piece_limit_fault(draft: Draft, fastener: Fastener, part: Part) -> Fault? {
   proved require part.is_in(draft.build)
-  claim (result is none) == promises.is_packed_per(draft.steps, fastener, part, draft.build)
+  claim (result is none) == promises.keeps_piece_limit(draft.steps, fastener, part, draft.build)
 
   total = draft.fastens_per(fastener, part)
   if total <= fastener.packed_for(part, draft.build) { return none }
   counted = total / part.quantity(draft.build)
-  Fault.too_many_per(fastener, part, counted, fastener.packed_for_one(part, draft.build))
+  Fault.over_piece_limit(fastener, part, counted, fastener.packed_for_one(part, draft.build))
 }
 
 fn unfitted_parts(draft: Draft) -> List<Fault> {

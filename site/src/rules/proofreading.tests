@@ -80,7 +80,7 @@ test "a step's counts together are held to the parts that it names, each counted
     7,
   ) == [:overdrawn(:wood_screw, 7, 6)]
   expect with_wood_screws("[shelf] [shelf] [7 wood-screw per shelf]", 7)
-    == [:too_many_per(:wood_screw, :shelf, 7, 6), :overdrawn(:wood_screw, 7, 6)]
+    == [:over_piece_limit(:wood_screw, :shelf, 7, 6), :overdrawn(:wood_screw, 7, 6)]
 }
 
 type Pick = Int where 0 <= it < 4
@@ -106,13 +106,13 @@ test "each step that counts per a part is blamed if the manual's counts come to 
     if counted > packed {
       expected.push(Problem {
         topic: "{step}",
-        fault: :too_many_per(fastener, part, counted, packed),
+        fault: :over_piece_limit(fastener, part, counted, packed),
       })
     }
   }
 
-  found =
-    problems(draft_of([everything()] + topics)).filter(it => it.fault is :too_many_per(_, _, _, _))
+  found = problems(draft_of([everything()] + topics))
+    .filter(it => it.fault is :over_piece_limit(_, _, _, _))
   expect found.all(it => expected.has(it)) and expected.all(it => found.has(it))
 }
 
@@ -184,6 +184,6 @@ test "a library is finished just when some order of its steps works" (links: Lin
   draft = draft_of(topics + [topic("rest", rest)])
   expect (manual.finish(Draft { ..draft, style: :counts_per_piece }) is not none)
     == can_be_ordered(links)
-  expect faults(topics + [topic("rest", rest)]).all(it => it is :too_many_per(_, _, _, _))
+  expect faults(topics + [topic("rest", rest)]).all(it => it is :over_piece_limit(_, _, _, _))
     == can_be_ordered(links)
 }

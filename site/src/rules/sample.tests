@@ -59,8 +59,8 @@ test "a warning that comes before any part is fitted can't have a figure" {
 
 test "a circle is blamed on a topic that's in it, even if another is listed first" {
   spoiled = Library { topics: topics() }
-    .after(:revise(Slip.too_soon.spoiled_topic()))
-    .after(:move("final-check", "unpack"))
+    .with_change(:revise(Slip.too_soon.spoiled_topic()))
+    .with_change(:move("final-check", "unpack"))
   draft = draft_of(spoiled.topics, build: Build.showroom().choosing(:six_drawers))
   expect proofreading.problems(draft)
     == [Problem { topic: "cabinet", fault: :used_too_soon(:drawer) }]
@@ -107,7 +107,7 @@ fn step_numbers(topics: [Topic], code: Str, names: [Str]) -> List<Int?> {
 test "the housing waits for the bench to be turned over, with or without a shelf" {
   all = Library { topics: topics() }
   housing = Topic { ..all.topic("cabinet") else panic("it's in the sample"), after: ["shelf"] }
-  moved = all.after(:revise(housing)).after(:move("cabinet", "unpack")).topics
+  moved = all.with_change(:revise(housing)).with_change(:move("cabinet", "unpack")).topics
   expect step_numbers(moved, "WB-MS3-0000", ["turn-over", "cabinet"]) == [7, 8]
   expect step_numbers(moved, "WB-MS3-00S0", ["turn-over", "cabinet"]) == [7, 9]
 }

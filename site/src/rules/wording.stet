@@ -32,7 +32,7 @@ pub fn explain(problem: Problem, library: Library) -> Text {
       "{subject} takes {taken} {fastener.noun(taken)}, and its parts have none."
     :overdrawn(fastener, taken, packed) =>
       "{subject} takes {taken} {fastener.noun(taken)}, and its parts have {packed}."
-    :too_many_per(fastener, part, counted, packed) => "{subject} counts {fastener.one}s per piece. The manual gives {counted} for each {part.one}, where the factory packs {packed}."
+    :over_piece_limit(fastener, part, counted, packed) => "{subject} counts {fastener.one}s per piece. The manual gives {counted} for each {part.one}, where the factory packs {packed}."
     :out_of_turn(name) => "{subject} can't come after {quote(name, library)}, because steps wait for each other in a circle."
     :bad_title => "{subject} needs a title in plain words, with no references or counts."
     :joined_numbers =>
@@ -42,8 +42,8 @@ pub fn explain(problem: Problem, library: Library) -> Text {
   }
 }
 
-// The part of a problem that differs from one build to the next.
-pub fn figures(fault: Fault) -> Text? {
+// A miscount's numbers. They're kept out of its explanation, since they differ from build to build.
+pub fn tally(fault: Fault) -> Text? {
   if fault is :miscounted(_, used, packed) { "{used} used, {packed} packed." } else { none }
 }
 

@@ -78,7 +78,8 @@ fn check_and_save(addition: Addition) -> Outcome {
   before = await load() else return :failed("the editions saved in this browser can't be read")
 
   // This makes every build's manual, so it's done in a worker if the browser will start one.
-  (longer, refusal) = await worker.run(() => before.after(addition)) else before.after(addition)
+  (longer, refusal) =
+    await worker.run(() => before.with_addition(addition)) else before.with_addition(addition)
   if refusal is some(why) { return :refused(why) }
   if longer == before { return :added(before.issued.size, before.issued.size) }
 

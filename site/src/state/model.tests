@@ -113,8 +113,8 @@ test "a manual keeps its revision just when the browser lays it out as it was is
     redrawn(first, "unpack", :omitted),
     redrawn(first, "legs", :upright),
     first.map(it => Topic { ..it, title: " {it.title.replace(" ", "  ")} " }),
-    Library { topics: first }.after(:move("square", "unpack")).topics,
-    Library { topics: first }.after(:move("feet", "square")).topics,
+    Library { topics: first }.with_change(:move("square", "unpack")).topics,
+    Library { topics: first }.with_change(:move("feet", "square")).topics,
   ]
   for words in [
     "Stand the  [fit steel-frame]\n on",

@@ -44,7 +44,7 @@ type Edit = change(Change, field: Text?) | undo | redo
 fn save(wanted: Edit) {
   match wanted {
     :change(change, field) => {
-      before = @saved.change(it => replace(edit it, it.after(change)))
+      before = @saved.change(it => replace(edit it, it.with_change(change)))
       if before == @current { return }
       undoing.record(before, field)
     }

@@ -83,7 +83,7 @@ view ProblemRow(problem: Problem) {
   <li>
     <p>
       {wording.explain(problem, source.current)}
-      if wording.figures(problem.fault) is some(figures) { " {figures}" }
+      if wording.tally(problem.fault) is some(tally) { " {tally}" }
     </p>
     if problem.topic is some(name) {
       <button class="small" on.click={workspace.open_topic(name)}>"Open topic"</button>

@@ -1,4 +1,5 @@
-// How the working passages, or an edition, differ from the edition before.
+// How the manuals of the working passages, or of an edition, differ from each model's latest
+// revision before them. The heading names the edition before, which is when those were the latest.
 import worker
 import ../editions/edition { Manuscript }
 import ../editions/reprints

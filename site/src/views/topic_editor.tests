@@ -81,7 +81,7 @@ test "deleting a topic keeps the order that ran through it, and one Undo puts it
   set_time_limit(2m)
   all = Library { topics: sample.topics() }
   housing = Topic { ..all.topic("cabinet") else panic("it's in the sample"), after: ["shelf"] }
-  moved = all.after(:revise(housing)).after(:move("cabinet", "unpack"))
+  moved = all.with_change(:revise(housing)).with_change(:move("cabinet", "unpack"))
   tab = open_tab("/?model=WB-MS3-0000")
   store_topics(tab, moved.topics)
   edit_topic(tab, "shelf")
