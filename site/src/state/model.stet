@@ -37,7 +37,35 @@ pub live parsed = ParsedLibrary(source.current, current_style)
 pub live working_draft = @build.map(chosen => Draft.compose(@parsed, chosen))
 pub live draft = if @is_working { @working_draft } else { @recalled?.draft }
 pub live problems = @draft.map(made => proofreading.problems(made)) else []
-pub live is_finished = @draft is some(made) and manual.finish(made) is not none
+
+// Which of a model's manuals is shown.
+pub type Version = working | latest_revision | superseded
+
+// What the page has to show for the address. The first three have no manual.
+pub type Status =
+  | unknown_model
+  | looking_for_revision
+  | unknown_revision
+  | draft(Version)
+  | finished(Version)
+
+live version: Version = match @recalled {
+  none => :working
+  some(it) if it.revision.number < @revisions.size => :superseded
+  some(_) => :latest_revision
+}
+
+pub live status: Status = match (@build, @draft) {
+  (none, _) => :unknown_model
+  (some(_), none) => if archive.is_loading { :looking_for_revision } else { :unknown_revision }
+  (some(_), some(made)) => if manual.finish(made) is none {
+    :draft(@version)
+  } else {
+    :finished(@version)
+  }
+}
+
+pub live is_finished = @status is :finished(_)
 
 // A draft has none.
 pub live stamp = if @is_finished and @draft is some(made) {

@@ -70,6 +70,8 @@ test "an unknown revision has no manual, on screen or on paper" {
     expect tab.count(css(".sheet, .solid")) == 0 and tab.is_disabled("Print manual")
     expect verdict(tab)
       == "Unknown revision. This browser knows no revision “{given}” of this model."
+    expect tab.texts(css(".paper p"))
+      == ["There's no manual to show. The Editions tab lists this model's revisions."]
   }
 
   tab.set_printing(true)
@@ -79,6 +81,8 @@ test "an unknown revision has no manual, on screen or on paper" {
   expect tab.texts(css(".sheet h2")) == ["WB-MS6-CLSP"]
   tab.visit("/?model=Sofa&revision=1")
   expect verdict(tab).starts_with("Unknown model.") and tab.count(css(".sheet")) == 0
+  expect tab.texts(css(".paper p"))
+    == ["There's no manual to show. Check the code in the address, or choose the bench's options."]
 }
 
 test "Undo, Redo and Restore the sample leave the editions alone" {

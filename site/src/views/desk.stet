@@ -2,7 +2,6 @@
 import icons { Icon }
 import ../rules/proofreading { Problem }
 import ../rules/wording
-import ../state/archive
 import ../state/model
 import ../state/source
 import ../state/workspace
@@ -15,12 +14,15 @@ pub view Desk() {
     <div class="paper" class.draft={not model.is_finished}>
       if model.draft is some(draft) {
         <Sheet draft={draft} stamp={model.stamp} previous={model.previous_draft}/>
-      } else if model.build is none {
-        <p>
+      }
+      match model.status {
+        :unknown_model => <p>
           "There's no manual to show. Check the code in the address, or choose the bench's options."
         </p>
-      } else if not archive.is_loading {
-        <p>"There's no manual to show. The Editions tab lists this model's revisions."</p>
+        :unknown_revision => <p>
+          "There's no manual to show. The Editions tab lists this model's revisions."
+        </p>
+        :looking_for_revision | :draft(_) | :finished(_) => {}
       }
     </div>
     if not model.problems.is_empty() {
@@ -33,39 +35,45 @@ pub view Desk() {
 
 view Verdict() {
   latest = model.revisions.size
-  is_superseded = model.recalled is some(it) and it.revision.number < latest
+  is_superseded = model.status is :finished(:superseded) | :draft(:superseded)
 
   <div class="verdict">
     <p role="status" class.finished={model.is_finished} class.superseded={is_superseded}>
-      if model.is_finished and is_superseded {
-        <Icon name={icons.history}/>
-        <span>
-          <b>"Superseded."</b>
-          " This is revision {model.wanted_revision}, and the latest is {latest}."
-        </span>
-      } else if model.is_finished and not model.is_working {
-        <Icon name={icons.circle_check}/>
-        <span><b>"As issued."</b>" Revision {latest} is the latest."</span>
-      } else if model.is_finished {
-        <Icon name={icons.circle_check}/>
-        <span><b>"Finished."</b>" References, fasteners and order all check out."</span>
-      } else if model.build is none {
-        <Icon name={icons.triangle_alert}/>
-        <span><b>"Unknown model."</b>" This page knows no model “{model.code}”."</span>
-      } else if model.draft is none and archive.is_loading {
-        <span>"Looking for the revision…"</span>
-      } else if model.draft is none {
-        <Icon name={icons.triangle_alert}/>
-        <span>
-          <b>"Unknown revision."</b>
-          " This browser knows no revision “{model.wanted_revision}” of this model."
-        </span>
-      } else {
-        <Icon name={icons.triangle_alert}/>
-        <span>
-          <b>"Draft."</b>
-          " {model.problems.size.with_noun("problem", "problems")} to mend before printing."
-        </span>
+      match model.status {
+        :finished(:working) => {
+          <Icon name={icons.circle_check}/>
+          <span><b>"Finished."</b>" References, fasteners and order all check out."</span>
+        }
+        :finished(:latest_revision) => {
+          <Icon name={icons.circle_check}/>
+          <span><b>"As issued."</b>" Revision {latest} is the latest."</span>
+        }
+        :finished(:superseded) => {
+          <Icon name={icons.history}/>
+          <span>
+            <b>"Superseded."</b>
+            " This is revision {model.wanted_revision}, and the latest is {latest}."
+          </span>
+        }
+        :draft(_) => {
+          <Icon name={icons.triangle_alert}/>
+          <span>
+            <b>"Draft."</b>
+            " {model.problems.size.with_noun("problem", "problems")} to mend before printing."
+          </span>
+        }
+        :unknown_model => {
+          <Icon name={icons.triangle_alert}/>
+          <span><b>"Unknown model."</b>" This page knows no model “{model.code}”."</span>
+        }
+        :looking_for_revision => <span>"Looking for the revision…"</span>
+        :unknown_revision => {
+          <Icon name={icons.triangle_alert}/>
+          <span>
+            <b>"Unknown revision."</b>
+            " This browser knows no revision “{model.wanted_revision}” of this model."
+          </span>
+        }
       }
     </p>
     if not model.is_working and model.build is not none {
