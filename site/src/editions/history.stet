@@ -70,6 +70,14 @@ pub fn History.issue(edit self, date: Date, note: Str, manuscript: Manuscript) {
   edition = Edition { number, date, note, passages: manuscript.passages, style: manuscript.style }
   @issued.push(Issued { edition, revised })
   prove identical(@issued[..number - 1], old @issued[..])
+  prove identical(guarantees.manuscript_of(@issued[number - 1]), manuscript)
+  prove every build in options.all_builds() {
+    guarantees.is_listed(build, @issued[number - 1].revised)
+      != guarantees.is_as_issued(manuscript, @issued[..number - 1], build)
+  } by {
+    prove guarantees.is_as_issued(manuscript, @issued[..number - 1], build)
+      == guarantees.is_as_issued(manuscript, old @issued, build)
+  }
 }
 
 fn codes_of(builds: [Build]) -> Set<Text> {
