@@ -74,9 +74,6 @@ pub fn History.issue(edit self, date: Date, note: Str, manuscript: Manuscript) {
   prove every build in options.all_builds() {
     guarantees.is_listed(build, @issued[number - 1].revised)
       != guarantees.is_as_issued(manuscript, @issued[..number - 1], build)
-  } by {
-    prove guarantees.is_as_issued(manuscript, @issued[..number - 1], build)
-      == guarantees.is_as_issued(manuscript, old @issued, build)
   }
 }
 
