@@ -1,9 +1,42 @@
 import random
 import test_tabs { css, open_tab, wait }
+import ./editions/cases { at_the_rear }
+import ./editions/parcel { Parcel }
 import ./rules/options
-import ./views/visits { open_plain }
+import ./views/visits {
+  builds_verdict, download_from, issue, open_plain, problems, stamp, step_text, verdict,
+}
 
 with test_tabs
+
+test "README.md's first manual goes as it says" {
+  set_time_limit(3m)
+  tab = open_tab("/")
+  tab.click("Six drawers")
+  expect tab.texts(css(".sheet h2")) == ["WB-MS6-CLSP"]
+  expect step_text(tab, 10).contains("36 M4 × 10 screws H (3 per drawer runner)")
+  tab.click("Edit step 10")
+  passage = tab.value("Passage 1").replace("at the back", "at the rear")
+  tab.type("Passage 1", passage)
+  expect step_text(tab, 10).ends_with("at the rear.")
+
+  tab.type("Passage 1", passage.replace("[3 m4-screw per runner]", "[18 m4-screw]"))
+  expect problems(tab) == ["The steps leave M4 × 10 screws in the bag. 18 used, 36 packed."]
+  expect builds_verdict(tab) == "432 of 864 builds can't be printed"
+  expect tab.is_disabled("Print manual")
+  tab.click("Passages")
+  tab.type("Passage 1", passage)
+  expect verdict(tab).starts_with("Finished.") and stamp(tab) == "Proof, not issued"
+
+  expect issue(tab) == "Issued edition 1." and stamp(tab) == "Revision 1, 2027-03-01"
+  expect tab.is_enabled("Print manual")
+  tab.set_printing(true)
+  expect tab.is_visible(css(".sheet"))
+  tab.set_printing(false)
+  file = Parcel.read(download_from(tab))
+  expect tab.downloads()[0].name == "workbench-passages.json"
+  expect file.passages.topics == at_the_rear() and file.editions.size == 1
+}
 
 test "choosing an option redraws the bench and renumbers its callouts" {
   set_time_limit(2m)
