@@ -26,8 +26,7 @@ pub fn Paper.of(draft: Draft) -> Paper {
     steps: List.filled_by(draft.steps.size, at => PrintedStep {
       number: at + 1,
       title: draft.steps[at].title,
-      paragraphs: draft.steps[at].paragraphs()
-        .map(spans => pieces(with_notes(spans, draft), callouts)),
+      paragraphs: draft.steps[at].paragraphs().map(spans => pieces(spans, draft, callouts)),
       figure: figure(draft, at),
     }),
   }
@@ -45,32 +44,24 @@ fn figure(draft: Draft, at: Size) -> Figure? {
 }
 
 // A count for each piece looks just as if it had been typed, so it joins the words that follow it.
-fn with_notes(spans: [Span], draft: Draft) -> List<Span> {
-  var found = List<Span>(), note = ""
+fn pieces(spans: [Span], draft: Draft, callouts: Callouts) -> List<Piece> {
+  var found = List<Piece>(), note = ""
   for span in spans {
-    if span is :words(text) {
-      found.push(:words("{note}{text}"))
-    } else {
-      if not note.is_empty() { found.push(:words(note)) }
-      found.push(span)
-    }
+    if not note.is_empty() and span is not :words(_) { found.push(:words(note)) }
+    found.push(match span {
+      :paragraph => continue
+      :words(text) => :words("{note}{text}")
+      :fit(part) => :part(part, true, callouts.number(part))
+      :part(part) => :part(part, false, callouts.number(part))
+      :fasten(fastener, count, _) => :fasteners(fastener, count, callouts.letter(fastener))
+      :reference(:step(_), number) => :step(number)
+      :reference(:figure(_), number) => :figure(number)
+      :mistake(mistake) => :mistake(mistake)
+    })
 
     note = draft.per_piece_note(span)
   }
 
   if not note.is_empty() { found.push(:words(note)) }
   found
-}
-
-fn pieces(spans: [Span], callouts: Callouts) -> List<Piece> {
-  spans.filter_map(span => match span {
-    :paragraph => none
-    :words(text) => Piece.words(text)
-    :fit(part) => Piece.part(part, true, callouts.number(part))
-    :part(part) => Piece.part(part, false, callouts.number(part))
-    :fasten(fastener, count, _) => Piece.fasteners(fastener, count, callouts.letter(fastener))
-    :reference(:step(_), number) => Piece.step(number)
-    :reference(:figure(_), number) => Piece.figure(number)
-    :mistake(mistake) => Piece.mistake(mistake)
-  })
 }
